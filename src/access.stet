@@ -56,3 +56,14 @@ pub Foreman is verbs.Caller<Text> {
     Foreman { caller: by }
   }
 }
+
+// A foreman or an inspector, who may both read everything. A machine may read nothing.
+pub check Person {}
+
+pub Person is verbs.Caller<Text> {
+  checks = ["person"]
+  fn admit(take by: SignedIn<Text>, _given: (), edit _tx: NoDatabase) -> Person {
+    permit(by, [:foreman, :inspector])
+    Person {}
+  }
+}

@@ -49,3 +49,38 @@ test "a road needs a length and a width" {
     expect foreman().post("/roads", new_road.replace(":20", ":1e300")).status() == 400
   })
 }
+
+const new_layer = `{"required_passes":2,"min_temperature_c":80,"max_temperature_c":150}`
+
+// Returns the path of a new road that has two layers.
+fn set_out_road() -> Text {
+  road = "/roads/{foreman().post("/roads", new_road).text_at("id")}"
+  for number in 1..=2 {
+    expect foreman().put("{road}/layers/{number}", new_layer).status() == 201
+  }
+
+  road
+}
+
+test "a road is listed, and shown with its layers" {
+  with_server(() => {
+    road = set_out_road()
+    expect inspector().get("/roads").text_at("roads.0.name") == "A7"
+    expect client("roller0").get(road).status() == 403
+
+    shown = inspector().get(road)
+    expect shown.int_at("width_m") == 4 and shown.int_at("centerline.1.x") == 20
+    expect shown.int_at("layers.1.number") == 2 and shown.int_at("layers.1.cooling_minutes") == 240
+  })
+}
+
+test "a layer's requirements are set once" {
+  with_server(() => {
+    layers = "{set_out_road()}/layers"
+    expect foreman().put("{layers}/1", new_layer).status() == 200
+    expect refusal(foreman().put("{layers}/1", new_layer.replace("80", "70"))) == "409 layer_exists"
+    expect refusal(foreman().put("{layers}/3", new_layer.replace("80", "151"))) == "400 empty_range"
+    expect foreman().put("{layers}/0", new_layer).status() == 404
+    expect foreman().put("/roads/none/layers/1", new_layer).status() == 404
+  })
+}

@@ -2,11 +2,13 @@
 import server/saved_state { Tx }
 import server/store
 import ./alignment { Alignment }
+import ./layer { Layer }
 
 pub data Road { name: Text, alignment: Alignment }
 
 pub type State {
-  pub roads: store.Table<Text, Road> = store.Table(),  // by id
+  pub roads: store.Table<Text, Road> = store.Table(),           // by id
+  pub layers: store.Table<(Text, Int), Layer> = store.Table(),  // by road and number
 }
 
 pub State is store.Tables
@@ -16,9 +18,13 @@ pub const database = saved_state.Database<State>.new()
 pub State is saved_state.Stored {
   fn rules(before: State, after: State, edit tx: Tx) {
     // A new table won't compile until it's listed here.
-    State { roads } = after
+    State { roads, layers } = after
 
     kept_roads = tx.keeps_rule("a road never changes", roads.all_old_rows(before.roads, _ => false))
     proved require kept_roads
+
+    layers_are_fixed = layers.all_old_rows(before.layers, _ => false)
+    kept_layers = tx.keeps_rule("a layer's requirements never change", layers_are_fixed)
+    proved require kept_layers
   }
 }

@@ -3,9 +3,17 @@
 
 const road = Road { name: "A7", alignment: Alignment { centerline: [], start: 0, width: 4000 } }
 
+const binder = Layer {
+  required_passes: 4,
+  min_temperature: 0,
+  max_temperature: 1,
+  cooling_time: 1h,
+}
+
 fn is_allowed(make_edit: fn(edit State)) -> Bool {
   var before = State {}
   before.roads.insert("a7", road)
+  before.layers.insert(("a7", 1), binder)
 
   var after = copy before, tx = saved_state.fake_tx("fran", Moment.epoch())
   make_edit(edit after)
@@ -17,4 +25,14 @@ test "a road never changes" {
   expect is_allowed(state => state.roads.insert("a8", road))
   expect not is_allowed(state => state.roads.put("a7", Road { ..road, name: "A8" }))
   expect not is_allowed(state => state.roads.remove("a7"))
+}
+
+test "a layer's requirements never change" {
+  expect is_allowed(state => state.layers.insert(("a7", 2), binder))
+  expect not is_allowed(state => state.layers.put(("a7", 1), Layer {
+    ..binder,
+    required_passes: 1,
+  }))
+
+  expect not is_allowed(state => state.layers.remove(("a7", 1)))
 }

@@ -2,6 +2,9 @@
 // comparisons are exact.
 
 pub type Millimeters = Int
+pub type Millidegrees = Int
+
+pub type Celsius = F64 where -273.15 <= it <= 1000.0
 
 // The request's own type has limited `value` already.
 pub fn to_thousandths(value: F64) -> Int { nearest_int(value * 1000.0) }
