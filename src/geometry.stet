@@ -23,4 +23,15 @@ pub fn Point.to(self, other: Point) -> Vector { Vector { x: other.x - @x, y: oth
 
 pub fn Vector.length(self) -> F64 { (F64(@x) * F64(@x) + F64(@y) * F64(@y)).sqrt() }
 
+// This is positive if the two point the same way, give or take less than a right angle.
+pub fn Vector.dot(self, other: Vector) -> Int { @x * other.x + @y * other.y }
+
+// This is positive if `other` points to the left.
+pub fn Vector.cross(self, other: Vector) -> Int { @x * other.y - @y * other.x }
+
+// Each axis is tested first, since the square of a wild fix's distance wouldn't fit.
+pub fn Vector.is_within(self, reach: Millimeters) -> Bool {
+  @x.abs() <= reach and @y.abs() <= reach and @dot(self) <= reach * reach
+}
+
 expect Point.from_meters(1.0, 1.0).to(Point.from_meters(4.0, -3.0)).length() == 5000.0

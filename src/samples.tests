@@ -1,0 +1,22 @@
+// Reports and limits for tests, which are written in seconds and meters.
+import ./geometry { Point }
+import ./report { Limits, Report, Work }
+import ./units
+
+pub const usual_limits = Limits { max_gap: 10s, max_speed: 4000 }
+pub const hot = Work.rolling(120_000)
+
+// The drum or screed is 2 m wide.
+pub fn report_at(seconds: F64, x: F64, y: F64, work: Work = hot) -> Report {
+  Report {
+    time: Moment.from_ms(units.to_thousandths(seconds)),
+    position: Point.from_meters(x, y),
+    width: 2000,
+    work,
+  }
+}
+
+// A report each second, at these places on the x axis.
+pub fn along_x(places: [F64], from: Int = 0, work: Work = hot) -> List<Report> {
+  List.filled_by(places.size, i => report_at(F64(from + i), places[i], 0.0, work))
+}

@@ -1,0 +1,80 @@
+// Turns one machine's reports into the legs that it drove.
+import ./geometry { Vector }
+import ./leg { Leg }
+import ./report { Limits, Report, is_unbroken }
+import ./units { Millimeters }
+
+// A machine has to move this far to show which way it's going. Anything less may be the wandering
+// fix of a machine that's standing still.
+const min_leg: Millimeters = 500
+
+// `reports` are in the order of their times.
+pub fn legs(reports: [Report], limits: Limits) -> List<Leg> {
+  claim every leg in result { is_unbroken(leg.reports, limits) }
+
+  var found = List<Leg>(), rest = reports
+  while not rest.is_empty() {
+    size = unbroken_size(rest, limits)
+    found.append(legs_of_run(rest[..size]))
+    rest = rest[size..]
+  }
+
+  found
+}
+
+// Returns how many reports come before the first gap or jump.
+fn unbroken_size(reports: [Report], limits: Limits) -> Int {
+  claim 0 <= result <= reports.size and is_unbroken(reports[..result], limits)
+
+  for i in 1..reports.size {
+    if not limits.connects(reports[i - 1], reports[i]) { return i }
+  }
+
+  reports.size
+}
+
+fn legs_of_run(run: [Report]) -> List<Leg> {
+  require not run.is_empty()
+  claim every limits: Limits {
+    if is_unbroken(run, limits) {
+      every leg in result { is_unbroken(leg.reports, limits) }
+    }
+  }
+
+  var found = List<Leg>(), rest = run
+  var heading: Vector? = none
+  loop {
+    next = next_waypoint(rest)
+    if next is some((at, step)) and (heading else step).dot(step) >= 0 {
+      found.push(Leg { reports: copy rest[..at + 1], heading: step, entry: heading else step })
+      rest = rest[at..]
+      heading = step
+      continue
+    }
+
+    // The machine stops or reverses, but may first creep on for less than a whole leg.
+    forward = heading else return found
+    tip = farthest_ahead(rest[..next?.0 else rest.size], forward)
+    if tip > 0 {
+      found.push(Leg { reports: copy rest[..tip + 1], heading: forward, entry: forward })
+    }
+
+    rest = rest[tip..]
+    heading = none
+  }
+}
+
+// Finds the first report that's a whole leg from the start, and the way to it.
+fn next_waypoint(run: [Report]) -> (Int, Vector)? {
+  for at in 1..run.size {
+    step = run[0].position.to(run[at].position)
+    if step.dot(step) >= min_leg * min_leg { return (at, step) }
+  }
+
+  none
+}
+
+fn farthest_ahead(run: [Report], heading: Vector) -> Int {
+  run.find_max_by(report => heading.dot(run[0].position.to(report.position)))
+    else panic("a run has a first report")
+}
