@@ -2,21 +2,27 @@
 import ./geometry { Vector }
 import ./leg { Leg }
 import ./report { Limits, Report, is_unbroken }
-import ./units { Millimeters }
+import ./units { Millimeters, nearest_int }
 
 // A machine has to move this far to show which way it's going. Anything less may be the wandering
 // fix of a machine that's standing still.
 const min_leg: Millimeters = 500
 
 // `reports` are in the order of their times.
-pub fn legs(reports: [Report], limits: Limits) -> List<Leg> {
+pub fn legs(machine: Int, reports: [Report], limits: Limits) -> List<Leg> {
   claim every leg in result { is_unbroken(leg.reports, limits) }
 
   var found = List<Leg>(), rest = reports
   while not rest.is_empty() {
     size = unbroken_size(rest, limits)
-    found.append(legs_of_run(rest[..size]))
+    found.append(legs_of_run(machine, rest[..size]))
     rest = rest[size..]
+  }
+
+  for i in 1..found.size {
+    (start, end) = (found[i - 1].start(), found[i - 1].end())
+    traveled = start.to(end).length() + end.to(found[i].start()).length()
+    found[i].odometer = found[i - 1].odometer + nearest_int(traveled)
   }
 
   found
@@ -33,7 +39,7 @@ fn unbroken_size(reports: [Report], limits: Limits) -> Int {
   reports.size
 }
 
-fn legs_of_run(run: [Report]) -> List<Leg> {
+fn legs_of_run(machine: Int, run: [Report]) -> List<Leg> {
   require not run.is_empty()
   claim every limits: Limits {
     if is_unbroken(run, limits) {
@@ -46,7 +52,13 @@ fn legs_of_run(run: [Report]) -> List<Leg> {
   loop {
     next = next_waypoint(rest)
     if next is some((at, step)) and (heading else step).dot(step) >= 0 {
-      found.push(Leg { reports: copy rest[..at + 1], heading: step, entry: heading else step })
+      found.push(Leg {
+        machine,
+        reports: copy rest[..at + 1],
+        heading: step,
+        entry: heading else step,
+      })
+
       rest = rest[at..]
       heading = step
       continue
@@ -56,7 +68,7 @@ fn legs_of_run(run: [Report]) -> List<Leg> {
     forward = heading else return found
     tip = farthest_ahead(rest[..next?.0 else rest.size], forward)
     if tip > 0 {
-      found.push(Leg { reports: copy rest[..tip + 1], heading: forward, entry: forward })
+      found.push(Leg { machine, reports: copy rest[..tip + 1], heading: forward, entry: forward })
     }
 
     rest = rest[tip..]

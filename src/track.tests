@@ -2,7 +2,7 @@ import ./samples { along_x, report_at, usual_limits }
 
 // Where each leg starts and ends on the x axis, in millimeters.
 fn spans(reports: [Report]) -> List<(Int, Int)> {
-  legs(reports, usual_limits).map(leg => (leg.start().x, leg.end().x))
+  legs(0, reports, usual_limits).map(leg => (leg.start().x, leg.end().x))
 }
 
 test "a machine that hasn't gone anywhere has no legs" {

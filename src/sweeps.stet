@@ -1,0 +1,40 @@
+// Finds each time that a machine swept over a point.
+import ./geometry { Point }
+import ./leg { Crossing, Leg }
+
+// No machine gets round a loop and back to the same spot this quickly.
+const quickest_loop = 10s
+
+// Returns the first crossing of each sweep. Each machine's legs are together, in the order driven.
+pub fn sweeps_over(point: Point, legs: [read Leg]) -> List<Crossing> {
+  claim every sweep in result {
+    any leg in legs { leg.supports(sweep, point) }
+  }
+
+  // However many reports a leg has, it's at most one sweep.
+  claim result.size <= legs.size
+
+  var found = List<Crossing>()
+  var latest: Crossing? = none
+  for leg in legs {
+    crossing = leg.crossing(point) else continue
+    if not (latest is some(earlier) and is_same_sweep(earlier, crossing)) { found.push(crossing) }
+    latest = crossing
+  }
+
+  found
+}
+
+// One sweep can cross a point twice, since legs overlap on the inside of a turn, and a fix can jump
+// backward. A second sweep means going the other way, or coming all the way round.
+fn is_same_sweep(earlier: Crossing, later: Crossing) -> Bool {
+  is_close_behind = later.odometer - earlier.odometer <= later.before.width
+    or later.before.time - earlier.after.time < quickest_loop
+
+  // Everything that a paver lays is kept, since each load buries what was there.
+  is_rolling = earlier.before.work is :rolling(_) and later.before.work is :rolling(_)
+  is_rolling
+    and earlier.machine == later.machine
+    and earlier.heading.dot(later.heading) >= 0
+    and is_close_behind
+}

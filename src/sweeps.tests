@@ -1,0 +1,100 @@
+import math { tau }
+import random
+import ./report { Report }
+import ./samples { along_x, report_at, usual_limits }
+import ./track
+
+fn count(legs: [Leg], x: F64, y: F64) -> Int {
+  var borrowed = List<read Leg>()
+  for leg in legs { borrowed.push(leg) }
+  sweeps_over(Point.from_meters(x, y), borrowed).size
+}
+
+fn driven(reports: [Report]) -> List<Leg> { track.legs(0, reports, usual_limits) }
+
+test "a drum sweeps its own width, from the first report to the last" {
+  legs = driven(along_x([0.0, 1.0, 2.0]))
+  expect count(legs, each(0.0, 1.0, 1.999), each(-1.0, 0.0, 1.0)) == 1
+  expect count(legs, 1.0, 1.001) == 0 and count(legs, 1.0, -1.001) == 0
+  expect count(legs, -0.001, 0.0) == 0 and count(legs, 2.001, 0.0) == 0
+}
+
+test "where the width changes, the narrower one is swept" {
+  legs = driven([report_at(0.0, 0.0, 0.0), Report { ..report_at(1.0, 1.0, 0.0), width: 1000 }])
+  expect count(legs, 0.5, 0.5) == 1 and count(legs, 0.5, 0.6) == 0
+}
+
+test "going there and back is two sweeps, right up to the turn" {
+  legs = driven(along_x([0.0, 1.0, 2.0, 2.3, 2.1, 1.0, 0.0]))
+  expect count(legs, each(0.1, 1.0, 2.25), 0.9) == 2 and count(legs, 2.35, 0.0) == 0
+}
+
+test "two rollers in a row make a sweep each" {
+  run = along_x([0.0, 1.0])
+  expect count(driven(run) + track.legs(1, run, usual_limits), 0.5, 0.0) == 2
+}
+
+test "a slow corner is swept once, inside and out" {
+  legs = driven([
+    report_at(0.0, -2.0, 0.0),
+    report_at(10.0, -0.5, 0.0),
+    report_at(20.0, 0.0, 0.0),
+    report_at(30.0, 0.0, 0.5),
+    report_at(40.0, 0.0, 2.0),
+  ])
+  expect count(legs, -0.9, 0.9) == 1 and count(legs, 0.7, -0.7) == 1
+  expect count(legs, 0.8, -0.8) == 0
+}
+
+test "each lap of a roundabout is a sweep" {
+  angles = List.filled_by(3 * 40 + 1, i => tau * F64(i) / 40.0)
+  legs = driven(angles.map(angle => report_at(angle * 5.0, 6.0 * angle.cos(), 6.0 * angle.sin())))
+  expect count(legs, 0.0, each(5.1, 6.0, 6.9, -5.1, -6.9)) == 3
+}
+
+test "a fix that jumps backward doesn't make a second sweep" {
+  legs = driven(along_x([0.0, 3.0, 6.0, 9.0, 4.0, 7.0, 10.0]))
+  expect count(legs, each(5.0, 8.0), 0.0) == 1
+}
+
+test "nor does one that drifts while the roller is switched off" {
+  legs = driven(along_x([0.0, 1.0, 2.1]) + along_x([1.9, 3.0], from: 3600))
+  expect count(legs, 2.0, 0.0) == 1
+}
+
+test "the same run made again after a gap is another sweep" {
+  places = [0.0, 1.0, 2.0]
+  expect count(driven(along_x(places) + along_x(places, from: 60)), 1.5, 0.0) == 2
+}
+
+test "a paver that backs up a little to start the next layer lays both" {
+  lower = along_x([0.0, 1.0, 2.0], work: :paving(1))
+  expect count(driven(lower + along_x([1.5, 2.5], 60, :paving(2))), 1.75, 0.0) == 2
+}
+
+type ReportsPerSecond = Int where 1 <= it <= 20
+type Degrees = Int where 0 <= it < 360
+
+test "a noisy run with a long stop is one sweep, at any rate and bearing" (
+  rate: ReportsPerSecond,
+  bearing: Degrees,
+  seed: u64,
+) {
+  (east, north) = (F64(bearing).to_radians().cos(), F64(bearing).to_radians().sin())
+  var noise = random.new(seed), reports = List<Report>()
+  for i in 0..=70 * rate {
+    // It goes 5 m, stands for a minute, and goes another 5 m.
+    seconds = F64(i) / F64(rate)
+    meters = min(seconds, 5.0) + max(seconds - 65.0, 0.0)
+    (error_x, error_y) = ((noise.float() - 0.5) * 0.08, (noise.float() - 0.5) * 0.08)
+    reports.push(report_at(seconds, meters * east + error_x, meters * north + error_y))
+  }
+
+  legs = driven(reports)
+  for step in 5..=95 {
+    along = F64(step) / 10.0
+    for left in [-0.9, -0.5, 0.0, 0.5, 0.9] {
+      expect count(legs, along * east - left * north, along * north + left * east) == 1
+    }
+  }
+}
