@@ -1,10 +1,18 @@
 // Reports and limits for tests, which are written in seconds and meters.
 import ./geometry { Point }
+import ./layer { Layer }
 import ./report { Limits, Report, Work }
 import ./units
 
 pub const usual_limits = Limits { max_gap: 10s, max_speed: 4000 }
 pub const hot = Work.rolling(120_000)
+
+pub const usual_layer = Layer {
+  required_passes: 2,
+  min_temperature: 80_000,
+  max_temperature: 150_000,
+  cooling_time: 1h,
+}
 
 // The drum or screed is 2 m wide.
 pub fn report_at(seconds: F64, x: F64, y: F64, work: Work = hot) -> Report {

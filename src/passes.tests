@@ -1,0 +1,62 @@
+import ./geometry { Vector }
+import ./report { Work }
+import ./samples { report_at, usual_layer }
+
+// This takes the second that begins at `second`.
+fn sweep_at(second: Int, before: Work, after: Work) -> Crossing {
+  Crossing {
+    machine: 0,
+    odometer: 0,
+    heading: Vector { x: 1000, y: 0 },
+    before: report_at(F64(second), 0.0, 0.0, before),
+    after: report_at(F64(second + 1), 1.0, 0.0, after),
+  }
+}
+
+fn laid(second: Int, number: LayerNumber) -> Crossing {
+  sweep_at(second, :paving(number), :paving(number))
+}
+
+fn rolled(second: Int, before: Int = 120_000, after: Int = 120_000) -> Crossing {
+  sweep_at(second, :rolling(before), :rolling(after))
+}
+
+fn on_layer(number: LayerNumber, sweeps: [Crossing]) -> Int? { count(sweeps, number, usual_layer) }
+
+test "a layer that wasn't laid has no count, and one that wasn't rolled has 0" {
+  expect on_layer(1, []) is none and on_layer(2, [laid(0, 1), rolled(5)]) is none
+  expect on_layer(1, [laid(0, 1)]) == 0
+}
+
+test "both readings have to be in the range, which includes its ends" {
+  expect on_layer(1, [laid(0, 1), rolled(5, 150_000, 80_000)]) == 1
+
+  outside = each(79_999, 150_001)
+  expect on_layer(1, [laid(0, 1), rolled(5, before: outside), rolled(9, after: outside)]) == 0
+}
+
+test "each pass goes to the layer that was on top, whatever the order of the list" {
+  var sweeps = [rolled(0), laid(10, 1), rolled(20), rolled(30), laid(40, 2), rolled(50)]
+  if each(false, true) { sweeps.reverse() }
+  expect on_layer(1, sweeps) == 2 and on_layer(2, sweeps) == 1
+}
+
+test "a sweep that ties with the paver counts toward neither layer" {
+  sweeps = [laid(0, 1), rolled(10), laid(10, 2)]
+  expect on_layer(1, sweeps) == 0 and on_layer(2, sweeps) == 0
+}
+
+test "sweeps just before and just after the paver count" {
+  sweeps = [laid(0, 1), rolled(9), laid(10, 2), rolled(11)]
+  expect on_layer(1, sweeps) == 1 and on_layer(2, sweeps) == 1
+}
+
+test "a layer that's dug out and laid again starts from nothing" {
+  sweeps = [laid(0, 1), rolled(5), rolled(7), laid(10, 2), laid(20, 1), rolled(25)]
+  expect on_layer(1, sweeps) == 1 and on_layer(2, sweeps) == 0
+}
+
+test "a hot reading doesn't count once the layer must have cooled" {
+  expect on_layer(1, [laid(0, 1), rolled(3600)]) == 1
+  expect on_layer(1, [laid(0, 1), rolled(each(3601, 100_000_000_000))]) == 0
+}
