@@ -11,3 +11,8 @@ pub fn Alignment.end(self) -> Millimeters {
   for i in 1..@centerline.size { length += @centerline[i - 1].to(@centerline[i]).length() }
   @start + units.nearest_int(length)
 }
+
+// The distances along a road from `from` up to, but not including, `to`.
+pub data Stretch { from: Millimeters, to: Millimeters } where from < to
+
+pub fn Stretch.has(self, distance: Millimeters) -> Bool { @from <= distance < @to }

@@ -1,6 +1,6 @@
 // Positions on the site's flat survey grid. Seen from above, x runs east and y runs north.
 import json { Json }
-import ./units { Millimeters, from_thousandths, to_thousandths }
+import ./units { Millimeters, from_thousandths, nearest_int, to_thousandths }
 
 // This has room for any map projection, even one that puts a zone's number in front of x.
 pub type Coordinate = F64 where -1e8 <= it <= 1e8
@@ -35,3 +35,59 @@ pub fn Vector.is_within(self, reach: Millimeters) -> Bool {
 }
 
 expect Point.from_meters(1.0, 1.0).to(Point.from_meters(4.0, -3.0)).length() == 5000.0
+
+// A rectangle on the grid's axes, which includes its edges.
+pub data Bounds { low: Point, high: Point }
+
+pub fn Bounds.widened(self, margin: Millimeters) -> Bounds {
+  Bounds {
+    low: Point { x: @low.x - margin, y: @low.y - margin },
+    high: Point { x: @high.x + margin, y: @high.y + margin },
+  }
+}
+
+pub fn Bounds.joined(self, other: Bounds) -> Bounds {
+  Bounds { low: southwest_of(@low, other.low), high: northeast_of(@high, other.high) }
+}
+
+pub fn Bounds.overlap(self, other: Bounds) -> Bounds? {
+  (low, high) = (northeast_of(@low, other.low), southwest_of(@high, other.high))
+  if low.x <= high.x and low.y <= high.y { Bounds { low, high } } else { none }
+}
+
+fn southwest_of(a: Point, b: Point) -> Point { Point { x: min(a.x, b.x), y: min(a.y, b.y) } }
+
+fn northeast_of(a: Point, b: Point) -> Point { Point { x: max(a.x, b.x), y: max(a.y, b.y) } }
+
+// Its ends may be the same point.
+pub data Segment { from: Point, to: Point }
+
+// Where a point is, as seen from a segment. `along` is negative behind its start, and `distance` is
+// from its nearest point.
+pub data Projection { along: F64, distance: F64, is_left: Bool }
+
+pub fn Segment.length(self) -> F64 { @from.to(@to).length() }
+
+pub fn Segment.bounds(self) -> Bounds {
+  Bounds { low: southwest_of(@from, @to), high: northeast_of(@from, @to) }
+}
+
+pub fn Segment.point_at(self, along: F64) -> Point {
+  (way, share) = (@from.to(@to), along / @length())
+  Point {
+    x: @from.x + nearest_int(F64(way.x) * share),
+    y: @from.y + nearest_int(F64(way.y) * share),
+  }
+}
+
+pub fn Segment.project(self, point: Point) -> Projection {
+  (way, offset, length) = (@from.to(@to), @from.to(point), @length())
+  if @from == @to {
+    return Projection { along: 0.0, distance: offset.length(), is_left: false }
+  }
+
+  along = (F64(way.x) * F64(offset.x) + F64(way.y) * F64(offset.y)) / length
+  left = (F64(way.x) * F64(offset.y) - F64(way.y) * F64(offset.x)) / length
+  beyond = along - along.clamp(0.0, length)
+  Projection { along, distance: (left * left + beyond * beyond).sqrt(), is_left: left > 0.0 }
+}

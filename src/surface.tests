@@ -1,0 +1,61 @@
+// It's 4 m wide, and runs 10 m east from 1 km along, and then turns left for 10 m more.
+const corner = Alignment {
+  centerline: [Point { x: 0, y: 0 }, Point { x: 10_000, y: 0 }, Point { x: 10_000, y: 10_000 }],
+  start: 1_000_000,
+  width: 4000,
+}
+
+// The center of each cell in the stretch, with its location.
+fn cells_in(road: Alignment, from: Millimeters, to: Millimeters) -> Map<Point, Location> {
+  surface = Surface(road, Stretch { from, to })
+  var found = Map<Point, Location>()
+  for tile in surface.tiles {
+    for i in 0..100 {
+      center = tile.tile.cell(i / 10, i % 10).center()
+      if surface.locate(tile, center) is some(location) { found[center] = location }
+    }
+  }
+
+  found
+}
+
+test "a cell is located by the nearest point of the centerline" {
+  cells = cells_in(corner, 1_000_000, 1_020_000)
+  expect cells.get(Point { x: 2050, y: 1950 }) == Location { distance: 1_002_050, offset: -1950 }
+  expect cells.get(Point { x: 10_550, y: 5050 }) == Location { distance: 1_015_050, offset: 550 }
+  expect cells.get(Point { x: 9550, y: 1050 }) == Location { distance: 1_011_050, offset: -450 }
+  expect cells.get(Point { x: 11_050, y: -1050 }) == Location { distance: 1_010_000, offset: 1485 }
+}
+
+test "the road stops at its edges and its ends" {
+  cells = cells_in(corner, 1_000_000, 1_020_000)
+  for (x, y) in [(2050, 2050), (2050, -2050), (-50, 50), (10_050, 10_050), (11_950, -1950)] {
+    expect not cells.has(Point { x, y })
+  }
+
+  expect cells_in(corner, 1_000_000, 1_005_000).size == 50 * 40
+}
+
+test "a short stretch of a long diagonal has its area in cells" {
+  far = Point { x: -30_000_000_000, y: 40_000_000_000 }
+  road = Alignment { centerline: [Point { x: 0, y: 0 }, far], start: 0, width: 4000 }
+  expect cells_in(road, 7_000_000_000, 7_000_010_000).size == 100 * 40
+}
+
+type Meters = Int where -6 <= it <= 6
+type Cut = Int where 1 <= it < 10_000
+
+test "two stretches share out a winding road's cells between them" (
+  bends: [(Meters, Meters); 3],
+  cut: Cut,
+) {
+  var centerline = bends.map(((x, y)) => Point { x: x * 1000, y: y * 1000 })
+  centerline.dedup()
+  centerline.push(Point { x: 16_000, y: 0 })
+  road = Alignment { centerline, start: 0, width: 1500 }
+
+  whole = cells_in(road, 0, road.end())
+  (first, second) = (cells_in(road, 0, cut), cells_in(road, cut, road.end()))
+  expect first.size + second.size == whole.size
+  expect whole.all((center, _) => first.has(center) != second.has(center))
+}
