@@ -2,7 +2,7 @@
 //
 // That's a rectangle, and the wedge that the outer end of the drum swings through as it turns from
 // the leg before. A point on the line between two legs belongs to the later one.
-import ./geometry { Point, Vector }
+import ./geometry { Point, Segment, Vector }
 import ./report { Report }
 import ./units { Millimeters, nearest_int }
 
@@ -26,6 +26,18 @@ pub data Crossing {
 pub fn Leg.start(self) -> Point { @reports[0].position }
 
 pub fn Leg.end(self) -> Point { @reports[@reports.size - 1].position }
+
+// All that the leg crosses is within its `reach` of this.
+pub fn Leg.axis(self) -> Segment {
+  from = @start()
+  ahead = Segment { from, to: Point { x: from.x + @heading.x, y: from.y + @heading.y } }
+  Segment { from, to: ahead.point_at(ahead.project(@end()).along) }
+}
+
+pub fn Leg.reach(self) -> Millimeters {
+  widest = @reports.max_by(report => report.width) else panic("a leg has reports")
+  widest.width / 2
+}
 
 pub fn Leg.crossing(self, point: Point) -> Crossing? {
   claim if result is some(crossing) { @supports(crossing, point) }

@@ -1,0 +1,82 @@
+// Sweeps the machines' legs over a stretch of road, and counts each cell's passes on one layer.
+import ./geometry { Point }
+import ./layer { Layer, LayerNumber }
+import ./leg { Leg }
+import ./passes
+import ./surface { Location, RoadTile, Surface }
+import ./sweeps { sweeps_over }
+import ./tiles { Cell, Tile, cells_per_side }
+import ./units { Millimeters }
+
+// Neighboring cells that have the same count, from `first` eastward. `passes` is none where the
+// layer wasn't laid.
+pub data Strip { first: Cell, cells: Size, passes: Int?, extent: Extent }
+
+// The least and greatest distances and offsets of some cells' centers.
+pub data Extent { from: Millimeters, to: Millimeters, left: Millimeters, right: Millimeters }
+
+fn Extent.at(location: Location) -> Extent {
+  Location { distance, offset } = location
+  Extent { from: distance, to: distance, left: offset, right: offset }
+}
+
+pub fn Extent.joined(self, other: Extent) -> Extent {
+  Extent {
+    from: min(@from, other.from),
+    to: max(@to, other.to),
+    left: min(@left, other.left),
+    right: max(@right, other.right),
+  }
+}
+
+// The column just east of the strip.
+pub fn Strip.end_column(self) -> Int { @first.column + @cells }
+
+// Returns each of the surface's cells once, by row and then by column. A cell has the count of its
+// center.
+pub fn survey(surface: Surface, legs: [Leg], number: LayerNumber, layer: Layer) -> List<Strip> {
+  legs_by_tile = legs_near_tiles(surface, legs)
+  var strips = List<Strip>()
+  for band in surface.tiles.chunks_by(each => each.tile.row) {
+    for row in 0..cells_per_side {
+      for road_tile in band {
+        var nearby = List<read Leg>()
+        for at in legs_by_tile[road_tile.tile] { nearby.push(legs[at]) }
+
+        for column in 0..cells_per_side {
+          cell = road_tile.tile.cell(row, column)
+          location = surface.locate(road_tile, cell.center()) else continue
+          count = passes.count(sweeps_over(cell.center(), nearby), number, layer)
+          add_cell(edit strips, cell, count, location)
+        }
+      }
+    }
+  }
+
+  strips
+}
+
+// For each of the surface's tiles, the positions of the legs that may reach it, in order.
+fn legs_near_tiles(surface: Surface, legs: [Leg]) -> Map<Tile, List<Int>> {
+  var found = Map.of(surface.tiles, each => (each.tile, List<Int>()))
+  for at, leg in legs {
+    for tile in tiles.near(leg.axis(), leg.reach(), surface.bounds) {
+      if edit found.get(tile) is some(nearby) { nearby.push(at) }
+    }
+  }
+
+  found
+}
+
+fn add_cell(edit strips: List<Strip>, cell: Cell, count: Int?, location: Location) {
+  extent = Extent.at(location)
+  if edit strips.last() is some(last)
+      and last.passes == count
+      and cell == Cell { row: last.first.row, column: last.end_column() } {
+    last.cells += 1
+    last.extent = last.extent.joined(extent)
+    return
+  }
+
+  strips.push(Strip { first: cell, cells: 1, passes: count, extent })
+}

@@ -1,0 +1,107 @@
+import ./alignment { Alignment, Stretch }
+import ./report { Report, Work }
+import ./samples { along_x, usual_layer, usual_limits }
+import ./totals { Totals }
+import ./track
+
+// It's 3 m wide, and runs from 3 m west of the origin to 3 m east.
+const road = Alignment {
+  centerline: [Point { x: -3000, y: 0 }, Point { x: 3000, y: 0 }],
+  start: 0,
+  width: 3000,
+}
+
+fn surveyed(paver: [Report], roller: [Report], number: LayerNumber) -> List<Strip> {
+  legs = track.legs(0, paver, usual_limits) + track.legs(1, roller, usual_limits)
+  survey(Surface(road, Stretch { from: 0, to: 6000 }), legs, number, usual_layer)
+}
+
+test "the totals share out a road's cells by their passes" {
+  strips = surveyed(along_x([-3.0, 0.0, 2.0], work: :paving(1)), along_x([-2.0, 1.0, 0.0], 60), 1)
+  expect Totals(strips, 2)
+    == Totals { unpaved: 800, under_rolled: 800, compacted: 200, by_passes: [400, 400, 200] }
+}
+
+// Each is 5 long, so that the model's arithmetic is exact.
+table Bearing | east: Int | north: Int {
+  to_east     | 5         | 0
+  to_west     | -5        | 0
+  to_north    | 0         | 5
+  northeast   | 4         | 3
+  southwest   | -4        | -3
+  southeast   | 3         | -4
+}
+
+table Job   | work: Work {
+  lay_lower | :paving(1)
+  lay_upper | :paving(2)
+  roll_hot  | :rolling(150_000)
+  roll_warm | :rolling(80_000)
+  roll_cold | :rolling(79_000)
+}
+
+type Shift = Int where -1000 <= it <= 1000
+type HalfWidth = Int where 300 <= it <= 1500
+type Doublings = Int where 0 <= it <= 7
+
+// A straight run of 5.12 m whose middle is at (x, y), reported in 1 to 128 steps.
+data Run { job: Job, x: Shift, y: Shift, bearing: Bearing, reach: HalfWidth, doublings: Doublings }
+
+fn Run.reports(self, start: Moment) -> List<Report> {
+  steps = 1 << @doublings
+  List.filled_by(steps + 1, i => {
+    fifths = 1024 * i / steps - 512
+    Report {
+      time: start + 8s * i / steps,
+      position: Point { x: @x + fifths * @bearing.east, y: @y + fifths * @bearing.north },
+      width: 2 * @reach,
+      work: @job.work,
+    }
+  })
+}
+
+// The model replays the day at one point, and knows nothing of reports, legs or tiles.
+fn model_passes(runs: [Run], x: Int, y: Int, laying: Job) -> Int? {
+  var count: Int? = none
+  var is_on_top = false
+  for run in runs {
+    along = (x - run.x) * run.bearing.east + (y - run.y) * run.bearing.north
+    across = (y - run.y) * run.bearing.east - (x - run.x) * run.bearing.north
+    if not (-5 * 2560 <= along < 5 * 2560 and across.abs() <= 5 * run.reach) { continue }
+
+    match run.job {
+      :lay_lower | :lay_upper => {
+        is_on_top = run.job == laying
+        if is_on_top { count = 0 }
+      }
+      :roll_hot | :roll_warm => if is_on_top { count = count.map(n => n + 1) }
+      :roll_cold => {}
+    }
+  }
+
+  count
+}
+
+test "every cell agrees with a plain model" (runs: [Run; 12], is_upper: Bool) {
+  var paver = List<Report>(), roller = List<Report>()
+  for i, run in runs {
+    edit machine = if run.job.work is :paving(_) { paver } else { roller }
+    machine.append(run.reports(Moment.epoch() + 1m * i))
+  }
+
+  var actual = List<(Int, Int, Int?)>(), expected = List<(Int, Int, Int?)>()
+  for strip in surveyed(paver, roller, if is_upper { 2 } else { 1 }) {
+    for i in 0..strip.cells {
+      actual.push((strip.first.row, strip.first.column + i, strip.passes))
+    }
+  }
+
+  laying: Job = if is_upper { :lay_upper } else { :lay_lower }
+  for row in -15..15 {
+    for column in -30..30 {
+      expected.push((row, column, model_passes(runs, column * 100 + 50, row * 100 + 50, laying)))
+    }
+  }
+
+  expect actual == expected
+}
