@@ -1,0 +1,78 @@
+// Each digit is a cell's passes, and a dot is unpaved. A cell's column stands for its distance, and
+// its row for its offset.
+fn strips_of(picture: [Text]) -> List<Strip> {
+  var strips = List<Strip>()
+  for row, line in picture {
+    var column = 0
+    for alike in line.bytes.chunks_by(mark => mark) {
+      strips.push(Strip {
+        first: Cell { row, column },
+        cells: alike.size,
+        passes: alike[..1].to_int(),
+        extent: Extent { from: column, to: column + alike.size - 1, left: row, right: row },
+      })
+
+      column += alike.size
+    }
+  }
+
+  strips
+}
+
+fn sizes(picture: [Text]) -> List<Int> { find(strips_of(picture), 2).map(patch => patch.cells) }
+
+test "there's no patch where all is compacted or unpaved" {
+  expect sizes([]).is_empty() and sizes(["23.", "..9"]).is_empty()
+}
+
+test "cells that meet only at a corner are separate patches" {
+  expect sizes(["120", "202"]) == [1, 1, 1]
+}
+
+test "patches are in order along the road, and each points to its worst cell" {
+  expect find(strips_of(["22121", "12101"]), 2) == [
+    Patch {
+      cells: 1,
+      extent: Extent { from: 0, to: 0, left: 1, right: 1 },
+      fewest_passes: 1,
+      worst: Cell { row: 1, column: 0 },
+    },
+    Patch {
+      cells: 5,
+      extent: Extent { from: 2, to: 4, left: 0, right: 1 },
+      fewest_passes: 0,
+      worst: Cell { row: 1, column: 3 },
+    },
+  ]
+}
+
+// Removes the patch that has this cell from `short`, and returns its size.
+fn flood(edit short: Set<(Int, Int)>, row: Int, column: Int) -> Int {
+  if not short.has((row, column)) { return 0 }
+  _ = short.swap_remove((row, column))
+
+  var size = 1
+  for (down, across) in [(0, 1), (0, -1), (1, 0), (-1, 0)] {
+    size += flood(edit short, row + down, column + across)
+  }
+
+  size
+}
+
+type Mark = Int where 0 <= it <= 3
+
+test "the patches are those that a flood fill finds" (marks: [[Mark; 8]; 6]) {
+  picture = marks.map(row => row.map(mark => "012."[mark..mark + 1]).join(""))
+  var short = Set<(Int, Int)>()
+  for row, line in marks {
+    for column, mark in line {
+      if mark < 2 { short.add((row, column)) }
+    }
+  }
+
+  for patch in find(strips_of(picture), 2) {
+    expect patch.cells == flood(edit short, patch.worst.row, patch.worst.column)
+  }
+
+  expect short.is_empty()
+}
