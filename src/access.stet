@@ -47,6 +47,26 @@ fn permit(caller: SignedIn<Text>, roles: [Role]) {
   }
 }
 
+pub check Roller { pub caller: SignedIn<Text> }
+
+pub Roller is verbs.Caller<Text> {
+  checks = ["roller"]
+  fn admit(take by: SignedIn<Text>, _given: (), edit _tx: NoDatabase) -> Roller {
+    permit(by, [:roller])
+    Roller { caller: by }
+  }
+}
+
+pub check Paver { pub caller: SignedIn<Text> }
+
+pub Paver is verbs.Caller<Text> {
+  checks = ["paver"]
+  fn admit(take by: SignedIn<Text>, _given: (), edit _tx: NoDatabase) -> Paver {
+    permit(by, [:paver])
+    Paver { caller: by }
+  }
+}
+
 pub check Foreman { pub caller: SignedIn<Text> }
 
 pub Foreman is verbs.Caller<Text> {

@@ -1,4 +1,5 @@
 // These run the real server on a simulated network, disk and clock.
+import json
 import server/scenarios { Reply, TestClient, anonymous, as_user }
 
 with scenarios
@@ -82,5 +83,59 @@ test "a layer's requirements are set once" {
     expect refusal(foreman().put("{layers}/3", new_layer.replace("80", "151"))) == "400 empty_range"
     expect foreman().put("{layers}/0", new_layer).status() == 404
     expect foreman().put("/roads/none/layers/1", new_layer).status() == 404
+  })
+}
+
+// Two hours before a scene's clock starts.
+const shift_start = Moment.from_seconds(1_803_884_400)
+
+// A straight run at 1 m/s, with a report each second.
+data Run { minute: Int, from_x: Int, to_x: Int, y: Int = 0 }
+
+fn Run.batch(self, width: Int, field: Str, value: Int) -> Text {
+  reports = List.filled_by((@to_x - @from_x).abs() + 1, i => {
+    json.object()
+      .put("time", shift_start + 1m * @minute + 1s * i)
+      .put("x", @from_x + i * (@to_x - @from_x).sign())
+      .put("y", @y)
+      .put("width_m", width)
+      .put(field, value)
+      .finish()
+  })
+
+  "\{\"reports\":[{reports.join(",")}]}"
+}
+
+fn pave(road: Str, run: Run, layer: Int = 1) -> Reply {
+  client("paver").post("{road}/paver-reports", run.batch(4, "layer", layer))
+}
+
+fn roll(road: Str, run: Run, celsius: Int = 120, by: Str = "roller0") -> Reply {
+  client(by).post("{road}/roller-reports", run.batch(2, "temperature_c", celsius))
+}
+
+const whole_road = Run { minute: 0, from_x: 0, to_x: 20 }
+
+test "each machine posts only its own kind of report" {
+  with_server(() => {
+    road = set_out_road()
+    expect pave(road, whole_road).status() == 204 and roll(road, whole_road).status() == 204
+    expect refusal(roll(road, whole_road, by: "paver")) == "403 wrong_role"
+    expect refusal(roll(road, whole_road, by: "fran")) == "403 wrong_role"
+    expect client("roller0").post("{road}/paver-reports", `{"reports":[]}`).status() == 403
+  })
+}
+
+test "a batch is refused if a report can't be right" {
+  with_server(() => {
+    road = set_out_road()
+    expect roll("/roads/none", whole_road).status() == 404
+    expect refusal(pave(road, whole_road, layer: 3)) == "409 unknown_layer"
+    expect refusal(roll(road, Run { ..whole_road, minute: 126 })) == "400 future_report"
+    expect roll(road, Run { ..whole_road, minute: 124 }).status() == 204
+    expect roll(road, whole_road, celsius: 1001).text_at("field") == "reports[0].temperature_c"
+
+    for _ in 0..2 { expect roll(road, whole_road).status() == 204 }
+    expect refusal(roll(road, whole_road, celsius: 121)) == "409 conflicting_report"
   })
 }

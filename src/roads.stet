@@ -8,6 +8,7 @@ import ./access { Foreman, Person }
 import ./alignment { Alignment }
 import ./geometry { Point, PointJson }
 import ./layer { Layer, LayerNumber }
+import ./report { Limits }
 import ./state { database, Road }
 import ./units { Celsius, from_thousandths, to_thousandths }
 
@@ -22,12 +23,16 @@ type Name = Text where 1 <= it.char_count() <= 200
 type Centerline = List<PointJson> where 2 <= it.size <= 10_000
 type RoadWidth = F64 where 0.5 <= it <= 50.0
 type RoadStart = F64 where 0.0 <= it <= 1e7
+type GapSeconds = Int where 1 <= it <= 60
+type Speed = F64 where 0.1 <= it <= 10.0
 
 data NewRoad is Json {
   name: Name,
   centerline: Centerline,
   width_m: RoadWidth,
   start_m: RoadStart = 0.0,
+  max_gap_seconds: GapSeconds = 10,
+  max_speed_m_per_s: Speed = 4.0,
 }
 
 fn NewRoad.to_road(self) -> Road {
@@ -47,10 +52,22 @@ fn NewRoad.to_road(self) -> Road {
       start: to_thousandths(@start_m),
       width: to_thousandths(@width_m),
     },
+    limits: Limits {
+      max_gap: 1s * @max_gap_seconds,
+      max_speed: to_thousandths(@max_speed_m_per_s),
+    },
   }
 }
 
-data RoadJson is Json { id: Text, name: Text, width_m: F64, start_m: F64, end_m: F64 }
+data RoadJson is Json {
+  id: Text,
+  name: Text,
+  width_m: F64,
+  start_m: F64,
+  end_m: F64,
+  max_gap_seconds: Int,
+  max_speed_m_per_s: F64,
+}
 
 fn RoadJson.new(id: Str, road: Road) -> RoadJson {
   RoadJson {
@@ -59,6 +76,8 @@ fn RoadJson.new(id: Str, road: Road) -> RoadJson {
     width_m: from_thousandths(road.alignment.width),
     start_m: from_thousandths(road.alignment.start),
     end_m: from_thousandths(road.alignment.end()),
+    max_gap_seconds: road.limits.max_gap.seconds(),
+    max_speed_m_per_s: from_thousandths(road.limits.max_speed),
   }
 }
 

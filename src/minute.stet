@@ -1,0 +1,42 @@
+// One machine's reports in one minute of the clock. They're saved together, in the order of their
+// times, so it makes no difference in what order or how often they arrived.
+import server/store
+import ./report { Report }
+
+// That's a hundred a second.
+pub const max_reports = 6000
+
+pub type Minute { pub readonly reports: List<Report> = [] }
+  claim every i in 1..@reports.size { @reports[i - 1].time < @reports[i].time }
+
+pub Minute is store.Row
+
+pub type Refusal = conflicting_report | too_many_reports
+
+pub fn Minute.new() -> Minute { Minute {} }
+
+// Minutes are numbered from the start of 1970.
+pub fn number_at(time: Moment) -> Int { time.micros().floor_div(60_000_000) }
+
+pub fn Minute.add(edit self, report: Report) {
+  claim if succeeds { @reports.has(report) }
+  claim every earlier in old @reports { @reports.has(earlier) }
+  claim every kept in @reports { kept == report or (old @reports).has(kept) }
+
+  at = @position_for(report)
+  if @reports.get(at) is some(existing) and existing.time == report.time {
+    if existing == report { return }
+    fail Refusal.conflicting_report
+  }
+
+  if @reports.size >= max_reports { fail Refusal.too_many_reports }
+  @reports.insert(at, report)
+}
+
+pub fn Minute.has_all_of(self, other: Minute) -> Bool {
+  other.reports.all(report => @reports.get(@position_for(report)) == report)
+}
+
+fn Minute.position_for(self, report: Report) -> Int {
+  @reports.partition_point(each => each.time < report.time)
+}
