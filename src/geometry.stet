@@ -5,8 +5,8 @@ import ./units { Millimeters, from_thousandths, nearest_int, to_thousandths }
 // This has room for any map projection, even one that puts a zone's number in front of x.
 pub type Coordinate = F64 where -1e8 <= it <= 1e8
 
-// A point as clients write it, in meters.
-pub data PointJson is Json { x: Coordinate, y: Coordinate }
+// A point as it's shown to clients, in meters.
+pub data PointJson is Json { x: F64, y: F64 }
 
 pub data Point { x: Millimeters, y: Millimeters }
 pub data Vector { x: Millimeters, y: Millimeters }

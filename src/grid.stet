@@ -32,6 +32,8 @@ pub fn Extent.joined(self, other: Extent) -> Extent {
 // The column just east of the strip.
 pub fn Strip.end_column(self) -> Int { @first.column + @cells }
 
+pub fn Strip.next_cell(self) -> Cell { Cell { row: @first.row, column: @end_column() } }
+
 // Returns each of the surface's cells once, by row and then by column. A cell has the count of its
 // center.
 pub fn survey(surface: Surface, legs: [Leg], number: LayerNumber, layer: Layer) -> List<Strip> {
@@ -70,9 +72,7 @@ fn legs_near_tiles(surface: Surface, legs: [Leg]) -> Map<Tile, List<Int>> {
 
 fn add_cell(edit strips: List<Strip>, cell: Cell, count: Int?, location: Location) {
   extent = Extent.at(location)
-  if edit strips.last() is some(last)
-      and last.passes == count
-      and cell == Cell { row: last.first.row, column: last.end_column() } {
+  if edit strips.last() is some(last) and last.passes == count and cell == last.next_cell() {
     last.cells += 1
     last.extent = last.extent.joined(extent)
     return

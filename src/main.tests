@@ -139,3 +139,77 @@ test "a batch is refused if a report can't be right" {
     expect refusal(roll(road, whole_road, celsius: 121)) == "409 conflicting_report"
   })
 }
+
+// The square meters that are unpaved, under-rolled and compacted.
+fn areas(reply: Reply) -> (Int, Int, Int) {
+  (reply.int_at("unpaved_m2"), reply.int_at("under_rolled_m2"), reply.int_at("compacted_m2"))
+}
+
+fn areas_of(road: Str, layer: Int = 1, query: Str = "") -> (Int, Int, Int) {
+  areas(inspector().get("{road}/layers/{layer}/coverage{query}"))
+}
+
+// Paves 18 m, and rolls it twice, except that the right lane's ends are rolled once.
+fn work_a_shift(road: Str) {
+  expect pave(road, Run { minute: 0, from_x: 0, to_x: 18 }).status() == 204
+  runs = [
+    Run { minute: 1, from_x: 0, to_x: 20, y: 1 },
+    Run { minute: 2, from_x: 20, to_x: 0, y: 1 },
+    Run { minute: 3, from_x: 0, to_x: 20, y: -1 },
+    Run { minute: 4, from_x: 13, to_x: 2, y: -1 },
+  ]
+
+  for run in runs { expect roll(road, run).status() == 204 }
+}
+
+test "a foreman is shown where to roll, until it has been rolled hot" {
+  with_server(() => {
+    road = set_out_road()
+    work_a_shift(road)
+    shown = foreman().get("{road}/layers/1/patches")
+    expect shown.int_at("patches.size") == 2 and shown.int_at("patches.0.area_m2") == 4
+    expect shown.json_at("patches.1")
+      == `{"from_m":113.05,"to_m":117.95,"left_m":0.05,"right_m":1.95,`
+        + `"area_m2":10,"passes_needed":1,"worst_spot":{"x":13.05,"y":-1.95}}`
+    expect shown.json_at("coverage.compacted_percent") == "72.5"
+    expect shown.json_at("coverage.m2_by_passes") == "[0,14,58]"
+    expect foreman().get("{road}/layers/1/patches?min_area_m2=5").int_at("patches.size") == 1
+
+    _ = roll(road, Run { ..whole_road, minute: 5, y: -1 }, celsius: 79)
+    expect areas_of(road) == (8, 14, 58)
+    _ = roll(road, Run { ..whole_road, minute: 6, y: -1 }, celsius: 80, by: "roller1")
+    expect foreman().get("{road}/layers/1/patches").int_at("patches.size") == 0
+  })
+}
+
+test "a new layer starts with no passes, and leaves the one below as it was" {
+  with_server(() => {
+    road = set_out_road()
+    work_a_shift(road)
+    expect areas_of(road, 2) == (80, 0, 0)
+    _ = pave(road, Run { ..whole_road, minute: 10 }, layer: 2)
+    expect areas_of(road, 2) == (0, 80, 0)
+
+    for minute in 11..=12 { _ = roll(road, Run { ..whole_road, minute, y: -1 }) }
+    expect areas_of(road, 2) == (0, 40, 40) and areas_of(road, 1) == (8, 14, 58)
+    expect areas_of(set_out_road()) == (80, 0, 0)
+  })
+}
+
+test "a stretch has its own totals and grid, if it's on the road" {
+  with_server(() => {
+    road = set_out_road()
+    work_a_shift(road)
+    expect areas_of(road, query: "?from_m=110") == (8, 10, 22)
+
+    grid = inspector().get("{road}/layers/1/grid?from_m=101.8&to_m=102.2")
+    expect grid.int_at("rows.size") == 40
+    expect grid.json_at("rows.0") == `{"x":1.85,"y":-1.95,"passes":[1,1,2,2]}`
+
+    for query in ["from_m=99", "to_m=121", "from_m=105&to_m=105"] {
+      expect refusal(inspector().get("{road}/layers/1/coverage?{query}")) == "400 bad_stretch"
+    }
+
+    expect inspector().get("{road}/layers/3/coverage").status() == 404
+  })
+}

@@ -6,7 +6,7 @@ import server/http { Created, Reply, Request, Response }
 import server/verbs { Verbs }
 import ./access { Foreman, Person }
 import ./alignment { Alignment }
-import ./geometry { Point, PointJson }
+import ./geometry { Coordinate, Point, PointJson }
 import ./layer { Layer, LayerNumber }
 import ./report { Limits }
 import ./state { database, Road }
@@ -19,8 +19,10 @@ pub fn add_routes(edit router: http.Router<Text>) {
   router.write("PUT /roads/:road_id/layers/:number", add_layer)
 }
 
+data NewPoint { x: Coordinate, y: Coordinate }
+
 type Name = Text where 1 <= it.char_count() <= 200
-type Centerline = List<PointJson> where 2 <= it.size <= 10_000
+type Centerline = List<NewPoint> where 2 <= it.size <= 10_000
 type RoadWidth = F64 where 0.5 <= it <= 50.0
 type RoadStart = F64 where 0.0 <= it <= 1e7
 type GapSeconds = Int where 1 <= it <= 60

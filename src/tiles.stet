@@ -12,6 +12,8 @@ const tile_size = cell_size * cells_per_side
 pub data Cell { row: Int, column: Int }
 pub data Tile { row: Int, column: Int }
 
+pub fn square_meters(cells: Int) -> F64 { F64(cells * cell_size * cell_size) / 1e6 }
+
 pub fn Cell.center(self) -> Point {
   Point { x: @column * cell_size + cell_size / 2, y: @row * cell_size + cell_size / 2 }
 }

@@ -1,0 +1,194 @@
+// The routes that show how a layer stands now: its totals, its patches and its grid.
+import error
+import json { Json }
+import server/http { Request }
+import server/verbs { Verbs }
+import ./access { Person }
+import ./alignment { Alignment, Stretch }
+import ./geometry { PointJson }
+import ./grid { Strip }
+import ./layer { LayerNumber }
+import ./logbook
+import ./patches { Patch }
+import ./state { database, State }
+import ./surface { Surface }
+import ./tiles { square_meters }
+import ./totals { Totals }
+import ./units { from_thousandths, to_thousandths }
+
+// The most road that one request can survey.
+const max_square_meters = 100_000
+
+pub fn add_routes(edit router: http.Router<Text>) {
+  router.read("GET /roads/:road_id/layers/:number/coverage", show_coverage)
+  router.read("GET /roads/:road_id/layers/:number/patches", show_patches)
+  router.read("GET /roads/:road_id/layers/:number/grid", show_grid)
+}
+
+pub type Distance = F64 where 0.0 <= it <= 1e13
+
+pub data Survey { stretch: Stretch, required_passes: Int, strips: List<Strip> }
+
+// An end that's left out is the road's own.
+pub fn survey(
+  state: State,
+  road_id: Str,
+  number: LayerNumber,
+  from_m: Distance?,
+  to_m: Distance?,
+) -> Survey {
+  road = error.found(state.roads.get(road_id))
+  layer = error.found(state.layers.get((road_id, number)))
+  stretch = stretch_of(road.alignment, from_m, to_m)
+  surface = Surface(road.alignment, stretch)
+  legs = logbook.legs_near(state, road_id, road.limits, surface.bounds)
+  strips = grid.survey(surface, legs, number, layer)
+  Survey { stretch, required_passes: layer.required_passes, strips }
+}
+
+pub fn Survey.totals(self) -> Totals { Totals(@strips, @required_passes) }
+
+fn stretch_of(alignment: Alignment, from_m: Distance?, to_m: Distance?) -> Stretch {
+  from = from_m.map(meters => to_thousandths(meters)) else alignment.start
+  to = to_m.map(meters => to_thousandths(meters)) else alignment.end()
+  error.check(
+    alignment.start <= from < to <= alignment.end(),
+    "from_m has to be less than to_m, and both have to be on the road.",
+    code: "bad_stretch",
+  )
+
+  error.check(
+    from_thousandths(to - from) * from_thousandths(alignment.width) <= F64(max_square_meters),
+    "Choose from_m and to_m to take in at most {max_square_meters} square meters.",
+    code: "stretch_too_long",
+  )
+
+  Stretch { from, to }
+}
+
+pub data CoverageJson is Json {
+  from_m: F64,
+  to_m: F64,
+  required_passes: Int,
+  area_m2: F64,
+  unpaved_m2: F64,
+  under_rolled_m2: F64,
+  compacted_m2: F64,
+  compacted_percent: F64?,
+  m2_by_passes: List<F64>,
+}
+
+// The percentage is of the whole road, so that a gap in the paver's reports can't raise it.
+pub fn CoverageJson.new(stretch: Stretch, required_passes: Int, totals: Totals) -> CoverageJson {
+  CoverageJson {
+    from_m: from_thousandths(stretch.from),
+    to_m: from_thousandths(stretch.to),
+    required_passes,
+    area_m2: square_meters(totals.cells()),
+    unpaved_m2: square_meters(totals.unpaved),
+    under_rolled_m2: square_meters(totals.under_rolled),
+    compacted_m2: square_meters(totals.compacted),
+    compacted_percent: percent(totals.compacted, totals.cells()),
+    m2_by_passes: totals.by_passes.map(square_meters),
+  }
+}
+
+// This rounds down to two places, so that 100 means all.
+fn percent(part: Int, whole: Int) -> F64? {
+  if whole == 0 { none } else { F64(part * 10_000 / whole) / 100.0 }
+}
+
+expect percent(999_999, 1_000_000) == 99.99 and percent(0, 0) is none
+
+data StretchQuery is http.Query { from_m: Distance?, to_m: Distance? }
+
+fn show_coverage(
+  _: Person,
+  request: Request,
+  road_id: Str,
+  number: LayerNumber,
+  query: StretchQuery,
+) -> CoverageJson {
+  database.read(request, state => {
+    found = survey(state, road_id, number, query.from_m, query.to_m)
+    CoverageJson(found.stretch, found.required_passes, found.totals())
+  })
+}
+
+type Area = F64 where it >= 0.0
+
+data PatchQuery is http.Query { from_m: Distance?, to_m: Distance?, min_area_m2: Area = 0.0 }
+
+data PatchJson {
+  from_m: F64,
+  to_m: F64,
+  left_m: F64,
+  right_m: F64,
+  area_m2: F64,
+  passes_needed: Int,
+  worst_spot: PointJson,
+}
+
+fn PatchJson.new(patch: Patch, required_passes: Int) -> PatchJson {
+  PatchJson {
+    from_m: from_thousandths(patch.extent.from),
+    to_m: from_thousandths(patch.extent.to),
+    left_m: from_thousandths(patch.extent.left),
+    right_m: from_thousandths(patch.extent.right),
+    area_m2: square_meters(patch.cells),
+    passes_needed: required_passes - patch.fewest_passes,
+    worst_spot: patch.worst.center().in_meters(),
+  }
+}
+
+// The totals come too, since a stretch that the paver never reported has no patches either.
+data PatchesJson is Json { coverage: CoverageJson, patches: List<PatchJson> }
+
+fn show_patches(
+  _: Person,
+  request: Request,
+  road_id: Str,
+  number: LayerNumber,
+  query: PatchQuery,
+) -> PatchesJson {
+  database.read(request, state => {
+    found = survey(state, road_id, number, query.from_m, query.to_m)
+    PatchesJson {
+      coverage: CoverageJson(found.stretch, found.required_passes, found.totals()),
+      patches: patches.find(found.strips, found.required_passes)
+        .map(patch => PatchJson(patch, found.required_passes))
+        .filter(patch => patch.area_m2 >= query.min_area_m2),
+    }
+  })
+}
+
+// (x, y) is the center of the westernmost cell, and `passes` has the count of each from there east.
+data RowJson { x: F64, y: F64, passes: List<Int> }
+data GridJson is Json { cell_m: F64, rows: List<RowJson> }
+
+fn GridJson.new(strips: [Strip]) -> GridJson {
+  var rows = List<RowJson>()
+  for at, strip in strips {
+    passes = strip.passes else continue
+    if at == 0 or strips[at - 1].passes is none or strips[at - 1].next_cell() != strip.first {
+      center = strip.first.center().in_meters()
+      rows.push(RowJson { x: center.x, y: center.y, passes: [] })
+    }
+
+    rows[rows.size - 1].passes.grow_by(strip.cells, passes)
+  }
+
+  GridJson { cell_m: from_thousandths(tiles.cell_size), rows }
+}
+
+fn show_grid(
+  _: Person,
+  request: Request,
+  road_id: Str,
+  number: LayerNumber,
+  query: StretchQuery,
+) -> GridJson {
+  database.read(request, state => {
+    GridJson(survey(state, road_id, number, query.from_m, query.to_m).strips)
+  })
+}
