@@ -77,6 +77,16 @@ pub Foreman is verbs.Caller<Text> {
   }
 }
 
+pub check Inspector { pub caller: SignedIn<Text> }
+
+pub Inspector is verbs.Caller<Text> {
+  checks = ["inspector"]
+  fn admit(take by: SignedIn<Text>, _given: (), edit _tx: NoDatabase) -> Inspector {
+    permit(by, [:inspector])
+    Inspector { caller: by }
+  }
+}
+
 // A foreman or an inspector, who may both read everything. A machine may read nothing.
 pub check Person {}
 

@@ -16,3 +16,11 @@ pub fn Alignment.end(self) -> Millimeters {
 pub data Stretch { from: Millimeters, to: Millimeters } where from < to
 
 pub fn Stretch.has(self, distance: Millimeters) -> Bool { @from <= distance < @to }
+
+pub fn Stretch.overlaps(self, other: Stretch) -> Bool {
+  claim if not result {
+    every distance: Int { not (@has(distance) and other.has(distance)) }
+  }
+
+  @from < other.to and other.from < @to
+}

@@ -12,12 +12,14 @@ import ./access { Crew }
 import ./coverage
 import ./machines
 import ./roads
+import ./sections
 import ./state { database }
 
 fn add_routes(edit router: http.Router<Text>) {
   roads.add_routes(edit router)
   machines.add_routes(edit router)
   coverage.add_routes(edit router)
+  sections.add_routes(edit router)
   router.health("/healthz", () => true)
 }
 

@@ -1,5 +1,6 @@
 // These run the real server on a simulated network, disk and clock.
 import json
+import tasks
 import server/scenarios { Reply, TestClient, anonymous, as_user }
 
 with scenarios
@@ -211,5 +212,57 @@ test "a stretch has its own totals and grid, if it's on the road" {
     }
 
     expect inspector().get("{road}/layers/3/coverage").status() == 404
+  })
+}
+
+fn finish(road: Str, from: Int, to: Int, layer: Int = 1, by: Str = "fran") -> Reply {
+  body = json.object().put("layer", layer).put("from_m", from).put("to_m", to).finish()
+  client(by).post("{road}/sections", body)
+}
+
+test "a section keeps its totals, until it's reopened and finished again" {
+  with_server(() => {
+    road = set_out_road()
+    work_a_shift(road)
+    section = "{road}/sections/{finish(road, 100, 110).text_at("id")}"
+    _ = roll(road, Run { ..whole_road, minute: 5, y: -1 })
+    expect areas_of(road, query: "?to_m=110") == (0, 0, 40)
+    expect inspector().get(section).int_at("coverage.compacted_percent") == 90
+    expect inspector().get(section).text_at("finished.by") == "fran"
+
+    expect foreman().post("{section}/reopen", "").status() == 403
+    for _ in 0..2 {
+      expect inspector().post("{section}/reopen", "").text_at("reopened.by") == "ines"
+    }
+
+    expect finish(road, 100, 110).status() == 201
+
+    listed = inspector().get("{road}/sections")
+    expect listed.int_at("sections.size") == 1
+    expect listed.int_at("sections.0.coverage.compacted_percent") == 100
+    expect inspector().get(section).int_at("coverage.compacted_percent") == 90
+  })
+}
+
+test "a foreman can finish what's paved, once" {
+  with_server(() => {
+    road = set_out_road()
+    work_a_shift(road)
+    expect refusal(finish(road, 100, 110, by: "ines")) == "403 wrong_role"
+    expect refusal(finish(road, 100, 110, layer: 2)) == "409 nothing_paved"
+    expect refusal(finish(road, 110, 100)) == "400 bad_stretch"
+    expect finish(road, 100, 110).status() == 201
+    expect refusal(finish(road, 109, 120)) == "409 already_finished"
+    expect finish(road, 110, 120).int_at("coverage.unpaved_m2") == 8
+  })
+}
+
+test "when two overlapping sections are finished at once, only one is" {
+  with_server(() => {
+    road = set_out_road()
+    _ = pave(road, whole_road)
+    statuses =
+      simulate(only: [], () => tasks.map_index(2, i => finish(road, 100 + i, 102).status()))
+    expect statuses.has(201) and statuses.has(409)
   })
 }

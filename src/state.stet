@@ -1,16 +1,37 @@
 // The stored data, and the rules that every change to it has to pass.
 import server/saved_state { Tx }
 import server/store
-import ./alignment { Alignment }
-import ./layer { Layer }
+import ./alignment { Alignment, Stretch }
+import ./layer { Layer, LayerNumber }
 import ./minute { Minute }
 import ./report { Limits }
+import ./totals { Totals }
 
 pub data Road { name: Text, alignment: Alignment, limits: Limits }
 
+pub data Signature { by: Text, at: Moment }
+
+// A stretch of one layer, with the totals that it had when it was finished.
+pub data Section {
+  layer: LayerNumber,
+  stretch: Stretch,
+  required_passes: Int,
+  totals: Totals,
+  finished: Signature,
+  reopened: Signature? = none,
+}
+
+fn Section.clashes_with(self, other: Section) -> Bool {
+  @reopened is none
+    and other.reopened is none
+    and @layer == other.layer
+    and @stretch.overlaps(other.stretch)
+}
+
 pub type State {
-  pub roads: store.Table<Text, Road> = store.Table(),           // by id
-  pub layers: store.Table<(Text, Int), Layer> = store.Table(),  // by road and number
+  pub roads: store.Table<Text, Road> = store.Table(),                // by id
+  pub layers: store.Table<(Text, Int), Layer> = store.Table(),       // by road and number
+  pub sections: store.Table<(Text, Text), Section> = store.Table(),  // by road and id
 
   // By road, machine and number. These keep growing, so they're on disk.
   pub minutes: store.Table<(Text, Text, Int), Minute, store.OnDisk> = store.Table(),
@@ -20,10 +41,19 @@ pub State is store.Tables
 
 pub const database = saved_state.Database<State>.new()
 
+// Returns whether another finished section of the road has part of this one.
+pub fn State.has_clash(self, road_id: Str, id: Str, section: Section) -> Bool {
+  for row in @sections.all().under(road_id) {
+    if row.key().1 != id and row.value().clashes_with(section) { return true }
+  }
+
+  false
+}
+
 pub State is saved_state.Stored {
   fn rules(before: State, after: State, edit tx: Tx) {
     // A new table won't compile until it's listed here.
-    State { roads, layers, minutes } = after
+    State { roads, layers, sections, minutes } = after
 
     kept_roads = tx.keeps_rule("a road never changes", roads.all_old_rows(before.roads, _ => false))
     proved require kept_roads
@@ -31,6 +61,21 @@ pub State is saved_state.Stored {
     layers_are_fixed = layers.all_old_rows(before.layers, _ => false)
     kept_layers = tx.keeps_rule("a layer's requirements never change", layers_are_fixed)
     proved require kept_layers
+
+    totals_are_fixed = sections.all_changes(before.sections, (_, old_section, new_section) => {
+      was = old_section else return true
+      new_section is some(now) and was == Section { ..now, reopened: none }
+    })
+
+    kept_totals = tx.keeps_rule("a finished section can only be reopened", totals_are_fixed)
+    proved require kept_totals
+
+    none_clash = sections.all_changes(before.sections, ((road_id, id), _, new_section) => {
+      not (new_section is some(now) and after.has_clash(road_id, id, now))
+    })
+
+    kept_apart = tx.keeps_rule("a layer's finished sections don't overlap", none_clash)
+    proved require kept_apart
 
     reports_are_kept = minutes.all_changes(before.minutes, (_, old_minute, new_minute) => {
       was = old_minute else return true

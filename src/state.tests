@@ -15,6 +15,20 @@ const binder = Layer {
   cooling_time: 1h,
 }
 
+const signed = Signature { by: "fran", at: Moment.epoch() }
+
+fn section(from: Int, to: Int) -> Section {
+  Section {
+    layer: 1,
+    stretch: Stretch { from, to },
+    required_passes: 4,
+    totals: Totals([], 4),
+    finished: signed,
+  }
+}
+
+fn reopened(from: Int, to: Int) -> Section { Section { ..section(from, to), reopened: signed } }
+
 fn minute_at(places: [F64]) -> Minute {
   var filled = Minute()
   for each in along_x(places) { filled.add(each) }
@@ -25,6 +39,8 @@ fn is_allowed(make_edit: fn(edit State)) -> Bool {
   var before = State {}
   before.roads.insert("a7", road)
   before.layers.insert(("a7", 1), binder)
+  before.sections.insert(("a7", "finished"), section(10, 20))
+  before.sections.insert(("a7", "reopened"), reopened(20, 30))
   before.minutes.insert(("a7", "roller", 0), minute_at([1.0, 2.0]))
 
   var after = copy before, tx = saved_state.fake_tx("fran", Moment.epoch())
@@ -56,4 +72,25 @@ test "a report is never changed or removed" {
   expect not is_allowed(state => state.minutes.put(key, moved))
   expect not is_allowed(state => state.minutes.put(key, shorter))
   expect not is_allowed(state => state.minutes.remove(key))
+}
+
+fn may_save(id: Str, saved: Section) -> Bool {
+  is_allowed(state => state.sections.put(("a7", id), saved))
+}
+
+test "a finished section can only be reopened" {
+  var improved = section(10, 20)
+  improved.totals.compacted += 1
+  expect may_save("finished", reopened(10, 20))
+  expect not may_save("finished", improved) and not may_save("reopened", section(20, 30))
+  expect not is_allowed(state => state.sections.remove(("a7", "finished")))
+}
+
+test "a layer's finished sections don't overlap" {
+  expect may_save("new", section(0, 10)) and may_save("new", section(20, 30))
+  expect may_save("new", Section { ..section(10, 20), layer: 2 })
+  expect is_allowed(state => state.sections.put(("a8", "new"), section(10, 20)))
+  for (from, to) in [(0, 11), (19, 30), (12, 13), (0, 30)] {
+    expect not may_save("new", section(from, to))
+  }
 }
