@@ -43,11 +43,15 @@ pub const database = saved_state.Database<State>.new()
 
 // Returns whether another finished section of the road has part of this one.
 pub fn State.has_clash(self, road_id: Str, id: Str, section: Section) -> Bool {
-  for row in @sections.all().under(road_id) {
-    if row.key().1 != id and row.value().clashes_with(section) { return true }
+  claim result == any key: (Text, Text) {
+    key.0 == road_id
+      and key.1 != id
+      and @sections.row(key) is some(other)
+      and other.clashes_with(section)
   }
 
-  false
+  others = @sections.all().under(road_id).to_list()
+  others.any(((key, other)) => key.1 != id and other.clashes_with(section))
 }
 
 pub State is saved_state.Stored {

@@ -39,7 +39,11 @@ pub fn near(segment: Segment, reach: Millimeters, bounds: Bounds) -> List<Tile> 
 
 // This halves the block of tiles and skips the halves that are out of reach, so a long diagonal
 // costs about its length, and not the area of its bounds.
+// allow(deep-input): each call halves the block, whose sides are Ints.
 fn add_near(edit found: List<Tile>, segment: Segment, reach: Millimeters, low: Tile, high: Tile) {
+  require low.row <= high.row, low.column <= high.column
+  decreases high.row - low.row + high.column - low.column
+
   corner = Point { x: low.column * tile_size, y: low.row * tile_size }
   center = Point {
     x: (low.column + high.column + 1) * tile_size / 2,
