@@ -19,10 +19,15 @@ import ./units { from_thousandths, to_thousandths }
 // The most road that one request can survey.
 const max_square_meters = 100_000
 
+// These leave room for a survey of that size.
+pub const survey_limits = http.Options { memory: 1 << 30, time_limit: 2m }
+
 pub fn add_routes(edit router: http.Router<Text>) {
-  router.read("GET /roads/:road_id/layers/:number/coverage", show_coverage)
-  router.read("GET /roads/:road_id/layers/:number/patches", show_patches)
-  router.read("GET /roads/:road_id/layers/:number/grid", show_grid)
+  router.with(survey_limits, group => {
+    group.read("GET /roads/:road_id/layers/:number/coverage", show_coverage)
+    group.read("GET /roads/:road_id/layers/:number/patches", show_patches)
+    group.read("GET /roads/:road_id/layers/:number/grid", show_grid)
+  })
 }
 
 pub type Distance = F64 where 0.0 <= it <= 1e13

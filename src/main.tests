@@ -266,3 +266,12 @@ test "when two overlapping sections are finished at once, only one is" {
     expect statuses.has(201) and statuses.has(409)
   })
 }
+
+test "a very long road is surveyed a stretch at a time" {
+  with_server(() => {
+    road = "/roads/{foreman().post("/roads", new_road.replace(":20", ":25001")).text_at("id")}"
+    _ = foreman().put("{road}/layers/1", new_layer)
+    expect refusal(foreman().get("{road}/layers/1/patches")) == "400 stretch_too_long"
+    expect areas_of(road, query: "?from_m=25100") == (4, 0, 0)
+  })
+}

@@ -10,7 +10,10 @@ import ./roads { PageQuery }
 import ./state { database, Section, Signature }
 
 pub fn add_routes(edit router: http.Router<Text>) {
-  router.write("POST /roads/:road_id/sections", finish_section)
+  router.with(coverage.survey_limits, group => {
+    group.write("POST /roads/:road_id/sections", finish_section)
+  })
+
   router.read("GET /roads/:road_id/sections", list_sections)
   router.read("GET /roads/:road_id/sections/:id", show_section)
   router.write("POST /roads/:road_id/sections/:id/reopen", reopen_section)

@@ -10,8 +10,13 @@ pub data Location { distance: Millimeters, offset: Millimeters }
 // A straight piece of the centerline, which begins `start` along the road.
 data Piece { segment: Segment, start: F64 }
 
-// `pieces` has the positions of those that are near enough to matter here.
-pub type RoadTile { pub readonly tile: Tile, pieces: List<Int> }
+fn Piece.distance_to(self, point: Point) -> F64 { @segment.project(point).distance }
+
+pub type RoadTile {
+  pub readonly tile: Tile,
+  pieces: List<Int> = [],  // The positions of those that may be the nearest to one of its cells.
+  nearest: F64 = F64.infinity(),  // How far its center is from the nearest of them.
+}
 
 pub type Surface {
   pub readonly bounds: Bounds,
@@ -29,26 +34,38 @@ pub fn Surface.new(alignment: Alignment, stretch: Stretch) -> Surface {
   var bounds = parts[0].bounds()
   for part in parts { bounds = bounds.joined(part.bounds().widened(reach)) }
 
-  var nearby = Map<Tile, List<Int>>()
+  var by_tile = Map<Tile, RoadTile>()
   for part in parts {
-    for tile in tiles.near(part, reach, bounds) { nearby[tile] = [] }
+    for tile in tiles.near(part, reach, bounds) { by_tile[tile] = RoadTile { tile } }
   }
 
   // The pieces outside the stretch matter too, since a cell may be nearer to one of those.
   for at, piece in pieces {
     for tile in tiles.near(piece.segment, reach, bounds) {
-      if edit nearby.get(tile) is some(found) { found.push(at) }
+      if edit by_tile.get(tile) is some(road_tile) { road_tile.consider(pieces, at) }
     }
   }
 
-  var road_tiles = nearby.map((tile, found) => RoadTile { tile, pieces: found })
-  road_tiles.sort_by(each => (each.tile.row, each.tile.column))
+  road_tiles = by_tile.values().sorted_by(each => (each.tile.row, each.tile.column))
   Surface { bounds, tiles: road_tiles, pieces, stretch, width: alignment.width }
+}
+
+// A piece that's a whole diagonal further from the tile's center than another is can't be the
+// nearest to any of its cells.
+fn RoadTile.consider(edit self, all: [Piece], at: Int) {
+  center = @tile.center()
+  distance = all[at].distance_to(center)
+  if distance < @nearest {
+    @nearest = distance
+    @pieces.retain(each => all[each].distance_to(center) <= distance + tiles.diagonal)
+  }
+
+  if distance <= @nearest + tiles.diagonal { @pieces.push(at) }
 }
 
 // Returns none if the point, which is in `tile`, is off the road or outside the stretch.
 pub fn Surface.locate(self, tile: RoadTile, point: Point) -> Location? {
-  at = try tile.pieces.min_by(each => @pieces[each].segment.project(point).distance)
+  at = try tile.pieces.min_by(each => @pieces[each].distance_to(point))
   piece = @pieces[at]
   projection = piece.segment.project(point)
   length = piece.segment.length()

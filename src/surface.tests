@@ -45,15 +45,34 @@ test "a short stretch of a long diagonal has its area in cells" {
 type Meters = Int where -6 <= it <= 6
 type Cut = Int where 1 <= it < 10_000
 
+fn winding_road(bends: [(Meters, Meters)]) -> Alignment {
+  var centerline = bends.map(((x, y)) => Point { x: x * 1000, y: y * 1000 })
+  centerline.dedup()
+  centerline.push(Point { x: 16_000, y: 0 })
+  Alignment { centerline, start: 0, width: 4501 }
+}
+
+test "tiles leave out no cell, and no piece that's nearest to one" (bends: [(Meters, Meters); 3]) {
+  road = winding_road(bends)
+  (cells, pieces) = (cells_in(road, 0, road.end() + 1), pieces_of(road))
+  for row in -90..90 {
+    for column in -90..190 {
+      center = tiles.Cell { row, column }.center()
+      offset = pieces.map(piece => piece.distance_to(center)).min() else panic("there's a piece")
+      ends = [road.centerline[0], Point { x: 16_000, y: 0 }]
+      if ends.any(end => end.to(center).length() < offset + 0.001) { continue }
+
+      expected = if offset < 2250.5 { some(nearest_int(offset)) } else { none }
+      expect cells.get(center).map(location => location.offset.abs()) == expected
+    }
+  }
+}
+
 test "two stretches share out a winding road's cells between them" (
   bends: [(Meters, Meters); 3],
   cut: Cut,
 ) {
-  var centerline = bends.map(((x, y)) => Point { x: x * 1000, y: y * 1000 })
-  centerline.dedup()
-  centerline.push(Point { x: 16_000, y: 0 })
-  road = Alignment { centerline, start: 0, width: 1500 }
-
+  road = winding_road(bends)
   whole = cells_in(road, 0, road.end())
   (first, second) = (cells_in(road, 0, cut), cells_in(road, cut, road.end()))
   expect first.size + second.size == whole.size

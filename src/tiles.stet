@@ -8,6 +8,9 @@ pub const cells_per_side = 10
 
 const tile_size = cell_size * cells_per_side
 
+// A tile's diagonal in millimeters, rounded up.
+pub const diagonal = F64(tile_size) * 1.415
+
 // Rows count north from the origin, and columns east.
 pub data Cell { row: Int, column: Int }
 pub data Tile { row: Int, column: Int }
@@ -20,6 +23,10 @@ pub fn Cell.center(self) -> Point {
 
 pub fn Tile.cell(self, row: Int, column: Int) -> Cell {
   Cell { row: @row * cells_per_side + row, column: @column * cells_per_side + column }
+}
+
+pub fn Tile.center(self) -> Point {
+  Point { x: @column * tile_size + tile_size / 2, y: @row * tile_size + tile_size / 2 }
 }
 
 fn Tile.at(point: Point) -> Tile {
