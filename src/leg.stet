@@ -2,7 +2,7 @@
 //
 // That's a rectangle, and the wedge that the outer end of the drum swings through as it turns from
 // the leg before. A point on the line between two legs belongs to the later one.
-import ./geometry { Point, Segment, Vector }
+import ./geometry { Bounds, Point, Segment, Vector }
 import ./report { Report }
 import ./units { Millimeters, nearest_int }
 
@@ -38,6 +38,8 @@ pub fn Leg.reach(self) -> Millimeters {
   widest = @reports.max_by(report => report.width) else panic("a leg has reports")
   widest.width / 2
 }
+
+pub fn Leg.bounds(self) -> Bounds { @axis().bounds().widened(@reach()) }
 
 pub fn Leg.crossing(self, point: Point) -> Crossing? {
   claim if result is some(crossing) { @supports(crossing, point) }

@@ -3,8 +3,8 @@
 import ./geometry { Bounds }
 import ./leg { Leg }
 import ./minute { Minute }
-import ./report { Limits, Report }
-import ./state { State }
+import ./report { Limits, Report, is_unbroken }
+import ./state { State, zone_of }
 import ./track
 
 pub fn record(edit state: State, road_id: Str, machine: Str, reports: [Report]) {
@@ -19,15 +19,46 @@ pub fn record(edit state: State, road_id: Str, machine: Str, reports: [Report]) 
 
 // Returns the legs that may reach into `bounds`, with each machine's together and in order.
 pub fn legs_near(state: State, road_id: Str, limits: Limits, bounds: Bounds) -> List<Leg> {
-  var by_machine = Map<Text, List<Report>>()
-  for row in state.minutes.all().under(road_id) {
-    by_machine.get_or_insert(row.key().1, []).extend(row.value().reports)
+  claim if succeeds {
+    every leg in result { is_unbroken(leg.reports, limits) }
   }
 
+  margin = limits.reach_in(limits.max_gap) + report.max_width
+  minutes = minutes_near(state, road_id, bounds.widened(margin)).keys().sorted()
+
   var found = List<Leg>()
-  for machine, reports in by_machine.values() {
-    for leg in take track.legs(machine, reports, limits) {
-      if leg.axis().bounds().widened(leg.reach()).overlap(bounds) is not none { found.push(leg) }
+  for machine, its_minutes in minutes.chunks_by(((name, _)) => name) {
+    var reports = List<Report>()
+    for (name, number) in its_minutes {
+      saved = state.minutes.get((road_id, name, number)) else panic("that minute was just found")
+      reports.extend(saved.reports)
+    }
+
+    var legs = track.legs(machine, reports, limits)
+    legs.retain(leg => leg.bounds().overlap(bounds) is not none)
+    found.append(legs)
+  }
+
+  found
+}
+
+// Finds, by machine and number, each minute that has a report near `bounds`. Where a leg begins
+// depends on the legs before it, so this adds the minutes on either side, up to a silent one.
+fn minutes_near(state: State, road_id: Str, bounds: Bounds) -> Set<(Text, Int)> {
+  ((west, south), (east, north)) = (zone_of(bounds.low), zone_of(bounds.high))
+  var found = Set<(Text, Int)>()
+  for column in west..=east {
+    rows = state.minutes
+      .all_by(it => it.zone)
+      .from((road_id, column, south))
+      .through((road_id, column, north))
+    for (_, machine, number) in rows.keys() {
+      if found.has((machine, number)) { continue }
+
+      var first = number, last = number
+      while state.minutes.has((road_id, machine, first - 1)) { first -= 1 }
+      while state.minutes.has((road_id, machine, last + 1)) { last += 1 }
+      for each in first..=last { found.add((machine, each)) }
     }
   }
 

@@ -5,11 +5,16 @@ import ./units { Millidegrees, Millimeters }
 
 pub type Work = paving(LayerNumber) | rolling(Millidegrees)
 
+// No drum or screed is wider than this.
+pub const max_width: Millimeters = 20_000
+
 // `position` is the middle of a roller's drum or a paver's screed, and `width` is its width.
 pub data Report { time: Moment, position: Point, width: Millimeters, work: Work }
+  where width <= max_width
 
-// What makes a gap long and a jump impossible. The speed is in millimeters a second.
-pub data Limits { max_gap: Duration, max_speed: Int }
+// What makes a gap long and a jump impossible. The speed is in millimeters a second. The logbook
+// relies on a whole minute of silence always being a long gap.
+pub data Limits { max_gap: Duration, max_speed: Int } where max_gap <= 1m
 
 // Returns whether the machine can be taken to have worked its way straight from one to the other.
 pub fn Limits.connects(self, before: Report, after: Report) -> Bool {

@@ -2,6 +2,7 @@
 import server/saved_state { Tx }
 import server/store
 import ./alignment { Alignment, Stretch }
+import ./geometry { Point }
 import ./layer { Layer, LayerNumber }
 import ./minute { Minute }
 import ./report { Limits }
@@ -34,12 +35,28 @@ pub type State {
   pub sections: store.Table<(Text, Text), Section> = store.Table(),  // by road and id
 
   // By road, machine and number. These keep growing, so they're on disk.
-  pub minutes: store.Table<(Text, Text, Int), Minute, store.OnDisk> = store.Table(),
+  pub minutes: store.Table<(Text, Text, Int), Minute, store.OnDisk, MinuteIndexes> = store.Table(),
 }
 
 pub State is store.Tables
 
 pub const database = saved_state.Database<State>.new()
+
+// A minute is found by its road, with each zone that it has a report in.
+pub data MinuteIndexes { zone: store.Index<(Text, Int, Int)> }
+
+MinuteIndexes is store.Indexes<(Text, Text, Int), Minute> {
+  fn add_keys(edit self, key: (Text, Text, Int), saved: Minute) {
+    for (column, row) in Set.of(saved.reports.map(each => zone_of(each.position))) {
+      @zone.add((key.0, column, row))
+    }
+  }
+}
+
+// Zones are 100 m squares, named by column and row.
+pub fn zone_of(point: Point) -> (Int, Int) {
+  (point.x.floor_div(100_000), point.y.floor_div(100_000))
+}
 
 // Returns whether another finished section of the road has part of this one.
 pub fn State.has_clash(self, road_id: Str, id: Str, section: Section) -> Bool {
