@@ -1,7 +1,9 @@
 // These run the real server on a simulated network, disk and clock.
 import json
 import tasks
-import server/scenarios { Reply, TestClient, anonymous, as_user }
+import server/access_test { Customer }
+import server/request_search
+import server/scenarios { Reply, TestClient, anonymous, as_user, power_loss, start }
 
 with scenarios
 
@@ -91,12 +93,12 @@ test "a layer's requirements are set once" {
 const shift_start = Moment.from_seconds(1_803_884_400)
 
 // A straight run at 1 m/s, with a report each second.
-data Run { minute: Int, from_x: Int, to_x: Int, y: Int = 0 }
+data Run { minute: Int, second: Int = 0, from_x: Int, to_x: Int, y: Int = 0 }
 
 fn Run.batch(self, width: Int, field: Str, value: Int) -> Text {
   reports = List.filled_by((@to_x - @from_x).abs() + 1, i => {
     json.object()
-      .put("time", shift_start + 1m * @minute + 1s * i)
+      .put("time", shift_start + 1m * @minute + 1s * (@second + i))
       .put("x", @from_x + i * (@to_x - @from_x).sign())
       .put("y", @y)
       .put("width_m", width)
@@ -274,4 +276,78 @@ test "a very long road is surveyed a stretch at a time" {
     expect refusal(foreman().get("{road}/layers/1/patches")) == "400 stretch_too_long"
     expect areas_of(road, query: "?from_m=25100") == (4, 0, 0)
   })
+}
+
+test "a gap stays empty until its reports arrive, and a refused batch leaves nothing" {
+  with_server(() => {
+    road = set_out_road()
+    _ = roll(road, Run { minute: 1, from_x: 0, to_x: 20 }, by: "roller1")
+    _ = roll(road, Run { minute: 2, second: 16, from_x: 16, to_x: 20 })
+    _ = roll(road, Run { minute: 2, from_x: 0, to_x: 5 })
+    _ = pave(road, whole_road)
+    expect areas_of(road) == (0, 62, 18)
+
+    missing = Run { minute: 2, second: 6, from_x: 6, to_x: 17 }
+    expect refusal(roll(road, missing, celsius: 121)) == "409 conflicting_report"
+    expect areas_of(road) == (0, 62, 18)
+
+    for _ in 0..2 { expect roll(road, missing).status() == 204 }
+    power_loss()
+    start([])
+    expect areas_of(road) == (0, 40, 40)
+  })
+}
+
+// Two rollers each go 4 m, and each sends that in two batches that share a minute.
+fn send_part(road: Str, part: Int) -> Reply {
+  from_x = part % 2 * 2
+  roll(road, Run { minute: 1, second: from_x, from_x, to_x: from_x + 2 }, by: "roller{part / 2}")
+}
+
+test "whatever fails, an acknowledged batch is kept and a retry isn't counted twice" {
+  set_time_limit(5m)
+  with_server(() => {
+    road = set_out_road()
+    _ = pave(road, whole_road)
+    replies = simulate(() => tasks.map_index(4, part => send_part(road, part)))
+
+    for half, query in ["to_m=102", "from_m=102&to_m=104"] {
+      acknowledged = [half, half + 2].count(part => replies[part].end is :status(204))
+      shown = inspector().get("{road}/layers/1/coverage?{query}")
+      most_passes = shown.int_at("m2_by_passes.size") - 1
+      expect most_passes >= acknowledged
+    }
+
+    for part in 0..4 { expect send_part(road, part).status() == 204 }
+    expect inspector().get("{road}/layers/1/coverage?to_m=104").json_at("m2_by_passes") == "[8,0,8]"
+  })
+}
+
+// All of the crew share every road, so each of the library's "customers" is the same crew.
+fn set_up_crew(name: Str) -> Customer {
+  road = "/roads/{foreman().post("/roads", new_road.replace("A7", name)).text_at("id")}"
+  _ = foreman().put("{road}/layers/1", new_layer)
+  _ = pave(road, Run { minute: 0, from_x: 0, to_x: 3 })
+  _ = roll(road, Run { minute: 1, from_x: 0, to_x: 3 })
+  _ = inspector().post("{road}/sections/{finish(road, 100, 101).text_at("id")}/reopen", "")
+  _ = finish(road, 101, 102)
+
+  (roller, paver) = (client("roller0"), client("paver"))
+  Customer {
+    people: [foreman(), inspector(), paver, roller],
+    refused: [
+      (roller, "/roads/* except /roads/:road_id/roller-reports"),
+      (paver, "/roads/* except /roads/:road_id/paver-reports"),
+      (inspector(), "POST PUT /roads/* except /roads/:road_id/sections/:id/reopen"),
+    ],
+  }
+}
+
+test "each role is kept to its own routes" {
+  set_time_limit(5m)
+  access_test.run(with_server, set_up_crew, [:shared("/*")])
+}
+
+test "no sequence of requests breaks a rule or panics" (seed: request_search.Seed) {
+  request_search.run(with_server, seed, set_up_crew)
 }
