@@ -298,6 +298,25 @@ test "a gap stays empty until its reports arrive, and a refused batch leaves not
   })
 }
 
+fn strict_road(max_speed: F64 = 1.0) -> Text {
+  new_road.replace(
+    `"width_m"`,
+    "\"max_gap_seconds\":1,\"max_speed_m_per_s\":{max_speed},\"width_m\"",
+  )
+}
+
+test "a road has its own longest gap and top speed" {
+  with_server(() => {
+    for (max_speed, paved) in [(1.0, 16), (0.999, 0)] {
+      road = "/roads/{foreman().post("/roads", strict_road(max_speed)).text_at("id")}"
+      _ = foreman().put("{road}/layers/1", new_layer)
+      _ = pave(road, Run { minute: 0, from_x: 0, to_x: 2 })
+      _ = pave(road, Run { minute: 0, second: 4, from_x: 4, to_x: 6 })
+      expect areas_of(road) == (80 - paved, paved, 0)
+    }
+  })
+}
+
 // Two rollers each go 4 m, and each sends that in two batches that share a minute.
 fn send_part(road: Str, part: Int) -> Reply {
   from_x = part % 2 * 2
@@ -325,7 +344,8 @@ test "whatever fails, an acknowledged batch is kept and a retry isn't counted tw
 
 // All of the crew share every road, so each of the library's "customers" is the same crew.
 fn set_up_crew(name: Str) -> Customer {
-  road = "/roads/{foreman().post("/roads", new_road.replace("A7", name)).text_at("id")}"
+  named = strict_road().replace("A7", name)
+  road = "/roads/{foreman().post("/roads", named).text_at("id")}"
   _ = foreman().put("{road}/layers/1", new_layer)
   _ = pave(road, Run { minute: 0, from_x: 0, to_x: 3 })
   _ = roll(road, Run { minute: 1, from_x: 0, to_x: 3 })
