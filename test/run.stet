@@ -1,0 +1,86 @@
+// Runs the built server at its limits: the longest centerline, the largest batches and the largest
+// survey, with a kill before the survey.
+import exec
+import json { Json }
+import settings
+import web
+
+const points = 10_000
+
+data Road is Json { id: Text }
+data Coverage is Json { unpaved_m2: F64, under_rolled_m2: F64, compacted_m2: F64 }
+data Section is Json { coverage: Coverage }
+data Patch is Json { from_m: F64, to_m: F64, area_m2: F64 }
+data Patches is Json { patches: List<Patch> }
+
+fn token(name: Str) -> Text { "{name}-0123456789abcdef" }
+
+fn client(name: Str) -> web.Client {
+  url = settings.url("URL") else panic("URL isn't set")
+  web.Client { site: web.site(url), auth: web.bearer_from_secret(token(name), url), timeout: 2m }
+}
+
+// Starts the server, and waits until it says that it's ready.
+fn start() -> exec.Child {
+  program = settings.program("PROGRAM") else panic("PROGRAM isn't set")
+  options = exec.Start {
+    output: :pipe,
+    error: :inherit,
+    overrides: exec.any_environment(),
+    env: [
+      exec.Variable { name: "FOREMAN_TOKENS", value: "fran:{token("fran")}" },
+      exec.Variable { name: "INSPECTOR_TOKENS", value: "ines:{token("ines")}" },
+      exec.Variable { name: "PAVER_TOKENS", value: "paver:{token("paver")}" },
+      exec.Variable { name: "ROLLER_TOKENS", value: "roller:{token("roller")}" },
+    ],
+  }
+
+  :started(server) = exec.start(program, options) else panic("the server didn't start")
+  if Exec.stream(server, :output)?.next() is none { panic("the server didn't start") }
+  server
+}
+
+// The reports of a drive down the whole road at 4 m/s, which takes 42 minutes.
+fn drive(minute: Int, y: F64, width: Int, field: Str, value: Int) -> Text {
+  reports = List.filled_by(points, x => {
+    json.object()
+      .put("time", Moment.epoch() + 1m * minute + 250ms * x)
+      .put("x", x)
+      .put("y", y)
+      .put("width_m", width)
+      .put(field, value)
+      .finish()
+  })
+
+  "\{\"reports\":[{reports.join(",")}]}"
+}
+
+fn main() {
+  var server = start()
+  foreman = client("fran")
+  centerline = List.filled_by(points, x => Map.of_pairs([("x", x), ("y", 0)]))
+  new_road = json.object().put("name", "A7").put("width_m", 10).put("centerline", centerline)
+  id = foreman.post_json<Road>("/roads", new_road.finish()).id
+
+  layer = `{"required_passes":2,"min_temperature_c":80,"max_temperature_c":150}`
+  _ = foreman.request("/roads/{id}/layers/1", web.Request { method: "PUT", body: :json(layer) })
+  _ = client("paver").post("/roads/{id}/paver-reports", :json(drive(0, 0.0, 10, "layer", 1)))
+  for (minute, y) in [(1, 2.5), (45, 2.5), (90, -2.5)] {
+    reports = drive(minute, y, 5, "temperature_c", 120)
+    _ = client("roller").post("/roads/{id}/roller-reports", :json(reports))
+  }
+
+  _ = exec.stop(server, :kill, 0s)
+  server = start()
+
+  section = foreman.post_json<Section>("/roads/{id}/sections", `{"layer":1,"from_m":0,"to_m":9999}`)
+  half_done = Coverage { unpaved_m2: 0.0, under_rolled_m2: 49_995.0, compacted_m2: 49_995.0 }
+  if section.coverage != half_done { panic("the totals are wrong") }
+
+  patches = foreman.get_json<Patches>("/roads/{id}/layers/1/patches").patches
+  if patches != [Patch { from_m: 0.05, to_m: 9998.95, area_m2: 49_995.0 }] {
+    panic("the right lane isn't one patch")
+  }
+
+  if exec.stop(server, :term, 10s) is not :exited(0) { panic("the server didn't stop cleanly") }
+}
