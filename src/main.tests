@@ -3,7 +3,9 @@ import json
 import tasks
 import server/access_test { Customer }
 import server/request_search
-import server/scenarios { Reply, TestClient, anonymous, as_user, power_loss, start }
+import server/scenarios {
+  Reply, TestClient, anonymous, as_user, kill, power_loss, run_command, start,
+}
 
 with scenarios
 
@@ -43,6 +45,16 @@ test "only a foreman can set out a road" {
 
     road = foreman().post("/roads", new_road)
     expect road.status() == 201 and road.int_at("end_m") == 120
+  })
+}
+
+test "the server won't start if two roles share a name or a token" {
+  with_server(() => {
+    kill()
+    for paver in ["roller0:{token("paver")}", "paver:{token("roller0")}"] {
+      ended = run_command("PAVER_TOKENS={paver}")
+      expect ended.exit_code == 2 and ended.stderr.contains("both paver and roller")
+    }
   })
 }
 
