@@ -21,3 +21,24 @@ SPEC.md is a brief, so these were decided without the owner.
 5. An acknowledged report is never lost, and sending reports twice or out of order changes nothing.
 6. Every paved spot that's short of passes is in exactly one patch, and is never called compacted.
 7. A finished section's totals never change, and no part of a layer is in two finished sections.
+
+## Other rules
+- A cell has the passes of its center. A patch's distances and offsets are those of its cells'
+  centers, and cells are connected if they share a side. A patch is cut at the stretch's ends.
+- A machine has to move 0.5 m before it's taken to have set off or reversed, so the wandering fix of
+  one that's standing sweeps nothing. A wrong fix that's further off than that, but within the top
+  speed, can't be told from driving.
+- A turn of more than a right angle is a reversal. Crossing a spot again in the same direction is a
+  new sweep only after more than a drum's width of travel, and at least 10 s.
+- Between two reports, the narrower width is swept, and both temperatures have to be in the range,
+  which includes its ends. A gap or a speed that's exactly at the road's limit is allowed.
+- A pass goes to the layer that the pavers' reports put on top at its time, so the machines' clocks
+  have to agree. If a sweep may have been either before or after a paver, it counts toward neither
+  layer. Where an upper layer was never reported, the lower one is on top until its cooling time ends.
+- Where a layer is laid again, as in a repair or an overlap at a joint, its count starts over.
+- Road that no paver reported is `unpaved`. It's in no patch, but it lowers `compacted_percent`,
+  which is of the whole stretch, is rounded down, and is left out if the stretch has no cell.
+- A batch is saved whole or refused whole. It's refused if a report is over 5 minutes in the future,
+  names a layer that the road lacks, or differs from one that the machine sent for the same time.
+- A section can be finished while it's short of passes, but not if none of it is paved. A reopened
+  section can still be read by its id.
