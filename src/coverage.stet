@@ -19,8 +19,9 @@ import ./units { from_thousandths, to_thousandths }
 // The most road that one request can survey.
 const max_square_meters = 100_000
 
-// These leave room for a survey of that size.
-pub const survey_limits = http.Options { memory: 1 << 30, time_limit: 2m }
+// These leave room for a survey of that size. It shares its core, so `cpu` limits only how long it
+// runs without a pause.
+pub const survey_limits = http.Options { memory: 1 << 30, cpu: 5s, time_limit: 2m }
 
 pub fn add_routes(edit router: http.Router<Text>) {
   router.with(survey_limits, group => {

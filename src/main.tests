@@ -383,3 +383,14 @@ test "each role is kept to its own routes" {
 test "no sequence of requests breaks a rule or panics" (seed: request_search.Seed) {
   request_search.run(with_server, seed, set_up_crew)
 }
+
+// The search above found this request.
+test "11 km of road is surveyed within a request's limits" {
+  set_time_limit(5m)
+  with_server(() => {
+    long_road = `{"name":"A8","width_m":7,"centerline":[{"x":0,"y":-2},{"x":8081,"y":8081}]}`
+    road = "/roads/{foreman().post("/roads", long_road).text_at("id")}"
+    _ = foreman().put("{road}/layers/1", new_layer)
+    expect foreman().get("{road}/layers/1/coverage?from_m=100").int_at("compacted_percent") == 0
+  })
+}
