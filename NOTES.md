@@ -29,7 +29,8 @@ SPEC.md is a brief, so these were decided without the owner.
   one that's standing sweeps nothing. A wrong fix that's further off than that, but within the top
   speed, can't be told from driving.
 - A turn of more than a right angle is a reversal. Crossing a spot again in the same direction is a
-  new sweep only after more than a drum's width of travel, and at least 10 s.
+  new sweep only after at least 10 s, and either more than a drum's width of travel or a move of
+  over 0.5 m across a gap or a jump.
 - Between two reports, the narrower width is swept, and both temperatures have to be in the range,
   which includes its ends. A gap or a speed that's exactly at the road's limit is allowed.
 - A pass goes to the layer that the pavers' reports put on top at its time, so the machines' clocks

@@ -60,22 +60,42 @@ fn Run.reports(self, start: Moment) -> List<Report> {
   })
 }
 
+// How far into the run it crosses the point, if it does.
+fn Run.crosses_at(self, x: Int, y: Int) -> F64? {
+  along = (x - @x) * @bearing.east + (y - @y) * @bearing.north + 5 * 2560
+  across = (y - @y) * @bearing.east - (x - @x) * @bearing.north
+  if 0 <= along < 5 * 5120 and across.abs() <= 5 * @reach {
+    (F64(along) / 5.0).round()
+  } else {
+    none
+  }
+}
+
+// A roller that carries on from where it stopped is still on the same sweep, for a drum's width.
+fn Run.resumes(self, earlier: Run, x: Int, y: Int) -> Bool {
+  first = earlier.crosses_at(x, y) else return false
+  second = @crosses_at(x, y) else return false
+  east = @x - earlier.x - 512 * (@bearing.east + earlier.bearing.east)
+  north = @y - earlier.y - 512 * (@bearing.north + earlier.bearing.north)
+  drift = F64(east * east + north * north).sqrt()
+  is_onward = @bearing.east * earlier.bearing.east + @bearing.north * earlier.bearing.north >= 0
+  drift <= 500.0 and is_onward and 5120.0 - first + drift.round() + second <= F64(2 * @reach)
+}
+
 // The model replays the day at one point, and knows nothing of reports, legs or tiles.
 fn model_passes(runs: [Run], x: Int, y: Int, laying: Job) -> Int? {
   var count: Int? = none
+  var last_rolling: Run? = none
   var is_on_top = false
   for run in runs {
-    along = (x - run.x) * run.bearing.east + (y - run.y) * run.bearing.north
-    across = (y - run.y) * run.bearing.east - (x - run.x) * run.bearing.north
-    if not (-5 * 2560 <= along < 5 * 2560 and across.abs() <= 5 * run.reach) { continue }
-
-    match run.job {
-      :lay_lower | :lay_upper => {
-        is_on_top = run.job == laying
-        if is_on_top { count = 0 }
-      }
-      :roll_hot | :roll_warm => if is_on_top { count = count.map(n => n + 1) }
-      :roll_cold => {}
+    is_over = run.crosses_at(x, y) is not none
+    if run.job.work is :rolling(_) {
+      is_sweep = is_over and not (last_rolling is some(earlier) and run.resumes(earlier, x, y))
+      if is_sweep and is_on_top and run.job is not :roll_cold { count = count.map(n => n + 1) }
+      last_rolling = run
+    } else if is_over {
+      is_on_top = run.job == laying
+      if is_on_top { count = 0 }
     }
   }
 

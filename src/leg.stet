@@ -6,9 +6,17 @@ import ./geometry { Bounds, Point, Segment, Vector }
 import ./report { Report }
 import ./units { Millimeters, nearest_int }
 
+// How far a machine has come on one trip. A new trip begins when it turns up somewhere else after a
+// gap or a jump, since there's no telling how it got there.
+pub data Odometer { trip: Int = 0, traveled: Millimeters = 0 }
+
+pub fn Odometer.plus(self, distance: F64) -> Odometer {
+  Odometer { trip: @trip, traveled: @traveled + nearest_int(distance) }
+}
+
 pub data Leg {
   machine: Int,  // Tells one machine's legs from another's.
-  odometer: Millimeters = 0,  // How far the machine had come by its start, even across gaps.
+  odometer: Odometer = Odometer {},  // The reading at its start.
   reports: List<Report>,  // All that were made along it, in order.
   heading: Vector,  // The drum or screed is square to this.
   entry: Vector,  // The heading that it turned from, or its own after a stop or a reversal.
@@ -17,7 +25,7 @@ pub data Leg {
 // A drum or a screed going over a point, between two consecutive reports.
 pub data Crossing {
   machine: Int,
-  odometer: Millimeters,
+  odometer: Odometer,
   heading: Vector,
   before: Report,
   after: Report,
@@ -57,7 +65,7 @@ pub fn Leg.crossing(self, point: Point) -> Crossing? {
     is_reached = if along < 0 { offset.is_within(reach) } else { @is_beside(offset, reach) }
     if not is_reached { return none }
 
-    odometer = @odometer + nearest_int(F64(along) / @heading.length())
+    odometer = @odometer.plus(F64(along) / @heading.length())
     return Crossing { machine: @machine, odometer, heading: @heading, before, after }
   }
 

@@ -36,8 +36,10 @@ pub fn sweeps_over(point: Point, legs: [read Leg]) -> List<Crossing> {
 // One sweep can cross a point twice, since legs overlap on the inside of a turn, and a fix can jump
 // backward. A second sweep means going the other way, or coming all the way round.
 fn is_same_sweep(earlier: Crossing, later: Crossing) -> Bool {
-  is_close_behind = later.odometer - earlier.odometer <= later.before.width
-    or later.before.time - earlier.after.time < quickest_loop
+  is_same_turn = later.odometer.trip == earlier.odometer.trip
+    and later.odometer.traveled - earlier.odometer.traveled <= later.before.width
+
+  is_close_behind = is_same_turn or later.before.time - earlier.after.time < quickest_loop
 
   // Everything that a paver lays is kept, since each load buries what was there.
   is_rolling = earlier.before.work is :rolling(_) and later.before.work is :rolling(_)

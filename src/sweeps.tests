@@ -67,6 +67,17 @@ test "the same run made again after a gap is another sweep" {
   expect count(driven(along_x(places) + along_x(places, from: 60)), 1.5, 0.0) == 2
 }
 
+test "so is a run that starts nearby, once the roller has moved during a gap" {
+  reports = [
+    report_at(0.0, -0.296, -3.258),
+    report_at(8.0, -0.296, 1.862),
+    report_at(60.0, -1.604, 0.019),
+    report_at(68.0, 3.516, 0.019),
+  ]
+  expect count(driven(reports.map(each => Report { ..each, width: 2826 })), -1.55, 1.35) == 2
+  expect count(driven(along_x([0.0, 2.0]) + along_x([1.4, 3.0], from: 60)), 1.7, 0.0) == 2
+}
+
 test "a paver that backs up a little to start the next layer lays both" {
   lower = along_x([0.0, 1.0, 2.0], work: :paving(1))
   expect count(driven(lower + along_x([1.5, 2.5], 60, :paving(2))), 1.75, 0.0) == 2

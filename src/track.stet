@@ -1,8 +1,8 @@
 // Turns one machine's reports into the legs that it drove.
 import ./geometry { Vector }
-import ./leg { Leg }
+import ./leg { Leg, Odometer }
 import ./report { Limits, Report, is_unbroken }
-import ./units { Millimeters, nearest_int }
+import ./units { Millimeters }
 
 // A machine has to move this far to show which way it's going. Anything less may be the wandering
 // fix of a machine that's standing still.
@@ -20,9 +20,13 @@ pub fn legs(machine: Int, reports: [Report], limits: Limits) -> List<Leg> {
   }
 
   for i in 1..found.size {
-    (start, end) = (found[i - 1].start(), found[i - 1].end())
-    traveled = start.to(end).length() + end.to(found[i].start()).length()
-    found[i].odometer = found[i - 1].odometer + nearest_int(traveled)
+    previous = found[i - 1]
+    hop = previous.end().to(found[i].start())
+    found[i].odometer = if hop.is_within(min_leg) {
+      previous.odometer.plus(previous.start().to(previous.end()).length() + hop.length())
+    } else {
+      Odometer { trip: previous.odometer.trip + 1 }
+    }
   }
 
   found
