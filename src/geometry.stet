@@ -29,9 +29,9 @@ pub fn Vector.dot(self, other: Vector) -> Int { @x * other.x + @y * other.y }
 // This is positive if `other` points to the left.
 pub fn Vector.cross(self, other: Vector) -> Int { @x * other.y - @y * other.x }
 
-// Each axis is tested first, since the square of a wild fix's distance wouldn't fit.
+// The square of a wild fix's distance, or of several days' reach, may not fit in an Int.
 pub fn Vector.is_within(self, reach: Millimeters) -> Bool {
-  @x.abs() <= reach and @y.abs() <= reach and @dot(self) <= reach * reach
+  reach >= 0 and i128(@x) * @x + i128(@y) * @y <= i128(reach) * reach
 }
 
 expect Point.from_meters(1.0, 1.0).to(Point.from_meters(4.0, -3.0)).length() == 5000.0

@@ -1,5 +1,6 @@
 // These run the real server on a simulated network, disk and clock.
 import json
+import random
 import tasks
 import server/access_test { Customer }
 import server/request_search
@@ -326,6 +327,35 @@ test "a road has its own longest gap and top speed" {
       _ = pave(road, Run { minute: 0, second: 4, from_x: 4, to_x: 6 })
       expect areas_of(road) == (80 - paved, paved, 0)
     }
+  })
+}
+
+// A hot run down the left half of the road and past its ends, with 2 cm of noise on each axis.
+fn noisy_batch(per_second: Int, speed: F64) -> Text {
+  var noise = random.new(1)
+  reports = List.filled_by(22 * per_second, i => {
+    json.object()
+      .put("time", shift_start + 1m + 1s * i / per_second)
+      .put("x", speed * F64(i) / F64(per_second) - 1.0 + noise.normal() * 0.02)
+      .put("y", 1.0 + noise.normal() * 0.02)
+      .put("width_m", 2)
+      .put("temperature_c", 120)
+      .finish()
+  })
+
+  "\{\"reports\":[{reports.join(",")}]}"
+}
+
+test "a noisy sweep is credited its whole lane once, however often it's reported" {
+  (per_second, speed) = each((20, 1.5), (50, 1.5), (100, 1.5), (20, 3.0), (100, 3.0))
+  with_server(() => {
+    road = set_out_road()
+    _ = pave(road, whole_road)
+    _ = client("roller0").post("{road}/roller-reports", noisy_batch(per_second, speed))
+
+    // The noise may gain or lose a few cells at the lane's edges.
+    shown = inspector().get("{road}/layers/1/coverage").json_at("m2_by_passes")
+    expect json.decode<List<F64>>(shown) is [_, once] and 39.9 <= once <= 40.1
   })
 }
 

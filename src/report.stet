@@ -16,14 +16,20 @@ pub data Report { time: Moment, position: Point, width: Millimeters, work: Work 
 // relies on a whole minute of silence always being a long gap.
 pub data Limits { max_gap: Duration, max_speed: Int } where max_gap <= 1m
 
-// Returns whether the machine can be taken to have worked its way straight from one to the other.
-pub fn Limits.connects(self, before: Report, after: Report) -> Bool {
-  claim if result { is_possible_step(before, after, self) }
+// Returns whether the machine can be taken to have worked its way straight from one to the other,
+// if they may be `slack` further apart than it really moved.
+pub fn Limits.connects(self, before: Report, after: Report, slack: Millimeters) -> Bool {
+  claim result == is_possible_step(before, after, self, slack)
 
-  elapsed = after.time - before.time
-  0s < elapsed <= @max_gap
-    and before.position.to(after.position).is_within(@reach_in(elapsed))
+  0s < after.time - before.time <= @max_gap
+    and @reaches(before, after, slack)
     and is_same_job(before.work, after.work)
+}
+
+pub fn Limits.reaches(self, before: Report, after: Report, slack: Millimeters) -> Bool {
+  claim result == is_in_reach(before, after, self, slack)
+
+  before.position.to(after.position).is_within(@reach_in(after.time - before.time) + slack)
 }
 
 pub fn Limits.reach_in(self, elapsed: Duration) -> Millimeters {
@@ -37,14 +43,28 @@ fn is_same_job(before: Work, after: Work) -> Bool {
   }
 }
 
-// There's neither a long gap nor an impossible jump between the two.
-pub spec fn is_possible_step(before: Report, after: Report, limits: Limits) -> Bool {
+// The top speed gets from one to within `slack` of the other, in the time between them.
+pub spec fn is_in_reach(before: Report, after: Report, limits: Limits, slack: Int) -> Bool {
   micros = after.time.micros() - before.time.micros()
   (east, north) = (after.position.x - before.position.x, after.position.y - before.position.y)
-  reach = (limits.max_speed * micros).floor_div(1_000_000)
-  0 < micros <= limits.max_gap.micros() and east * east + north * north <= reach * reach
+  reach = (limits.max_speed * micros).floor_div(1_000_000) + slack
+  reach >= 0 and east * east + north * north <= reach * reach
+}
+
+// There's no long gap, impossible jump or change of layer between the two.
+pub spec fn is_possible_step(before: Report, after: Report, limits: Limits, slack: Int) -> Bool {
+  0 < after.time.micros() - before.time.micros() <= limits.max_gap.micros()
+    and is_in_reach(before, after, limits, slack)
+    and (before.work == after.work or (before.work is :rolling(_) and after.work is :rolling(_)))
+}
+
+// The step is possible, give or take 20 cm of noise if it took less than a second.
+pub spec fn is_believable_step(before: Report, after: Report, limits: Limits) -> Bool {
+  is_quick = after.time.micros() - before.time.micros() < 1_000_000
+  is_possible_step(before, after, limits, 0)
+    or (is_quick and is_possible_step(before, after, limits, 200))
 }
 
 pub spec fn is_unbroken(reports: [Report], limits: Limits) -> Bool {
-  every i in 1..reports.size { is_possible_step(reports[i - 1], reports[i], limits) }
+  every i in 1..reports.size { is_believable_step(reports[i - 1], reports[i], limits) }
 }

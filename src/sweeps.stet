@@ -1,7 +1,7 @@
 // Finds each time that a machine swept over a point.
 import ./geometry { Point }
 import ./leg { Crossing, Leg }
-import ./report { Limits, is_possible_step, is_unbroken }
+import ./report { Limits, is_believable_step, is_unbroken }
 
 // No machine gets round a loop and back to the same spot this quickly.
 const quickest_loop = 10s
@@ -15,7 +15,7 @@ pub fn sweeps_over(point: Point, legs: [read Leg]) -> List<Crossing> {
   // No sweep spans a long gap or an impossible jump, unless a leg does.
   claim every limits: Limits {
     if every leg in legs { is_unbroken(leg.reports, limits) } {
-      every sweep in result { is_possible_step(sweep.before, sweep.after, limits) }
+      every sweep in result { is_believable_step(sweep.before, sweep.after, limits) }
     }
   }
 

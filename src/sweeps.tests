@@ -83,21 +83,19 @@ test "a paver that backs up a little to start the next layer lays both" {
   expect count(driven(lower + along_x([1.5, 2.5], 60, :paving(2))), 1.75, 0.0) == 2
 }
 
-type ReportsPerSecond = Int where 1 <= it <= 20
+type ReportsPerSecond = Int where 1 <= it <= 100
+type CentimetersPerSecond = Int where 50 <= it <= 350
 type Degrees = Int where 0 <= it < 360
 
-test "a noisy run with a long stop is one sweep, at any rate and bearing" (
-  rate: ReportsPerSecond,
-  bearing: Degrees,
-  seed: u64,
-) {
+// The roller goes 5 m, stands for a minute, and goes another 5 m. Its fixes have 2 cm of normal
+// noise on each axis.
+fn expect_one_noisy_sweep(rate: Int, speed: F64, bearing: Degrees, seed: u64) {
   (east, north) = (F64(bearing).to_radians().cos(), F64(bearing).to_radians().sin())
-  var noise = random.new(seed), reports = List<Report>()
-  for i in 0..=70 * rate {
-    // It goes 5 m, stands for a minute, and goes another 5 m.
-    seconds = F64(i) / F64(rate)
-    meters = min(seconds, 5.0) + max(seconds - 65.0, 0.0)
-    (error_x, error_y) = ((noise.float() - 0.5) * 0.08, (noise.float() - 0.5) * 0.08)
+  var noise = random.new(seed), reports = List<Report>(), meters = 0.0
+  while meters < 10.0 {
+    seconds = F64(reports.size) / F64(rate)
+    meters = max(min(seconds * speed, 5.0), (seconds - 60.0) * speed)
+    (error_x, error_y) = (noise.normal() * 0.02, noise.normal() * 0.02)
     reports.push(report_at(seconds, meters * east + error_x, meters * north + error_y))
   }
 
@@ -108,4 +106,21 @@ test "a noisy run with a long stop is one sweep, at any rate and bearing" (
       expect count(legs, along * east - left * north, along * north + left * east) == 1
     }
   }
+}
+
+test "a noisy run with a long stop is one sweep, at any rate, speed and bearing" (
+  rate: ReportsPerSecond,
+  speed: CentimetersPerSecond,
+  bearing: Degrees,
+  seed: u64,
+) {
+  expect_one_noisy_sweep(rate, F64(speed) / 100.0, bearing, seed)
+}
+
+test "noise between quick reports isn't taken for a jump" {
+  expect_one_noisy_sweep(each(1, 2, 20, 50, 100), each(1.0, 1.5, 3.0), 0, 1)
+}
+
+test "the end of a fast run is swept, though its last fixes look too fast" {
+  expect_one_noisy_sweep(52, 3.47, 211, 999_999)
 }

@@ -2,6 +2,7 @@
 import ./geometry { Vector }
 import ./leg { Leg, Odometer }
 import ./report { Limits, Report, is_unbroken }
+import ./runs { unbroken_size }
 import ./units { Millimeters }
 
 // A machine has to move this far to show which way it's going. Anything less may be the wandering
@@ -30,17 +31,6 @@ pub fn legs(machine: Int, reports: [Report], limits: Limits) -> List<Leg> {
   }
 
   found
-}
-
-// Returns how many reports come before the first gap or jump.
-fn unbroken_size(reports: [Report], limits: Limits) -> Int {
-  claim 0 <= result <= reports.size and is_unbroken(reports[..result], limits)
-
-  for i in 1..reports.size {
-    if not limits.connects(reports[i - 1], reports[i]) { return i }
-  }
-
-  reports.size
 }
 
 fn legs_of_run(machine: Int, run: [Report]) -> List<Leg> {

@@ -1,0 +1,42 @@
+import ./samples { report_at, usual_limits }
+
+// The size of the first run, of reports at these places on the x axis. The top speed is 4 m/s.
+fn first_run(per_second: Int, places: [F64]) -> Int {
+  reports = List.filled_by(places.size, i => report_at(F64(i) / F64(per_second), places[i], 0.0))
+  unbroken_size(reports, usual_limits)
+}
+
+test "a quick step may look 20 cm too long, and no more" {
+  expect first_run(10, [0.0, 0.6, 0.6]) == 3
+  expect first_run(10, [0.0, 0.601, 0.601]) == 1
+  expect first_run(10, [0.0, 0.6, -0.001]) == 1
+}
+
+test "a run as a whole keeps to the top speed" {
+  expect first_run(10, [0.0, 0.4, 0.9]) == 2
+  expect first_run(10, [0.0, 0.4, 0.9, 1.201]) == 2
+  expect first_run(10, [0.0, 0.4, 0.9, 1.2]) == 4
+  expect first_run(10, [0.0, 0.3, 0.8]) == 3
+}
+
+test "noise excuses less than a second of looking too fast" {
+  expect first_run(4, [0.0, 0.0, 1.01, 2.02, 3.03, 4.04, 4.04]) == 5
+  expect first_run(1, [0.0, 0.0, 4.001, 4.001]) == 2
+}
+
+test "a machine may report for a week without a gap" {
+  reports = List.filled_by(7 * 24 * 60, i => report_at(F64(i * 60), 0.0, 0.0))
+  expect unbroken_size(reports, Limits { max_gap: 1m, max_speed: 10_000 }) == reports.size
+}
+
+test "a jump can't be made in small steps, even after a long stop" {
+  glide = List.filled_by(100, i => min(F64(i) * 0.15, 1.0))
+  expect first_run(100, glide) == 1
+  expect first_run(100, List.filled(1000, 0.0) + glide) == 1002
+}
+
+test "quick reports don't raise the top speed" {
+  rate = each(1, 2, 20, 100)
+  expect first_run(rate, List.filled_by(300, i => F64(i) * 4.0 / F64(rate))) == 300
+  expect first_run(rate, List.filled_by(300, i => F64(i) * 4.1 / F64(rate))) == 1
+}
