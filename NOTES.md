@@ -31,8 +31,9 @@ SPEC.md is a brief, so these were decided without the owner.
 - A turn of more than a right angle is a reversal. Crossing a spot again in the same direction is a
   new sweep only after at least 10 s, and either more than a drum's width of travel or a move of
   over 0.5 m across a gap or a jump.
-- Between two reports, the narrower width is swept, and both temperatures have to be in the range,
-  which includes its ends. A gap or a speed that's exactly at the road's limit is allowed.
+- Between two reports, the narrower width is swept, centered on the straight line between them.
+  Both temperatures have to be in the range, which includes its ends. A gap or a speed that's
+  exactly at the road's limit is allowed.
 - To allow for noise, a machine may seem to get up to 20 cm ahead of the top speed, for less than a
   second. The two ends of a run between gaps or jumps get no such allowance, so a machine that's
   always too fast sweeps nothing. Noise can still cost coverage at very nearly the top speed.

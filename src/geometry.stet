@@ -1,4 +1,6 @@
 // Positions on the site's flat survey grid. Seen from above, x runs east and y runs north.
+part proofs/geometry
+
 import json { Json }
 import ./units { Millimeters, from_thousandths, nearest_int, to_thousandths }
 
@@ -72,6 +74,21 @@ pub fn Segment.bounds(self) -> Bounds {
   Bounds { low: southwest_of(@from, @to), high: northeast_of(@from, @to) }
 }
 
+// Returns whether some part of the segment is within `reach` of the point. Unlike `project`, this
+// is exact.
+pub fn Segment.is_near(self, point: Point, reach: Millimeters) -> Bool {
+  require reach >= 0
+  claim result == @comes_within(point, reach)
+
+  proof nearest_point_decides(self, point, reach)
+  (way, offset) = (@from.to(@to), @from.to(point))
+  if way.dot(offset) <= 0 { return offset.is_within(reach) }
+  if way.dot(offset) >= way.dot(way) { return @to.to(point).is_within(reach) }
+
+  across = i128(way.cross(offset))
+  across * across <= i128(reach * reach) * way.dot(way)
+}
+
 pub fn Segment.point_at(self, along: F64) -> Point {
   (way, share) = (@from.to(@to), along / @length())
   Point {
@@ -90,4 +107,26 @@ pub fn Segment.project(self, point: Point) -> Projection {
   left = (F64(way.x) * F64(offset.y) - F64(way.y) * F64(offset.x)) / length
   beyond = along - along.clamp(0.0, length)
   Projection { along, distance: (left * left + beyond * beyond).sqrt(), is_left: left > 0.0 }
+}
+
+// Some point of the segment is within `reach` of this one.
+pub spec fn Segment.comes_within(self, point: Point, reach: Int) -> Bool {
+  opaque
+  any share: Share { @is_within_at(share, point, reach) }
+}
+
+// The fraction `part / whole`.
+spec data Share { part: Int, whole: Int }
+
+// The point that's this share of the way along is on the segment, and within `reach` of `point`.
+spec fn Segment.is_within_at(self, share: Share, point: Point, reach: Int) -> Bool {
+  Share { part, whole } = share
+  east = whole * (point.x - @from.x) - part * (@to.x - @from.x)
+  north = whole * (point.y - @from.y) - part * (@to.y - @from.y)
+  0 <= part <= whole and whole > 0 and is_no_longer(east, north, whole * reach)
+}
+
+pub spec fn is_no_longer(east: Int, north: Int, length: Int) -> Bool {
+  opaque
+  east * east + north * north <= length * length
 }

@@ -1,3 +1,4 @@
+import random
 import ./alignment { Alignment, Stretch }
 import ./report { Report, Work }
 import ./samples { along_x, usual_layer, usual_limits }
@@ -20,6 +21,35 @@ test "the totals share out a road's cells by their passes" {
   strips = surveyed(along_x([-3.0, 0.0, 2.0], work: :paving(1)), along_x([-2.0, 1.0, 0.0], 60), 1)
   expect Totals(strips, 2)
     == Totals { unpaved: 800, under_rolled: 800, compacted: 200, by_passes: [400, 400, 200] }
+}
+
+// A machine that drifts east as it staggers about, so that its legs are far from straight.
+fn stagger(edit dice: random.Rng, start: Int, work: Work) -> List<Report> {
+  var position = Point { x: -3500, y: dice.between(-2000, 2000) }
+  List.filled_by(50, i => {
+    position.x += dice.between(-300, 600)
+    position.y += dice.between(-400, 400)
+    Report { time: Moment.from_seconds(start + i), position, width: dice.between(1000, 3000), work }
+  })
+}
+
+test "no leg that crosses a cell is missed by its bounds or its tiles" (seed: u64) {
+  var dice = random.new(seed)
+  legs = track.legs(0, stagger(edit dice, 0, :paving(1)), usual_limits)
+    + track.legs(1, stagger(edit dice, 60, samples.hot), usual_limits)
+
+  var all = List<read Leg>()
+  for leg in legs { all.push(leg) }
+
+  for strip in survey(Surface(road, Stretch { from: 0, to: 6000 }), legs, 1, usual_layer) {
+    for column in strip.first.column..strip.end_column() {
+      center = Cell { ..strip.first, column }.center()
+      expect strip.passes == passes.count(sweeps_over(center, all), 1, usual_layer)
+
+      spot = geometry.Bounds { low: center, high: center }
+      expect legs.all(leg => leg.crossing(center) is none or leg.bounds().overlap(spot) is not none)
+    }
+  }
 }
 
 // Each is 5 long, so that the model's arithmetic is exact.

@@ -1,7 +1,7 @@
-// A straight piece of a machine's path, and the ground that its drum or screed goes over.
+// A nearly straight piece of a machine's path, and the ground that its drum or screed goes over.
 //
-// That's a rectangle, and the wedge that the outer end of the drum swings through as it turns from
-// the leg before. A point on the line between two legs belongs to the later one.
+// That's the ground beside its reports, and the wedge that the outer end of the drum swings through
+// as it turns from the leg before. A point on the line between two legs belongs to the later one.
 import ./geometry { Bounds, Point, Segment, Vector }
 import ./report { Report }
 import ./units { Millimeters, nearest_int }
@@ -36,15 +36,16 @@ pub fn Leg.start(self) -> Point { @reports[0].position }
 pub fn Leg.end(self) -> Point { @reports[@reports.size - 1].position }
 
 // All that the leg crosses is within its `reach` of this.
-pub fn Leg.axis(self) -> Segment {
-  from = @start()
-  ahead = Segment { from, to: Point { x: from.x + @heading.x, y: from.y + @heading.y } }
-  Segment { from, to: ahead.point_at(ahead.project(@end()).along) }
-}
+pub fn Leg.axis(self) -> Segment { Segment { from: @start(), to: @end() } }
 
 pub fn Leg.reach(self) -> Millimeters {
-  widest = @reports.max_by(report => report.width) else panic("a leg has reports")
-  widest.width / 2
+  var widest = 0, furthest = 0.0
+  for report in @reports {
+    widest = max(widest, report.width)
+    furthest = max(furthest, @axis().project(report.position).distance)
+  }
+
+  widest / 2 + nearest_int(furthest.ceil())
 }
 
 pub fn Leg.bounds(self) -> Bounds { @axis().bounds().widened(@reach()) }
@@ -61,9 +62,8 @@ pub fn Leg.crossing(self, point: Point) -> Crossing? {
     (before, after) = (@reports[at - 1], @reports[at])
     if not @is_past(after.position, point) { continue }
 
-    reach = min(before.width, after.width) / 2
-    is_reached = if along < 0 { offset.is_within(reach) } else { @is_beside(offset, reach) }
-    if not is_reached { return none }
+    step = Segment { from: before.position, to: after.position }
+    if not step.is_near(point, min(before.width, after.width) / 2) { return none }
 
     odometer = @odometer.plus(F64(along) / @heading.length())
     return Crossing { machine: @machine, odometer, heading: @heading, before, after }
@@ -74,26 +74,16 @@ pub fn Leg.crossing(self, point: Point) -> Crossing? {
 
 fn Leg.is_past(self, position: Point, point: Point) -> Bool { @heading.dot(position.to(point)) < 0 }
 
-// Whether a point that's `offset` from the start is within `reach` of the leg's line.
-fn Leg.is_beside(self, offset: Vector, reach: Millimeters) -> Bool {
-  across = i128(@heading.cross(offset))
-  across * across <= i128(reach * reach) * @heading.dot(@heading)
-}
-
 // The crossing is between two consecutive reports of this leg, and the narrower one's drum reaches
-// the point, either as it turns at the leg's start or on its way from one report to the other.
+// the point from the straight line between them.
 pub spec fn Leg.supports(self, crossing: Crossing, point: Point) -> Bool {
   Crossing { before, after, .. } = crossing
-  (east, north) = (point.x - @reports[0].position.x, point.y - @reports[0].position.y)
-  across = @heading.x * north - @heading.y * east
-  reach = min(before.width, after.width) / 2
-
-  is_in_turn = east * east + north * north <= reach * reach
-  is_on_the_way = @progress(before.position) <= @progress(point) < @progress(after.position)
-    and across * across <= reach * reach * (@heading.x * @heading.x + @heading.y * @heading.y)
-
   (any i in 1..@reports.size { before == @reports[i - 1] and after == @reports[i] })
-    and (is_in_turn or is_on_the_way)
+    and is_under(point, before, after)
 }
 
-spec fn Leg.progress(self, point: Point) -> Int { @heading.x * point.x + @heading.y * point.y }
+// The point is within half of the narrower width of somewhere between the two reports.
+pub spec fn is_under(point: Point, before: Report, after: Report) -> Bool {
+  step = Segment { from: before.position, to: after.position }
+  step.comes_within(point, min(before.width, after.width) / 2)
+}

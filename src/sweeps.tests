@@ -24,6 +24,12 @@ test "where the width changes, the narrower one is swept" {
   expect count(legs, 0.5, 0.5) == 1 and count(legs, 0.5, 0.6) == 0
 }
 
+test "a drum that shifts sideways sweeps where it's reported, and not where its leg began" {
+  legs = driven(along_x([0.0, 1.0]) + [report_at(2.0, 1.0, 0.4), report_at(3.0, 1.25, 0.4)])
+  expect count(legs, 1.15, each(-0.95, -0.601, 1.401)) == 0
+  expect count(legs, 1.15, -0.6) == 1 and count(legs, 1.15, 1.4) == 1
+}
+
 test "going there and back is two sweeps, right up to the turn" {
   legs = driven(along_x([0.0, 1.0, 2.0, 2.3, 2.1, 1.0, 0.0]))
   expect count(legs, each(0.1, 1.0, 2.25), 0.9) == 2 and count(legs, 2.35, 0.0) == 0

@@ -1,0 +1,91 @@
+// The algebra behind the claims on distances.
+part of geometry
+
+// A segment comes within reach of a point just when its nearest point does. That's one of its ends,
+// or the foot of the perpendicular.
+proof fn nearest_point_decides(segment: Segment, point: Point, reach: Int) {
+  spec (x, y) = (point.x - segment.from.x, point.y - segment.from.y)
+  spec (way_x, way_y) = (segment.to.x - segment.from.x, segment.to.y - segment.from.y)
+  spec is_reached = is_nearest_within(way_x, way_y, x, y, reach)
+  claim segment.comes_within(point, reach) == is_reached
+
+  (along, length) = (way_x * x + way_y * y, way_x * way_x + way_y * way_y)
+  if not is_reached {
+    prove every share: Share { not segment.is_within_at(share, point, reach) } by {
+      if 0 <= share.part <= share.whole and share.whole > 0 {
+        none_is_nearer(way_x, way_y, x, y, reach, share.part, share.whole)
+      }
+    }
+  } else if along <= 0 {
+    prove segment.is_within_at(Share { part: 0, whole: 1 }, point, reach)
+  } else if along >= length {
+    prove segment.is_within_at(Share { part: 1, whole: 1 }, point, reach)
+  } else {
+    foot_is_within(way_x, way_y, x, y, reach)
+    prove segment.is_within_at(Share { part: along, whole: length }, point, reach)
+  }
+}
+
+// The segment starts at the origin. Here and below, `length` is squared.
+spec fn is_nearest_within(way_x: Int, way_y: Int, x: Int, y: Int, reach: Int) -> Bool {
+  (along, length) = (way_x * x + way_y * y, way_x * way_x + way_y * way_y)
+  if along <= 0 { return x * x + y * y <= reach * reach }
+  if along >= length {
+    return (x - way_x) * (x - way_x) + (y - way_y) * (y - way_y) <= reach * reach
+  }
+
+  across = way_x * y - way_y * x
+  across * across <= reach * reach * length
+}
+
+proof fn foot_is_within(way_x: Int, way_y: Int, x: Int, y: Int, reach: Int) {
+  spec (along, length) = (way_x * x + way_y * y, way_x * way_x + way_y * way_y)
+  spec across = way_x * y - way_y * x
+
+  require across * across <= reach * reach * length
+
+  claim is_no_longer(length * x - along * way_x, length * y - along * way_y, length * reach)
+
+  mul_monotonic(across * across, reach * reach * length, length)
+}
+
+proof fn none_is_nearer(way_x: Int, way_y: Int, x: Int, y: Int, reach: Int, part: Int, whole: Int) {
+  require 0 <= part <= whole, whole > 0, not is_nearest_within(way_x, way_y, x, y, reach)
+
+  spec (east, north) = (whole * x - part * way_x, whole * y - part * way_y)
+  claim not is_no_longer(east, north, whole * reach)
+
+  (along, length) = (way_x * x + way_y * y, way_x * way_x + way_y * way_y)
+  if along <= 0 {
+    start_is_nearest(way_x, way_y, x, y, reach, part, whole)
+  } else if along >= length {
+    start_is_nearest(-way_x, -way_y, x - way_x, y - way_y, reach, whole - part, whole)
+  } else {
+    (across, ahead) = (way_x * y - way_y * x, whole * along - part * length)
+    prove whole * whole > 0 and ahead * ahead >= 0
+    mul_monotonic(reach * reach * length + 1, across * across, whole * whole)
+    if east * east + north * north <= whole * whole * reach * reach {
+      mul_monotonic(east * east + north * north, whole * whole * reach * reach, length)
+    }
+  }
+}
+
+proof fn start_is_nearest(
+  way_x: Int,
+  way_y: Int,
+  x: Int,
+  y: Int,
+  reach: Int,
+  part: Int,
+  whole: Int,
+) {
+  require part >= 0, whole > 0, way_x * x + way_y * y <= 0, x * x + y * y > reach * reach
+
+  spec (east, north) = (whole * x - part * way_x, whole * y - part * way_y)
+  claim not is_no_longer(east, north, whole * reach)
+
+  prove whole * whole > 0 and whole * part >= 0
+  mul_monotonic(reach * reach + 1, x * x + y * y, whole * whole)
+  mul_monotonic(way_x * x + way_y * y, 0, whole * part)
+  prove (part * way_x) * (part * way_x) >= 0 and (part * way_y) * (part * way_y) >= 0
+}
