@@ -1,5 +1,5 @@
 // These run the real server on a simulated network, disk and clock.
-import json
+import json { Json }
 import random
 import tasks
 import server/access_test { Customer }
@@ -7,6 +7,8 @@ import server/request_search
 import server/scenarios {
   Reply, TestClient, anonymous, as_user, kill, power_loss, run_command, start,
 }
+import ./workday { Fix, Machine, Mix }
+import ./units
 
 with scenarios
 
@@ -18,7 +20,7 @@ fn with_server(scene: fn()) {
     settings: [
       "FOREMAN_TOKENS=fran:{token("fran")}",
       "INSPECTOR_TOKENS=ines:{token("ines")}",
-      "PAVER_TOKENS=paver:{token("paver")}",
+      "PAVER_TOKENS=paver:{token("paver")},paver1:{token("paver1")}",
       "ROLLER_TOKENS=roller0:{token("roller0")},roller1:{token("roller1")}",
     ],
     scene,
@@ -381,6 +383,122 @@ test "whatever fails, an acknowledged batch is kept and a retry isn't counted tw
 
     for part in 0..4 { expect send_part(road, part).status() == 204 }
     expect inspector().get("{road}/layers/1/coverage?to_m=104").json_at("m2_by_passes") == "[8,0,8]"
+  })
+}
+
+// It's 6 m by 3 m, and is around the origin, where four of the logbook's zones meet.
+const small_road = `{"name":"B1","width_m":3,"centerline":[{"x":-3,"y":0},{"x":3,"y":0}]}`
+
+fn set_out_small_road() -> Text {
+  road = "/roads/{foreman().post("/roads", small_road).text_at("id")}"
+  for mix in workday.mixes {
+    body = json.object()
+      .put("required_passes", mix.passes)
+      .put("min_temperature_c", mix.coldest)
+      .put("max_temperature_c", mix.hottest)
+      .put("cooling_minutes", mix.cooling_minutes)
+    expect foreman().put("{road}/layers/{mix.layer}", body.finish()).status() == 201
+  }
+
+  road
+}
+
+fn post_fixes(road: Str, machine: Machine, fixes: [Fix]) {
+  reports = fixes.map(fix => {
+    json.object()
+      .put("time", shift_start + 1ms * fix.time)
+      .put("x", F64(fix.x) / 1000.0)
+      .put("y", F64(fix.y) / 1000.0)
+      .put("width_m", F64(fix.width) / 1000.0)
+      .put(if machine.is_paver { "layer" } else { "temperature_c" }, fix.reading)
+      .finish()
+  })
+
+  path = if machine.is_paver { "{road}/paver-reports" } else { "{road}/roller-reports" }
+  expect client(machine.name).post(path, "\{\"reports\":[{reports.join(",")}]}").status() == 204
+}
+
+// The machines all send at once, each with its reports shuffled and some of them repeated.
+fn post_in_disorder(road: Str, crew: [Machine], seed: u64) {
+  _ = tasks.map_index(crew.size, at => {
+    var dice = random.stream(seed, at)
+    var fixes = crew[at].fixes + dice.sample(crew[at].fixes, 5)
+    dice.shuffle(edit fixes)
+    for batch in fixes.chunks(60) { post_fixes(road, crew[at], batch) }
+  })
+}
+
+data ShownRow is Json { x: F64, y: F64, passes: List<Int> }
+
+// A paved cell's center, in millimeters.
+data PavedCell { x: Int, y: Int, passes: Int }
+
+fn shown_cells(layer: Str) -> List<PavedCell> {
+  rows = json.decode<List<ShownRow>>(inspector().get("{layer}/grid").json_at("rows"))
+  rows.flat_map(row => List.filled_by(row.passes.size, i => PavedCell {
+    x: units.nearest_int(row.x * 1000.0) + 100 * i,
+    y: units.nearest_int(row.y * 1000.0),
+    passes: row.passes[i],
+  }))
+}
+
+fn modeled_cells(crew: [Machine], mix: Mix) -> List<PavedCell> {
+  var cells = List<PavedCell>()
+  for y in -1450..1500 by 100 {
+    for x in -2950..3000 by 100 {
+      cells.push(PavedCell { x, y, passes: workday.passes_at(crew, mix, x, y) else continue })
+    }
+  }
+
+  cells
+}
+
+// An area in a reply, as a number of cells.
+fn cells_at(reply: Reply, path: Str) -> Int {
+  units.nearest_int(json.decode<F64>(reply.json_at(path)) * 100.0)
+}
+
+fn expect_totals(reply: Reply, cells: Int, paved: [PavedCell], mix: Mix) {
+  short = paved.count(cell => cell.passes < mix.passes)
+  expect cells_at(reply, "coverage.unpaved_m2") == cells - paved.size
+  expect cells_at(reply, "coverage.under_rolled_m2") == short
+  expect cells_at(reply, "coverage.compacted_m2") == paved.size - short
+  for passes, alike in paved.group_by(cell => cell.passes) {
+    expect cells_at(reply, "coverage.m2_by_passes.{passes}") == alike.size
+  }
+}
+
+test "the grid, patches and sections of a whole crew's work agree with a plain model" (seed: u64) {
+  set_time_limit(2m)
+  var dice = random.new(seed)
+  (crew, elsewhere) = (workday.crew(edit dice), workday.crew(edit dice))
+  with_server(() => {
+    road = set_out_small_road()
+    post_in_disorder(road, crew, seed)
+    post_in_disorder(set_out_small_road(), elsewhere, seed)
+    power_loss()
+    start([])
+
+    for mix in workday.mixes {
+      (layer, paved) = ("{road}/layers/{mix.layer}", modeled_cells(crew, mix))
+      cells = shown_cells(layer)
+      expect cells.size == paved.size
+      for at, cell in cells { expect cell == paved[at] }
+
+      shown = foreman().get("{layer}/patches")
+      expect_totals(shown, 1800, paved, mix)
+      sizes =
+        List.filled_by(shown.int_at("patches.size"), i => cells_at(shown, "patches.{i}.area_m2"))
+      expect sizes.sum() == paved.count(cell => cell.passes < mix.passes)
+
+      (section, inside) =
+        (finish(road, 4, 5, mix.layer), paved.filter(cell => 1000 < cell.x < 2000))
+      if inside.is_empty() {
+        expect refusal(section) == "409 nothing_paved"
+      } else {
+        expect_totals(section, 300, inside, mix)
+      }
+    }
   })
 }
 

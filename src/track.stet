@@ -44,7 +44,7 @@ fn legs_of_run(machine: Int, run: [Report]) -> List<Leg> {
   var found = List<Leg>(), rest = run
   var heading: Vector? = none
   loop {
-    next = next_waypoint(rest)
+    next = next_waypoint(rest, heading)
     if next is some((at, step)) and (heading else step).dot(step) >= 0 {
       found.push(Leg {
         machine,
@@ -70,15 +70,26 @@ fn legs_of_run(machine: Int, run: [Report]) -> List<Leg> {
   }
 }
 
-// Finds the first report that's a whole leg from the start, and the way to it.
-fn next_waypoint(run: [Report]) -> (Int, Vector)? {
+// Finds the first report that's a whole leg from the start, or a whole leg back from the farthest
+// that the machine got on its `heading`. Returns it with the way from there to it.
+fn next_waypoint(run: [Report], heading: Vector?) -> (Int, Vector)? {
+  var tip = run[0].position
   for at in 1..run.size {
-    step = run[0].position.to(run[at].position)
-    if step.dot(step) >= min_leg * min_leg { return (at, step) }
+    here = run[at].position
+    if heading is some(forward) {
+      gain = forward.dot(tip.to(here))
+      if gain < 0 and is_whole_leg(tip.to(here)) { return (at, tip.to(here)) }
+      if gain > 0 { tip = here }
+    }
+
+    step = run[0].position.to(here)
+    if is_whole_leg(step) { return (at, step) }
   }
 
   none
 }
+
+fn is_whole_leg(way: Vector) -> Bool { way.dot(way) >= min_leg * min_leg }
 
 fn farthest_ahead(run: [Report], heading: Vector) -> Int {
   run.find_max_by(report => heading.dot(run[0].position.to(report.position)))

@@ -44,3 +44,9 @@ test "nothing is laid between reports of two layers" {
   lower = along_x([0.0, 1.0], work: :paving(1))
   expect spans(lower + along_x([2.0, 3.0], 2, :paving(2))) == [(0, 1000), (2000, 3000)]
 }
+
+test "backing up for half a meter is a reversal, wherever the last leg ended" {
+  expect spans(along_x([0.0, 1.0, 1.4, 0.9, 2.0]))
+    == [(0, 1000), (1000, 1400), (1400, 900), (900, 2000)]
+  expect spans(along_x([0.0, 1.0, 1.4, 0.901, 2.0])) == [(0, 1000), (1000, 2000)]
+}

@@ -1,0 +1,167 @@
+// A made-up spell of work near the origin, and a plain model of the passes that it leaves.
+//
+// The model is told what each machine really did, where the server has only its reports. It shares
+// no code with the server. Lengths are in millimeters, and times in milliseconds.
+import random { Rng }
+
+// `reading` is a paver's layer, or a roller's degrees.
+pub data Fix { time: Int, x: Int, y: Int, width: Int, reading: Int }
+
+// Each is 5 long, so that the model's arithmetic is exact.
+const bearings = [(5, 0), (-5, 0), (0, 5), (4, 3), (-4, -3), (-4, 3), (3, -4)]
+
+// A straight move between two fixes, which begins `traveled` into one of the machine's trips.
+data Move { from: Fix, to: Fix, east: Int, north: Int, length: Int, trip: Int, traveled: Int }
+
+pub type Machine {
+  pub readonly name: Text,
+  pub readonly is_paver: Bool,
+  pub readonly fixes: List<Fix> = [],
+  moves: List<Move> = [],
+  trip: Int = 0,
+  traveled: Int = 0,
+}
+
+// Two pavers and two rollers, which all work at once.
+pub fn crew(edit dice: Rng) -> List<Machine> {
+  ["paver", "paver1", "roller0", "roller1"].map(name => {
+    var machine = Machine { name, is_paver: name.starts_with("paver") }
+    trips = if machine.is_paver { 3 } else { 8 }
+    for _ in 0..trips { machine.make_trip(edit dice) }
+    machine
+  })
+}
+
+fn pick<T: Copy>(edit dice: Rng, items: [T]) -> T { items[dice.below(items.size)] }
+
+fn Machine.here(self) -> Fix { @fixes[@fixes.size - 1] }
+
+// It turns up somewhere new, and goes back and forth on one line.
+fn Machine.make_trip(edit self, edit dice: Rng) {
+  (east, north) = pick(edit dice, bearings)
+  @turn_up(edit dice, -400 * east, -400 * north)
+  @drive(edit dice, east, north, 3000)
+  for _ in 0..dice.below(6) {
+    // It may stand still first, for just the longest gap or for more.
+    if dice.chance(0.2) {
+      @fixes.push(Fix { ..@here(), time: @here().time + pick(edit dice, [500, 10_000, 10_250]) })
+    }
+
+    sign = pick(edit dice, [1, -1])
+    @drive(edit dice, sign * east, sign * north, pick(edit dice, [500, 700, 900, 2000]))
+  }
+}
+
+// It gets to somewhere near (x, y) unseen, across either a long gap or an impossible jump.
+fn Machine.turn_up(edit self, edit dice: Rng, x: Int, y: Int) {
+  var fix = Fix {
+    time: 250 * dice.below(80),
+    x: x + 50 * dice.between(-20, 20),
+    y: y + 50 * dice.between(-20, 20),
+    width: 3000,
+    reading: if @is_paver { pick(edit dice, [1, 2]) } else { 120 },
+  }
+
+  if @fixes.last() is some(last) {
+    if (fix.x - last.x).abs() + (fix.y - last.y).abs() < 2000 { fix.x = last.x + 1250 }
+    fix.time = last.time + pick(edit dice, [250, 10_250, 30_000])
+  }
+
+  @fixes.push(fix)
+  @trip += 1
+  @traveled = 0
+}
+
+fn Machine.drive(edit self, edit dice: Rng, east: Int, north: Int, distance: Int) {
+  steps = pick(edit dice, [1, 2, 4, 5, 10, 20])
+  length = distance / steps
+  for _ in 0..steps {
+    from = @here()
+    var to = Fix { ..from, x: from.x + east * length / 5, y: from.y + north * length / 5 }
+    to.time += if dice.chance(0.03) { 10_000 } else { 250 * length.ceil_div(1000) }
+    if dice.chance(0.1) { to.width = 100 * dice.between(10, 40) }
+    if not @is_paver and dice.chance(0.15) {
+      to.reading = pick(edit dice, [79, 80, 100, 120, 120, 150, 151])
+    }
+
+    @fixes.push(to)
+    @moves.push(Move { from, to, east, north, length, trip: @trip, traveled: @traveled })
+    @traveled += length
+  }
+}
+
+// A move that went over some point, with how far into its trip that was.
+data Visit { move: Move, traveled: Int }
+
+fn Machine.visits(self, x: Int, y: Int) -> List<Visit> {
+  @moves.filter_map(move => {
+    along = (x - move.from.x) * move.east + (y - move.from.y) * move.north
+    across = (y - move.from.y) * move.east - (x - move.from.x) * move.north
+    width = min(move.from.width, move.to.width)
+    if not (0 <= along < 5 * move.length and 2 * across.abs() <= 5 * width) { return none }
+    Visit { move, traveled: move.traveled + (along + 2) / 5 }
+  })
+}
+
+fn Visit.continues(self, earlier: Visit) -> Bool {
+  is_onward = @move.east * earlier.move.east + @move.north * earlier.move.north >= 0
+  is_soon = @move.from.time - earlier.move.to.time < 10_000
+  is_near = @move.trip == earlier.move.trip and @traveled - earlier.traveled <= @move.from.width
+  is_onward and (is_soon or is_near)
+}
+
+// A layer's requirements.
+pub data Mix { layer: Int, passes: Int, coldest: Int, hottest: Int, cooling_minutes: Int }
+
+pub const mixes = [
+  Mix { layer: 1, passes: 2, coldest: 80, hottest: 150, cooling_minutes: 1 },
+  Mix { layer: 2, passes: 3, coldest: 100, hottest: 151, cooling_minutes: 2 },
+]
+
+type Verdict = pass | same_sweep | too_early | buried | cooled | too_cold | too_hot
+
+// What each roller's visit to the point is worth to the layer, or none if that wasn't laid there.
+fn verdicts(machines: [Machine], mix: Mix, x: Int, y: Int) -> List<Verdict>? {
+  var loads = List<Move>(), found = List<Verdict>()
+  for machine in machines {
+    if machine.is_paver { loads.append(machine.visits(x, y).map(visit => visit.move)) }
+  }
+
+  laid = try loads.filter(load => load.to.reading == mix.layer).max_by(load => load.to.time)
+  covers = loads.filter(load => load.to.reading != mix.layer and load.to.time > laid.from.time)
+  for machine in machines {
+    if machine.is_paver { continue }
+
+    visits = machine.visits(x, y)
+    for at, visit in visits {
+      Move { from, to, .. } = visit.move
+      var verdict = Verdict.pass
+      if min(from.reading, to.reading) < mix.coldest { verdict = :too_cold }
+      if max(from.reading, to.reading) > mix.hottest { verdict = :too_hot }
+      if to.time > laid.to.time + 60_000 * mix.cooling_minutes { verdict = :cooled }
+      if covers.any(cover => cover.from.time < to.time) { verdict = :buried }
+      if from.time < laid.to.time { verdict = :too_early }
+      if at > 0 and visit.continues(visits[at - 1]) { verdict = :same_sweep }
+      found.push(verdict)
+    }
+  }
+
+  found
+}
+
+// Returns none where the layer wasn't laid.
+pub fn passes_at(machines: [Machine], mix: Mix, x: Int, y: Int) -> Int? {
+  (try verdicts(machines, mix, x, y)).count(verdict => verdict is :pass)
+}
+
+test "the made-up work has passes, and visits that fail for each reason" {
+  var dice = random.new(1), seen = Set<Verdict>()
+  for _ in 0..10 {
+    machines = crew(edit dice)
+    for x in -2950..3000 by 100 {
+      seen.extend(verdicts(machines, mixes[0], x, 50) else continue)
+    }
+  }
+
+  expect seen == Set.of(Verdict.all)
+}
