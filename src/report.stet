@@ -1,5 +1,5 @@
 // What a machine reports, and when the way between two of its reports can be trusted.
-import ./geometry { Point }
+import ./geometry { Point, is_no_longer }
 import ./layer { LayerNumber }
 import ./units { Millidegrees, Millimeters }
 
@@ -45,10 +45,11 @@ fn is_same_job(before: Work, after: Work) -> Bool {
 
 // The top speed gets from one to within `slack` of the other, in the time between them.
 pub spec fn is_in_reach(before: Report, after: Report, limits: Limits, slack: Int) -> Bool {
+  opaque
   micros = after.time.micros() - before.time.micros()
   (east, north) = (after.position.x - before.position.x, after.position.y - before.position.y)
   reach = (limits.max_speed * micros).floor_div(1_000_000) + slack
-  reach >= 0 and east * east + north * north <= reach * reach
+  reach >= 0 and is_no_longer(east, north, reach)
 }
 
 // There's no long gap, impossible jump or change of layer between the two.
@@ -67,4 +68,26 @@ pub spec fn is_believable_step(before: Report, after: Report, limits: Limits) ->
 
 pub spec fn is_unbroken(reports: [Report], limits: Limits) -> Bool {
   every i in 1..reports.size { is_believable_step(reports[i - 1], reports[i], limits) }
+}
+
+// What the top speed can do in two steps, it can do in one.
+pub proof fn reaches_add_up(first: Report, second: Report, third: Report, limits: Limits) {
+  claim if is_in_reach(first, second, limits, 0) and is_in_reach(second, third, limits, 0) {
+    is_in_reach(first, third, limits, 0)
+  }
+
+  (a, b, c) = (first.position, second.position, third.position)
+  early = limits.max_speed * (second.time.micros() - first.time.micros())
+  late = limits.max_speed * (third.time.micros() - second.time.micros())
+  whole = limits.max_speed * (third.time.micros() - first.time.micros())
+  prove whole == early + late
+  geometry.triangle_inequality(
+    b.x - a.x,
+    b.y - a.y,
+    early.floor_div(1_000_000),
+    c.x - b.x,
+    c.y - b.y,
+    late.floor_div(1_000_000),
+    whole.floor_div(1_000_000),
+  )
 }

@@ -89,3 +89,25 @@ proof fn start_is_nearest(
   mul_monotonic(way_x * x + way_y * y, 0, whole * part)
   prove (part * way_x) * (part * way_x) >= 0 and (part * way_y) * (part * way_y) >= 0
 }
+
+pub proof fn triangle_inequality(x1: Int, y1: Int, a: Int, x2: Int, y2: Int, b: Int, sum: Int) {
+  spec fits =
+    a >= 0 and b >= 0 and a + b <= sum and is_no_longer(x1, y1, a) and is_no_longer(x2, y2, b)
+  claim if fits { is_no_longer(x1 + x2, y1 + y2, sum) }
+
+  if fits {
+    (dot, cross) = (x1 * x2 + y1 * y2, x1 * y2 - y1 * x2)
+    (a_squared, b_squared) = (x1 * x1 + y1 * y1, x2 * x2 + y2 * y2)
+    prove b_squared >= 0 and cross * cross >= 0
+    mul_monotonic(a_squared, a * a, b_squared)
+    mul_monotonic(b_squared, b * b, a * a)
+    prove dot * dot <= (a * b) * (a * b)
+    squares_keep_order(a * b, dot)
+    squares_keep_order(a + b, sum)
+    prove dot <= a * b
+  }
+}
+
+proof fn squares_keep_order(small: Int, large: Int) {
+  claim if 0 <= small < large { small * small < large * large }
+}
