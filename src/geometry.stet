@@ -28,6 +28,9 @@ pub fn Vector.length(self) -> F64 { (F64(@x) * F64(@x) + F64(@y) * F64(@y)).sqrt
 // This is positive if the two point the same way, give or take less than a right angle.
 pub fn Vector.dot(self, other: Vector) -> Int { @x * other.x + @y * other.y }
 
+// Of two points, this is larger for the one that's further in the vector's direction.
+pub spec fn Vector.progress(self, point: Point) -> Int { @x * point.x + @y * point.y }
+
 // This is positive if `other` points to the left.
 pub fn Vector.cross(self, other: Vector) -> Int { @x * other.y - @y * other.x }
 

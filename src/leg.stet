@@ -17,6 +17,7 @@ pub fn Odometer.plus(self, distance: F64) -> Odometer {
 pub data Leg {
   machine: Int,  // Tells one machine's legs from another's.
   odometer: Odometer = Odometer {},  // The reading at its start.
+  first: Int,  // Where its first report is, in the list that the machine's legs were made from.
   reports: List<Report>,  // All that were made along it, in order.
   heading: Vector,  // The drum or screed is square to this.
   entry: Vector,  // The heading that it turned from, or its own after a stop or a reversal.
@@ -30,6 +31,8 @@ pub data Crossing {
   before: Report,
   after: Report,
 }
+
+pub spec fn Leg.last(self) -> Int { @first + @reports.size - 1 }
 
 pub fn Leg.start(self) -> Point { @reports[0].position }
 
