@@ -54,6 +54,7 @@ pub fn Leg.reach(self) -> Millimeters {
 pub fn Leg.bounds(self) -> Bounds { @axis().bounds().widened(@reach()) }
 
 pub fn Leg.crossing(self, point: Point) -> Crossing? {
+  claim (result is not none) == @goes_over(point)
   claim if result is some(crossing) { @supports(crossing, point) }
 
   offset = @start().to(point)
@@ -77,12 +78,36 @@ pub fn Leg.crossing(self, point: Point) -> Crossing? {
 
 fn Leg.is_past(self, position: Point, point: Point) -> Bool { @heading.dot(position.to(point)) < 0 }
 
-// The crossing is between two consecutive reports of this leg, and the narrower one's drum reaches
-// the point from the straight line between them.
+// The point is level with the leg or its opening wedge, and under the first step that gets past it.
+pub spec fn Leg.goes_over(self, point: Point) -> Bool {
+  (start, end) = (@reports[0].position, @reports[@reports.size - 1].position)
+  is_behind = @heading.progress(point) < @heading.progress(start)
+    and @entry.progress(point) < @entry.progress(start)
+  is_level = not is_behind and @heading.progress(point) < @heading.progress(end)
+
+  is_level and any i in 1..@reports.size {
+    @first_gets_past(point, i) and is_under(point, @reports[i - 1], @reports[i])
+  }
+}
+
+// The crossing has the two consecutive reports between which this leg gets past the point, and the
+// narrower one's drum reaches the point from the straight line between them.
 pub spec fn Leg.supports(self, crossing: Crossing, point: Point) -> Bool {
-  Crossing { before, after, .. } = crossing
-  (any i in 1..@reports.size { before == @reports[i - 1] and after == @reports[i] })
+  Crossing { machine, heading, before, after, .. } = crossing
+  machine == @machine
+    and heading == @heading
     and is_under(point, before, after)
+    and any i in 1..@reports.size {
+      before == @reports[i - 1] and after == @reports[i] and @first_gets_past(point, i)
+    }
+}
+
+spec fn Leg.first_gets_past(self, point: Point, at: Int) -> Bool {
+  0 < at < @reports.size
+    and @heading.progress(point) < @heading.progress(@reports[at].position)
+    and every i in 1..at {
+      @heading.progress(@reports[i].position) <= @heading.progress(point)
+    }
 }
 
 // The point is within half of the narrower width of somewhere between the two reports.

@@ -11,7 +11,7 @@ pub fn count(sweeps: [Crossing], number: LayerNumber, layer: Layer) -> Int? {
   claim (result is not none) == any sweep in sweeps { sweep.before.work == :paving(number) }
   claim if result is some(passes) {
     last_laying(sweeps, number) is some(laying)
-      and passes == sweeps.count(sweep => is_pass(sweep, laying, layer, sweeps))
+      and passes == sweeps.count(sweep => earns_pass(sweep, laying, layer, sweeps))
   }
 
   laying = try last_laying(sweeps, number)
@@ -31,6 +31,8 @@ fn last_laying(sweeps: [Crossing], number: LayerNumber) -> Crossing? {
 }
 
 fn is_pass(sweep: Crossing, laying: Crossing, layer: Layer, sweeps: [Crossing]) -> Bool {
+  claim result == earns_pass(sweep, laying, layer, sweeps)
+
   // Nothing too cold or too hot counts.
   claim if result {
     sweep.before.work is :rolling(first)
@@ -65,6 +67,56 @@ fn may_bury(other: Crossing, laying: Crossing, sweep: Crossing) -> Bool {
     and other.before.work != laying.before.work
     and not precedes(other, laying)
     and not precedes(sweep, other)
+}
+
+// The sweep was hot, came after the laying and before that had cooled, and was certainly on no
+// other layer.
+spec fn earns_pass(sweep: Crossing, laying: Crossing, layer: Layer, sweeps: [Crossing]) -> Bool {
+  is_hot(sweep, layer) and is_in_time(sweep, laying, layer) and every other in sweeps {
+    other.before.work is :rolling(_)
+      or other.before.work == laying.before.work
+      or other.after.time <= laying.before.time
+      or other.before.time >= sweep.after.time
+  }
+}
+
+spec fn is_hot(sweep: Crossing, layer: Layer) -> Bool {
+  sweep.before.work is :rolling(first)
+    and sweep.after.work is :rolling(second)
+    and layer.min_temperature <= min(first, second)
+    and max(first, second) <= layer.max_temperature
+}
+
+spec fn is_in_time(sweep: Crossing, laying: Crossing, layer: Layer) -> Bool {
+  laying.after.time <= sweep.before.time
+    and sweep.after.time - laying.after.time <= layer.cooling_time
+}
+
+// A crew that goes back and rolls the top layer while it's hot gets exactly one more pass.
+pub proof fn rolling_again_adds_a_pass(
+  sweeps: [Crossing],
+  again: Crossing,
+  all: [Crossing],
+  number: LayerNumber,
+  layer: Layer,
+) {
+  require all == sweeps + [again], is_hot(again, layer)
+
+  claim if last_laying(sweeps, number) is some(laying)
+      and is_in_time(again, laying, layer)
+      and is_on_top(laying, sweeps) {
+    count(sweeps, number, layer) is some(had)
+      and count(all, number, layer) is some(has)
+      and has == had + 1
+  }
+}
+
+spec fn is_on_top(laying: Crossing, sweeps: [Crossing]) -> Bool {
+  every other in sweeps {
+    other.before.work is :rolling(_)
+      or other.before.work == laying.before.work
+      or other.after.time <= laying.before.time
+  }
 }
 
 // No sweep is a pass on two layers, however the pavers' times tie or overlap.

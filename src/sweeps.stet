@@ -22,9 +22,26 @@ pub fn sweeps_over(point: Point, legs: [read Leg]) -> List<Crossing> {
   // However many reports a leg has, it's at most one sweep.
   claim result.size <= legs.size
 
+  // A crossing is left out just when it continues the one before it.
+  claim result == sweep_starts(legs.filter_map(leg => leg.crossing(point)))
+
+  // No machine's work is lost to another's.
+  claim every leg in legs {
+    if leg.goes_over(point) {
+      any sweep in result { sweep.machine == leg.machine }
+    }
+  }
+
   var found = List<Crossing>()
   var latest: Crossing? = none
-  for leg in legs {
+  for at, leg in legs {
+    spec crossings = legs[..at].filter_map(each => each.crossing(point))
+
+    invariant found == sweep_starts(crossings) and latest == crossings.last()
+    invariant if latest is some(last) {
+      any sweep in found { sweep.machine == last.machine }
+    }
+
     crossing = leg.crossing(point) else continue
     if not (latest is some(earlier) and is_same_sweep(earlier, crossing)) { found.push(crossing) }
     latest = crossing
@@ -36,6 +53,8 @@ pub fn sweeps_over(point: Point, legs: [read Leg]) -> List<Crossing> {
 // One sweep can cross a point twice, since legs overlap on the inside of a turn, and a fix can jump
 // backward. A second sweep means going the other way, or coming all the way round.
 fn is_same_sweep(earlier: Crossing, later: Crossing) -> Bool {
+  claim result == continues(earlier, later)
+
   is_same_turn = later.odometer.trip == earlier.odometer.trip
     and later.odometer.traveled - earlier.odometer.traveled <= later.before.width
 
@@ -47,4 +66,24 @@ fn is_same_sweep(earlier: Crossing, later: Crossing) -> Bool {
     and earlier.machine == later.machine
     and earlier.heading.dot(later.heading) >= 0
     and is_close_behind
+}
+
+spec fn sweep_starts(crossings: [Crossing]) -> [Crossing] {
+  last = crossings.last() else return []
+  rest = crossings[..crossings.size - 1]
+  is_repeat = rest.last() is some(previous) and continues(previous, last)
+  sweep_starts(rest) + if is_repeat { [] } else { [last] }
+}
+
+// This is the rule as NOTES.md gives it.
+spec fn continues(earlier: Crossing, later: Crossing) -> Bool {
+  opaque
+  if earlier.machine != later.machine { return false }
+  if earlier.before.work is :paving(_) or later.before.work is :paving(_) { return false }
+
+  has_reversed = earlier.heading.x * later.heading.x + earlier.heading.y * later.heading.y < 0
+  has_waited = later.before.time.micros() >= earlier.after.time.micros() + 10_000_000
+  has_been_away = later.odometer.trip != earlier.odometer.trip
+    or later.odometer.traveled > earlier.odometer.traveled + later.before.width
+  not (has_reversed or (has_waited and has_been_away))
 }
