@@ -8,13 +8,67 @@ import ./state { State, zone_of }
 import ./track
 
 pub fn record(edit state: State, road_id: Str, machine: Str, reports: [Report]) {
+  claim if succeeds {
+    every report in reports { is_saved(state, road_id, machine, report) }
+  }
+
+  claim loses_nothing(old state, state)
+  claim adds_only(old state, state, road_id, machine, reports)
+
   in_order = reports.sorted_by(report => report.time)
-  for together in in_order.chunks_by(report => minute.number_at(report.time)) {
+  groups = in_order.chunks_by(report => minute.number_at(report.time))
+  for done, together in groups {
+    invariant loses_nothing(old state, state)
+    invariant adds_only(old state, state, road_id, machine, reports)
+    invariant every i in 0..done {
+      every report in groups[i] { is_saved(state, road_id, machine, report) }
+    }
+
     number = minute.number_at(together[0].time)
+    prove every report in together { minute.number_at(report.time) == number }
+    prove every report in together { reports.has(report) }
     var saved = state.minutes.get((road_id, machine, number)) else Minute()
-    for report in together { saved.add(report) }
+    add_all(edit saved, together)
     state.minutes.put((road_id, machine, number), saved)
   }
+}
+
+fn add_all(edit saved: Minute, reports: [Report]) {
+  claim if succeeds {
+    every report in reports { saved.reports.has(report) }
+  }
+
+  claim every earlier in old saved.reports { saved.reports.has(earlier) }
+  claim every kept in saved.reports { reports.has(kept) or (old saved.reports).has(kept) }
+
+  for report in reports { saved.add(report) }
+}
+
+spec fn loses_nothing(before: State, after: State) -> Bool {
+  every key: (Text, Text, Int) {
+    every report in saved_in(before, key) { saved_in(after, key).has(report) }
+  }
+}
+
+// Each new report is one of these, and is under this road and machine, and its own minute.
+spec fn adds_only(before: State, after: State, road_id: Str, machine: Str, sent: [Report]) -> Bool {
+  every key: (Text, Text, Int) {
+    every report in saved_in(after, key) {
+      saved_in(before, key).has(report)
+        or (key.0 == road_id
+          and key.1 == machine
+          and key.2 == minute.number_at(report.time)
+          and sent.has(report))
+    }
+  }
+}
+
+spec fn saved_in(state: State, key: (Text, Text, Int)) -> [Report] {
+  if state.minutes.row(key) is some(saved) { saved.reports } else { [] }
+}
+
+spec fn is_saved(state: State, road_id: Str, machine: Str, report: Report) -> Bool {
+  saved_in(state, (road_id, machine, minute.number_at(report.time))).has(report)
 }
 
 // Returns the legs that may reach into `bounds`, with each machine's together and in order.
@@ -23,23 +77,43 @@ pub fn legs_near(state: State, road_id: Str, limits: Limits, bounds: Bounds) -> 
     every leg in result { is_unbroken(leg.reports, limits) }
   }
 
+  // Each leg is made of reports that one machine has sent for this road.
+  claim if succeeds {
+    every leg in result {
+      any name: Text { were_sent(state, road_id, name, leg.reports) }
+    }
+  }
+
   margin = limits.reach_in(limits.max_gap) + report.max_width
   minutes = minutes_near(state, road_id, bounds.widened(margin)).keys().sorted()
 
   var found = List<Leg>()
   for machine, its_minutes in minutes.chunks_by(((name, _)) => name) {
-    var reports = List<Report>()
-    for (name, number) in its_minutes {
-      saved = state.minutes.get((road_id, name, number)) else panic("that minute was just found")
-      reports.extend(saved.reports)
-    }
-
+    reports = reports_in(state, road_id, its_minutes[0].0, its_minutes.map(((_, number)) => number))
     var legs = track.legs(machine, reports, limits)
     legs.retain(leg => leg.bounds().overlap(bounds) is not none)
     found.append(legs)
   }
 
   found
+}
+
+fn reports_in(state: State, road_id: Str, machine: Str, numbers: [Int]) -> List<Report> {
+  claim if succeeds { were_sent(state, road_id, machine, result) }
+
+  var reports = List<Report>()
+  for number in numbers {
+    saved = state.minutes.get((road_id, machine, number)) else panic("that minute was just found")
+    reports.extend(saved.reports)
+  }
+
+  reports
+}
+
+spec fn were_sent(state: State, road_id: Str, machine: Str, reports: [Report]) -> Bool {
+  every report in reports {
+    any number: Int { saved_in(state, (road_id, machine, number)).has(report) }
+  }
 }
 
 // Finds, by machine and number, each minute that has a report near `bounds`. Where a leg begins

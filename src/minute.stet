@@ -23,6 +23,12 @@ pub fn Minute.add(edit self, report: Report) {
   claim every earlier in old @reports { @reports.has(earlier) }
   claim every kept in @reports { kept == report or (old @reports).has(kept) }
 
+  // A report is refused only if it contradicts another, or there's no room for it.
+  claim if fails {
+    (any other in old @reports { other.time == report.time and other != report })
+      or ((old @reports).size >= 6000 and not (old @reports).has(report))
+  }
+
   at = @position_for(report)
   if @reports.get(at) is some(existing) and existing.time == report.time {
     if existing == report { return }
@@ -34,6 +40,8 @@ pub fn Minute.add(edit self, report: Report) {
 }
 
 pub fn Minute.has_all_of(self, other: Minute) -> Bool {
+  claim result == every report in other.reports { @reports.has(report) }
+
   other.reports.all(report => @reports.get(@position_for(report)) == report)
 }
 

@@ -103,6 +103,7 @@ pub State is saved_state.Stored {
       new_minute is some(now) and now.has_all_of(was)
     })
 
-    tx.guard_rule("a report is never changed or removed", reports_are_kept)
+    kept_reports = tx.keeps_rule("a report is never changed or removed", reports_are_kept)
+    proved require kept_reports
   }
 }
