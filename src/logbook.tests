@@ -1,3 +1,4 @@
+import random
 import ./geometry { Point }
 import ./samples { report_at, usual_limits }
 
@@ -35,4 +36,36 @@ test "a leg is found though both of its reports are far away" {
 test "a shift that never came near isn't read" {
   state = recorded([report_at(0.0, 0.0, 0.0), report_at(600.0, 5000.0, 0.0)])
   expect minutes_near(state, "a7", spot(5000.0)).keys() == [("roller", 10)]
+}
+
+test "a wide screed is found from the next zone, however strict the road's limits" {
+  reports = List.filled_by(8, i => report_at(F64(i), -9.0, F64(i) / 10.0, :paving(1)))
+  state = recorded(reports.map(each => Report { ..each, width: 20_000 }))
+  expect legs_near(state, "a7", Limits { max_gap: 1s, max_speed: 100 }, spot(1.0)).size == 2
+}
+
+// Half an hour of wandering over many zones, far from the origin, with a few long breaks.
+fn roam(edit dice: random.Rng) -> List<Report> {
+  var seconds = 0.0, x = 500_000.0, y = -5_400_000.0, bearing = 0.0
+  List.filled_by(1800, _ => {
+    seconds += if dice.chance(0.003) { 200.0 * dice.float() + 1.0 } else { 1.0 }
+    bearing += dice.normal() * 0.2
+    speed = if dice.chance(0.7) { 0.2 } else { 3.5 }
+    x += speed * bearing.cos()
+    y += speed * bearing.sin()
+    report_at(seconds, x, y)
+  })
+}
+
+test "leaving out the shifts that were elsewhere changes no leg near a spot" (seed: u64) {
+  var dice = random.new(seed)
+  reports = roam(edit dice)
+  center = reports[dice.below(reports.size)].position
+  bounds = Bounds { low: center, high: center }.widened(500)
+
+  near = legs_near(recorded(reports), "a7", usual_limits, bounds)
+  whole =
+    track.legs(0, reports, usual_limits).filter(leg => leg.bounds().overlap(bounds) is not none)
+  expect near.map(leg => (leg.reports, leg.heading, leg.entry))
+    == whole.map(leg => (leg.reports, leg.heading, leg.entry))
 }

@@ -192,6 +192,7 @@ test "a foreman is shown where to roll, until it has been rolled hot" {
     expect shown.json_at("coverage.compacted_percent") == "72.5"
     expect shown.json_at("coverage.m2_by_passes") == "[0,14,58]"
     expect foreman().get("{road}/layers/1/patches?min_area_m2=5").int_at("patches.size") == 1
+    expect foreman().get("{road}/layers/1/patches?min_area_m2=4").int_at("patches.size") == 2
 
     _ = roll(road, Run { ..whole_road, minute: 5, y: -1 }, celsius: 79)
     expect areas_of(road) == (8, 14, 58)
@@ -207,6 +208,7 @@ test "a new layer starts with no passes, and leaves the one below as it was" {
     expect areas_of(road, 2) == (80, 0, 0)
     _ = pave(road, Run { ..whole_road, minute: 10 }, layer: 2)
     expect areas_of(road, 2) == (0, 80, 0)
+    expect foreman().get("{road}/layers/2/patches").int_at("patches.0.passes_needed") == 2
 
     for minute in 11..=12 { _ = roll(road, Run { ..whole_road, minute, y: -1 }) }
     expect areas_of(road, 2) == (0, 40, 40) and areas_of(road, 1) == (8, 14, 58)
@@ -271,6 +273,17 @@ test "a foreman can finish what's paved, once" {
     expect finish(road, 100, 110).status() == 201
     expect refusal(finish(road, 109, 120)) == "409 already_finished"
     expect finish(road, 110, 120).int_at("coverage.unpaved_m2") == 8
+  })
+}
+
+test "a road shows only its own layers and sections" {
+  with_server(() => {
+    (road, other) = (set_out_road(), set_out_road())
+    _ = pave(other, whole_road)
+    expect finish(other, 100, 110).status() == 201
+    expect inspector().get(road).int_at("layers.size") == 2
+    expect inspector().get("{road}/sections").int_at("sections.size") == 0
+    expect inspector().get("/roads/none/sections").status() == 404
   })
 }
 
@@ -460,6 +473,7 @@ fn cells_at(reply: Reply, path: Str) -> Int {
 
 fn expect_totals(reply: Reply, cells: Int, paved: [PavedCell], mix: Mix) {
   short = paved.count(cell => cell.passes < mix.passes)
+  expect reply.int_at("coverage.required_passes") == mix.passes
   expect cells_at(reply, "coverage.unpaved_m2") == cells - paved.size
   expect cells_at(reply, "coverage.under_rolled_m2") == short
   expect cells_at(reply, "coverage.compacted_m2") == paved.size - short

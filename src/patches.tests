@@ -46,6 +46,15 @@ test "patches are in order along the road, and each points to its worst cell" {
   ]
 }
 
+test "a long patch comes before a short one that starts later and ends sooner" {
+  expect sizes(["212", "222", "111"]) == [3, 1]
+}
+
+test "a patch's extent takes in all of its cells" {
+  expect find(strips_of(["212", "111", "212"]), 2).map(patch => patch.extent)
+    == [Extent { from: 0, to: 2, left: 0, right: 2 }]
+}
+
 // Removes the patch that has this cell from `short`, and returns its size.
 fn flood(edit short: Set<(Int, Int)>, row: Int, column: Int) -> Int {
   if not short.has((row, column)) { return 0 }

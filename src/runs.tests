@@ -35,6 +35,11 @@ test "a jump can't be made in small steps, even after a long stop" {
   expect first_run(100, List.filled(1000, 0.0) + glide) == 1002
 }
 
+test "nor in small steps with a pause after each" {
+  stutter = List.filled_by(20, i => F64(i / 2) * 0.2)
+  expect first_run(100, List.filled(1000, 0.0) + stutter) == 1004
+}
+
 test "quick reports don't raise the top speed" {
   rate = each(1, 2, 20, 100)
   expect first_run(rate, List.filled_by(300, i => F64(i) * 4.0 / F64(rate))) == 300

@@ -50,3 +50,9 @@ test "backing up for half a meter is a reversal, wherever the last leg ended" {
     == [(0, 1000), (1000, 1400), (1400, 900), (900, 2000)]
   expect spans(along_x([0.0, 1.0, 1.4, 0.901, 2.0])) == [(0, 1000), (1000, 2000)]
 }
+
+test "a trip goes on across a gap, unless the machine has moved over half a meter" {
+  (restart, reading) = each((1.5, Odometer { traveled: 1500 }), (1.501, Odometer { trip: 1 }))
+  reports = along_x([0.0, 1.0]) + along_x([restart, 3.0], from: 60)
+  expect legs(0, reports, usual_limits)[1].odometer == reading
+}
