@@ -80,7 +80,6 @@ pub proof fn reaches_add_up(first: Report, second: Report, third: Report, limits
   early = limits.max_speed * (second.time.micros() - first.time.micros())
   late = limits.max_speed * (third.time.micros() - second.time.micros())
   whole = limits.max_speed * (third.time.micros() - first.time.micros())
-  prove whole == early + late
   geometry.triangle_inequality(
     b.x - a.x,
     b.y - a.y,

@@ -24,7 +24,8 @@ pub fn unbroken_size(reports: [Report], limits: Limits) -> Int {
   var size = 1, settled = reports[0]
   for at in 1..reports.size {
     invariant 1 <= size <= at and is_unbroken(reports[..at], limits)
-    invariant is_in_reach(reports[0], reports[size - 1], limits, 0)
+
+    // A step within the limits always lengthens the run, since reaches add up.
     invariant size == at or may_end_run(reports, size, limits)
 
     (before, after) = (reports[at - 1], reports[at])

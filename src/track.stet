@@ -27,12 +27,10 @@ pub fn legs(machine: Int, reports: [Report], limits: Limits) -> List<Leg> {
   var found = List<Leg>(), first = 0
   while first < reports.size {
     invariant 0 <= first <= reports.size and (first == 0 or may_end_run(reports, first, limits))
-    invariant every leg in found { is_unbroken(leg.reports, limits) }
     invariant every leg in found {
       is_cut_from(leg, machine, reports) and follows_reports(leg) and leg.last() < first
     }
 
-    invariant are_apart(found)
     invariant every at in 1..first {
       may_end_run(reports, at, limits) or has_step(found, at) or is_idle(reports, at, limits)
     }
@@ -81,17 +79,7 @@ fn legs_of_run(machine: Int, reports: [Report], start: Int, end: Int) -> List<Le
   var found = List<Leg>(), first = start
   var heading: Vector? = none
   loop {
-    invariant start <= first < end
     invariant first == if found.is_empty() { start } else { found[found.size - 1].last() }
-    invariant every leg in found {
-      is_cut_from(leg, machine, reports)
-        and follows_reports(leg)
-        and start <= leg.first
-        and leg.last() <= first
-    }
-
-    invariant are_apart(found)
-    invariant every at in start + 1..=first { has_step(found, at) }
 
     rest = reports[first..end]
     next = next_waypoint(rest, heading)

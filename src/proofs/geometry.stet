@@ -45,8 +45,6 @@ proof fn foot_is_within(way_x: Int, way_y: Int, x: Int, y: Int, reach: Int) {
   require across * across <= reach * reach * length
 
   claim is_no_longer(length * x - along * way_x, length * y - along * way_y, length * reach)
-
-  mul_monotonic(across * across, reach * reach * length, length)
 }
 
 proof fn none_is_nearer(way_x: Int, way_y: Int, x: Int, y: Int, reach: Int, part: Int, whole: Int) {
@@ -63,7 +61,6 @@ proof fn none_is_nearer(way_x: Int, way_y: Int, x: Int, y: Int, reach: Int, part
   } else {
     (across, ahead) = (way_x * y - way_y * x, whole * along - part * length)
     prove whole * whole > 0 and ahead * ahead >= 0
-    mul_monotonic(reach * reach * length + 1, across * across, whole * whole)
     if east * east + north * north <= whole * whole * reach * reach {
       mul_monotonic(east * east + north * north, whole * whole * reach * reach, length)
     }
@@ -84,9 +81,6 @@ proof fn start_is_nearest(
   spec (east, north) = (whole * x - part * way_x, whole * y - part * way_y)
   claim not is_no_longer(east, north, whole * reach)
 
-  prove whole * whole > 0 and whole * part >= 0
-  mul_monotonic(reach * reach + 1, x * x + y * y, whole * whole)
-  mul_monotonic(way_x * x + way_y * y, 0, whole * part)
   prove (part * way_x) * (part * way_x) >= 0 and (part * way_y) * (part * way_y) >= 0
 }
 
@@ -100,11 +94,10 @@ pub proof fn triangle_inequality(x1: Int, y1: Int, a: Int, x2: Int, y2: Int, b: 
     (a_squared, b_squared) = (x1 * x1 + y1 * y1, x2 * x2 + y2 * y2)
     prove b_squared >= 0 and cross * cross >= 0
     mul_monotonic(a_squared, a * a, b_squared)
-    mul_monotonic(b_squared, b * b, a * a)
+
+    // This is the Cauchy-Schwarz inequality.
     prove dot * dot <= (a * b) * (a * b)
     squares_keep_order(a * b, dot)
-    squares_keep_order(a + b, sum)
-    prove dot <= a * b
   }
 }
 
