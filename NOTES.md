@@ -4,6 +4,8 @@
 SPEC.md is a brief, so these were decided without the owner.
 - **What coordinates do the machines send?** Taken to be meters on the site's flat survey grid, for
   the middle of the drum or screed. Latitude and longitude have to be projected first.
+- **How noisy are their fixes?** Taken to be about 2 cm on each axis, so two of them are at most
+  20 cm out. A machine that reports often with much worse fixes will seem to jump, and lose coverage.
 - **Does a tandem roller make one pass or two?** One. A machine has one position and one drum.
 - **What finishes a section, and what about reports that arrive later?** A foreman finishes it,
   which fixes its totals. Later reports show only in the live coverage, unless an inspector reopens
@@ -25,12 +27,12 @@ SPEC.md is a brief, so these were decided without the owner.
 ## Other rules
 - A cell has the passes of its center. A patch's distances and offsets are those of its cells'
   centers, and cells are connected if they share a side. A patch is cut at the stretch's ends.
-- A machine has to move 0.5 m before it's taken to have set off or reversed, so the wandering fix of
-  one that's standing sweeps nothing. A wrong fix that's further off than that, but within the top
-  speed, can't be told from driving.
+- A machine has to move 0.5 m before it's taken to have set off, or 0.5 m back from its farthest
+  point to have reversed, so the wandering fix of one that's standing sweeps nothing. A wrong fix
+  that's further off than that, but within the top speed, can't be told from driving.
 - A turn of more than a right angle is a reversal. Crossing a spot again in the same direction is a
   new sweep only after at least 10 s, and either more than a drum's width of travel or a move of
-  over 0.5 m across a gap or a jump.
+  over 0.5 m across a gap or a jump. A shift that never came near the stretch isn't such a move.
 - Between two reports, the narrower width is swept, centered on the straight line between them.
   Both temperatures have to be in the range, which includes its ends. A gap or a speed that's
   exactly at the road's limit is allowed.

@@ -78,20 +78,29 @@ reports, that took about 8 s and 400 MB, and 100 m of it took 0.2 s.
 
 ## What's proved, and what's tested
 
-Proved, for every input:
-- A sweep over a point, by a roller or a paver, lies between two consecutive reports that have no
-  long gap or impossible jump between them, and reaches no further than half of the machine's width.
-- A pass has both of its readings within the layer's range, and comes after the layer was last laid
-  at that point and within its cooling time.
-- Of the sweeps found over a point, none is a pass on two layers. Finding them all is only tested.
-- Given a grid, the compacted area is just the cells that have enough passes, the three areas add up
-  to the whole, and the patches' areas add up to the under-rolled area.
-- No route changes a road, a layer's requirements or a finished section's totals, or finishes a
-  section that overlaps a finished one of its layer.
+A machine's reports are cut into *runs* at each gap or jump, and runs into nearly straight *legs*. A
+*step* is the way from one report to the next. Each stage below is proved by itself, for every input
+on which it returns. That none panics, and that they add up to the right grid, is only tested.
 
-Checked on every change to the data: no saved report is altered or removed.
+| Stage | Proved | Only tested |
+|-|-|-|
+| Saving | Recording a batch keeps each of its reports under that road and machine, and adds nothing else. No route alters or removes a saved report. | That a valid batch is accepted and outlasts crashes, and that order and repeats make no difference |
+| Reading | Each leg is made of reports that one machine has saved for that road. | That all of the reports that matter to a stretch are read, in order |
+| Runs | No step in a leg spans a long gap or a change of layer, or is over the top speed, except by up to 20 cm in a step of under a second. A run's two ends are within the top speed exactly. A run is never cut at a step that's within the limits. | That noise is let through, and that a jump made in many small steps isn't |
+| Legs | A leg has consecutive ones of the reports that were read, and no step is in two legs. Every step that's within the limits is in a leg, unless the machine stays within 0.5 m of one spot from there to a gap, a jump or its last report. | Where a machine turns or reverses, and how far it has traveled |
+| Sweeps | A swept point is within half of the narrower width of the straight line between the two reports that it's credited to. A leg crosses every point level with it that's so near to the first step to get past that point. Each crossing is a sweep, unless it continues the same roller's last one, as NOTES.md defines that. | That every leg near a cell is tried, and that one real sweep is exactly one sweep here |
+| Passes | A point's count is exactly its sweeps that have both readings in range, come after the layer was last laid there and within its cooling time, and can't have been on another layer. Rolling the top layer again, hot and in time, adds exactly one. No sweep is a pass on two layers. | Which cells are on the road, and their distances along it |
+| Totals | Given a grid, the compacted area is just the cells that have enough passes, the three areas add up to the whole, and the patches' areas add up to the under-rolled area. | `m2_by_passes`, the percentage, and which cells make up each patch |
+| Records | No route changes a road, a layer's requirements or a finished section's totals, or finishes a section that overlaps a finished one of its layer. | That a section is saved with its own stretch's totals; roles; and the JSON that's read and sent |
 
-Only tested: that one sweep is exactly one pass, at any rate of reports, with noise, and through
-stops and turns; the grid as a whole, against a plain model; distances along the road; which cells
-make up each patch, against a flood fill; that acknowledged reports outlast crashes, and that their
-order and repeats make no difference; roles; and the JSON that's read and sent.
+What no route may do is also checked on every change to the data. Those proofs assume that the
+store's library works as it says.
+
+Two tests cover most of what's between the proofs:
+- One straight sweep with a long stop counts once, at 1 to 100 reports a second and 0.5 to 3.5 m/s,
+  with the default limits and 2 cm of normal noise on each axis. That's not checked for its outer
+  10 cm, or the 0.5 m at each end.
+- Two pavers and two rollers work two layers at once, with reversals, stops, gaps, jumps, changing
+  widths and temperatures, and cooling. They post their reports shuffled and repeated, and after a
+  power loss the routes' grid and totals have to match a plain model (src/workday.tests). Its
+  machines move along straight lines with exact fixes, so curves are tested only by examples.
