@@ -63,6 +63,12 @@ test "a fix that jumps backward doesn't make a second sweep" {
   expect count(legs, each(5.0, 8.0), 0.0) == 1
 }
 
+test "nor does one that jumps so far back that the roller takes a while to catch up" {
+  places = List.filled_by(21, i => F64(i))
+  legs = driven(along_x(places) + along_x(places[5..], from: 21))
+  expect count(legs, each(5.0, 12.0, 19.9), 0.0) == 1
+}
+
 test "nor does one that drifts while the roller is switched off" {
   legs = driven(along_x([0.0, 1.0, 2.1]) + along_x([1.9, 3.0], from: 3600))
   expect count(legs, 2.0, 0.0) == 1
