@@ -136,3 +136,48 @@ test "noise between quick reports isn't taken for a jump" {
 test "the end of a fast run is swept, though its last fixes look too fast" {
   expect_one_noisy_sweep(52, 3.47, 211, 999_999)
 }
+
+type DrumWidth = Int where 100 <= it <= 5000
+
+// The roller only ever drives one way, with stops. Each fault puts its fixes further out from then
+// on, by an impossible jump or by a drift while it's switched off.
+fn one_faulty_sweep(edit dice: random.Rng, rate: Int, speed: F64, bearing: F64) -> List<Report> {
+  var reports: List<Report> = [report_at(0.0, 0.0, 0.0)]
+  var seconds = 0.0, x = 0.0, y = 0.0
+  for _ in 0..5 {
+    (driving, standing) = (dice.between(1, 20) * rate, dice.between(0, 1) * 15 * rate)
+    for i in 0..driving + standing {
+      step = if i < driving { speed / F64(rate) } else { 0.0 }
+      seconds += 1.0 / F64(rate)
+      x += step * bearing.cos()
+      y += step * bearing.sin()
+      reports.push(report_at(seconds, x, y))
+    }
+
+    is_drift = dice.chance(0.3)
+    error = if is_drift { 0.49 * dice.float() } else { 0.3 + 4.0 / F64(rate) + 10.0 * dice.float() }
+    way = bearing + tau / 2.0 + dice.normal() * if dice.chance(0.7) { 0.05 } else { 3.0 }
+    seconds += if is_drift { 600.0 } else { 1.0 / F64(rate) }
+    x += error * way.cos()
+    y += error * way.sin()
+    reports.push(report_at(seconds, x, y))
+  }
+
+  reports
+}
+
+test "a roller that never comes back sweeps no spot twice, however its fix jumps" (
+  rate: ReportsPerSecond,
+  speed: CentimetersPerSecond,
+  bearing: Degrees,
+  width: DrumWidth,
+  seed: u64,
+) {
+  var dice = random.new(seed)
+  reports = one_faulty_sweep(edit dice, rate, F64(speed) / 100.0, F64(bearing).to_radians())
+  legs = driven(reports.map(each => Report { ..each, width }))
+  for report in dice.sample(reports, 50) {
+    spot = report.position.in_meters()
+    expect count(legs, spot.x, spot.y) <= 1
+  }
+}
