@@ -109,7 +109,7 @@ fn Run.resumes(self, earlier: Run, x: Int, y: Int) -> Bool {
   north = @y - earlier.y - 512 * (@bearing.north + earlier.bearing.north)
   drift = F64(east * east + north * north).sqrt()
   is_onward = @bearing.east * earlier.bearing.east + @bearing.north * earlier.bearing.north >= 0
-  drift <= 500.0 and is_onward and 5120.0 - first + drift.round() + second <= F64(2 * @reach)
+  drift <= 500.0 and is_onward and 5120.0 - first - drift.round() + second <= F64(2 * @reach)
 }
 
 // The model replays the day at one point, and knows nothing of reports, legs or tiles.

@@ -6,8 +6,9 @@ import ./geometry { Bounds, Point, Segment, Vector }
 import ./report { Report }
 import ./units { Millimeters, nearest_int }
 
-// How far a machine has come on one trip. A new trip begins when it turns up somewhere else after a
-// gap or a jump, since there's no telling how it got there.
+// How far a machine has come on one trip, less what its fix has jumped or drifted, since that much
+// driving may only take the fix back over the same ground. A new trip begins when it turns up
+// somewhere else after a long gap, since there's no telling how it got there.
 pub data Odometer { trip: Int = 0, traveled: Millimeters = 0 }
 
 pub fn Odometer.plus(self, distance: F64) -> Odometer {
@@ -32,7 +33,7 @@ pub data Crossing {
   after: Report,
 }
 
-pub spec fn Leg.last(self) -> Int { @first + @reports.size - 1 }
+pub fn Leg.last(self) -> Int { @first + @reports.size - 1 }
 
 pub fn Leg.start(self) -> Point { @reports[0].position }
 

@@ -58,6 +58,13 @@ test "each lap of a roundabout is a sweep" {
   expect count(legs, 0.0, each(5.1, 6.0, 6.9, -5.1, -6.9)) == 3
 }
 
+test "a wild fix doesn't cost a lap" {
+  angles = List.filled_by(2 * 40 + 1, i => tau * F64(i) / 40.0)
+  var laps = angles.map(angle => report_at(angle * 5.0, 6.0 * angle.cos(), 6.0 * angle.sin()))
+  laps[30].position.x += 1_000_000
+  expect count(driven(laps), 0.0, 6.0) == 2
+}
+
 test "a fix that jumps backward doesn't make a second sweep" {
   legs = driven(along_x([0.0, 3.0, 6.0, 9.0, 4.0, 7.0, 10.0]))
   expect count(legs, each(5.0, 8.0), 0.0) == 1
@@ -74,9 +81,24 @@ test "nor does one that drifts while the roller is switched off" {
   expect count(legs, 2.0, 0.0) == 1
 }
 
+test "nor does one that jumps just after the roller is switched on again" {
+  legs = driven(along_x([0.0, 4.0, 8.0]) + along_x([8.1, 2.0, 6.0, 10.0], from: 3600))
+  expect count(legs, 5.0, 0.0) == 1
+}
+
 test "the same run made again after a gap is another sweep" {
   places = [0.0, 1.0, 2.0]
   expect count(driven(along_x(places) + along_x(places, from: 60)), 1.5, 0.0) == 2
+}
+
+test "so is one that follows a long drive back at more than the top speed" {
+  rate = each(1, 20)
+  reports = List.filled_by(132 * rate, i => {
+    seconds = F64(i) / F64(rate)
+    report_at(seconds, max(min(seconds, 360.0 - 5.0 * seconds), seconds - 72.0), 0.0)
+  })
+
+  expect count(driven(reports), 30.0, 0.0) == 2
 }
 
 test "so is a run that starts nearby, once the roller has moved during a gap" {

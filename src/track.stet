@@ -40,23 +40,40 @@ pub fn legs(machine: Int, reports: [Report], limits: Limits) -> List<Leg> {
     first = end
   }
 
-  set_odometers(edit found)
+  set_odometers(edit found, reports, limits)
   found
 }
 
-fn set_odometers(edit path: List<Leg>) {
+fn set_odometers(edit path: List<Leg>, reports: [Report], limits: Limits) {
   claim path.size == (old path).size
   claim every i, leg in path { leg == Leg { ..(old path)[i], odometer: leg.odometer } }
 
   for i in 1..path.size {
     previous = path[i - 1]
     hop = previous.end().to(path[i].start())
-    path[i].odometer = if hop.is_within(min_leg) {
-      previous.odometer.plus(previous.axis().length() + hop.length())
+    between = reports[previous.last()..path[i].first + 1]
+    path[i].odometer = if hop.is_within(min_leg) or time_unseen(between) <= limits.max_gap {
+      previous.odometer.plus(previous.axis().length() - hop.length())
     } else {
       Odometer { trip: previous.odometer.trip + 1 }
     }
   }
+}
+
+// For how long the machine was on the move between two legs, in gaps and jumps. It's judged a
+// second at a time, or a step at a time if that's longer.
+fn time_unseen(between: [Report]) -> Duration {
+  var unseen = 0s, since = between[0]
+  for at in 1..between.size {
+    (before, after) = (between[at - 1], between[at])
+    if after.time - since.time >= 1s { since = before }
+    if not since.position.to(after.position).is_within(min_leg) {
+      unseen += after.time - since.time
+      since = after
+    }
+  }
+
+  unseen
 }
 
 // The run is `reports[start..end]`.

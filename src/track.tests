@@ -52,7 +52,7 @@ test "backing up for half a meter is a reversal, wherever the last leg ended" {
 }
 
 test "a trip goes on across a gap, unless the machine has moved over half a meter" {
-  (restart, reading) = each((1.5, Odometer { traveled: 1500 }), (1.501, Odometer { trip: 1 }))
+  (restart, reading) = each((1.5, Odometer { traveled: 500 }), (1.501, Odometer { trip: 1 }))
   reports = along_x([0.0, 1.0]) + along_x([restart, 3.0], from: 60)
   expect legs(0, reports, usual_limits)[1].odometer == reading
 }

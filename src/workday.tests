@@ -65,11 +65,18 @@ fn Machine.turn_up(edit self, edit dice: Rng, x: Int, y: Int) {
   if @fixes.last() is some(last) {
     if (fix.x - last.x).abs() + (fix.y - last.y).abs() < 2000 { fix.x = last.x + 1250 }
     fix.time = last.time + pick(edit dice, [250, 10_250, 30_000])
+
+    // Only a gap begins a new trip. What a fix jumps is taken off the distance traveled.
+    if fix.time - last.time > 10_000 {
+      @trip += 1
+      @traveled = 0
+    } else {
+      jump = F64(fix.x - last.x).hypot(F64(fix.y - last.y))
+      @traveled -= jump.round().to_int() else panic("a jump is a few meters")
+    }
   }
 
   @fixes.push(fix)
-  @trip += 1
-  @traveled = 0
 }
 
 fn Machine.drive(edit self, edit dice: Rng, east: Int, north: Int, distance: Int) {
