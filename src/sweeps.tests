@@ -35,6 +35,12 @@ test "going there and back is two sweeps, right up to the turn" {
   expect count(legs, each(0.1, 1.0, 2.25), 0.9) == 2 and count(legs, 2.35, 0.0) == 0
 }
 
+test "each short run forward is a sweep, though the way back misses the spot" {
+  corners = [(0.0, 0.0), (5.0, 0.0), (2.5, -0.5)]
+  reports = List.filled_by(12, i => report_at(F64(2 * i), corners[i % 3].0, corners[i % 3].1))
+  expect count(driven(reports), 2.5, 0.9) == 4
+}
+
 test "two rollers in a row make a sweep each" {
   run = along_x([0.0, 1.0])
   expect count(driven(run) + track.legs(1, run, usual_limits), 0.5, 0.0) == 2
