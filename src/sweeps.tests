@@ -1,8 +1,10 @@
 import math { tau }
 import random
+import ./geometry { Segment }
 import ./report { Report }
-import ./samples { along_x, report_at, usual_limits }
+import ./samples { along_x, hot, report_at, usual_limits }
 import ./track
+import ./units { nearest_int }
 
 fn count(legs: [Leg], x: F64, y: F64) -> Int {
   var borrowed = List<read Leg>()
@@ -207,5 +209,33 @@ test "a roller that never comes back sweeps no spot twice, however its fix jumps
   for report in dice.sample(reports, 50) {
     spot = report.position.in_meters()
     expect count(legs, spot.x, spot.y) <= 1
+  }
+}
+
+test "every run back or forth is a sweep of the spots that it goes over, however short and quick" (
+  rate: ReportsPerSecond,
+  speed: CentimetersPerSecond,
+  seed: u64,
+) {
+  var dice = random.new(seed)
+  ends = List.filled_by(9, i => {
+    Point.from_meters((1.5 + 2.0 * dice.float()) * F64(i % 2 * 2 - 1), 2.0 * dice.float())
+  })
+
+  runs = List.filled_by(8, i => Segment { from: ends[i], to: ends[i + 1] })
+  var reports = List<Report>()
+  for run in runs {
+    for along in 0..nearest_int(run.length()) by 10 * speed / rate {
+      time = Moment.epoch() + 1s * reports.size / rate
+      reports.push(Report { time, position: run.point_at(F64(along)), width: 2000, work: hot })
+    }
+  }
+
+  last = Report { ..report_at(F64(reports.size) / F64(rate), 0.0, 0.0), position: ends[8] }
+  legs = driven(reports + [last])
+  for y in -1000..3000 by 100 {
+    distances = runs.map(run => run.project(Point { x: 0, y }).distance)
+    if distances.any(distance => 990.0 < distance < 1010.0) { continue }
+    expect count(legs, 0.0, F64(y) / 1000.0) == distances.count(distance => distance < 1000.0)
   }
 }
