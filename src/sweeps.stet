@@ -3,7 +3,7 @@ import ./geometry { Point }
 import ./leg { Crossing, Leg }
 import ./report { Limits, is_believable_step, is_unbroken }
 
-// No machine gets round a loop and back to the same spot this quickly.
+// A machine that was out of sight isn't taken to have got back to the same spot this quickly.
 const quickest_loop = 10s
 
 // Returns the first crossing of each sweep. Each machine's legs are together, in the order driven.
@@ -51,14 +51,15 @@ pub fn sweeps_over(point: Point, legs: [read Leg]) -> List<Crossing> {
 }
 
 // One sweep can cross a point twice, since legs overlap on the inside of a turn, and a fix can jump
-// backward. A second sweep means going the other way, or coming all the way round.
+// backward. A second sweep means going the other way, or going away and coming back.
 fn is_same_sweep(earlier: Crossing, later: Crossing) -> Bool {
   claim result == continues(earlier, later)
 
-  is_same_turn = later.odometer.trip == earlier.odometer.trip
-    and later.odometer.traveled - earlier.odometer.traveled <= later.before.width
-
-  is_close_behind = is_same_turn or later.before.time - earlier.after.time < quickest_loop
+  is_close_behind = if later.odometer.trip == earlier.odometer.trip {
+    later.odometer.traveled - earlier.odometer.traveled <= later.before.width
+  } else {
+    later.before.time - earlier.after.time < quickest_loop
+  }
 
   // Everything that a paver lays is kept, since each load buries what was there.
   is_rolling = earlier.before.work is :rolling(_) and later.before.work is :rolling(_)
@@ -83,7 +84,7 @@ spec fn continues(earlier: Crossing, later: Crossing) -> Bool {
 
   has_reversed = earlier.heading.x * later.heading.x + earlier.heading.y * later.heading.y < 0
   has_waited = later.before.time.micros() >= earlier.after.time.micros() + 10_000_000
-  has_been_away = later.odometer.trip != earlier.odometer.trip
-    or later.odometer.traveled > earlier.odometer.traveled + later.before.width
-  not (has_reversed or (has_waited and has_been_away))
+  has_driven_off = later.odometer.traveled > earlier.odometer.traveled + later.before.width
+  was_lost = later.odometer.trip != earlier.odometer.trip
+  not (has_reversed or (not was_lost and has_driven_off) or (was_lost and has_waited))
 }

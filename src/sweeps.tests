@@ -120,6 +120,11 @@ test "so is a run that starts nearby, once the roller has moved during a gap" {
   expect count(driven(along_x([0.0, 2.0]) + along_x([1.4, 3.0], from: 60)), 1.7, 0.0) == 2
 }
 
+test "a gap of a few seconds is too short to have gone back in, even where it's a long one" {
+  reports = along_x([0.0, 3.0]) + along_x([0.0, 3.0], from: 4)
+  expect count(track.legs(0, reports, Limits { ..usual_limits, max_gap: 1s }), 1.5, 0.0) == 1
+}
+
 test "a paver that backs up a little to start the next layer lays both" {
   lower = along_x([0.0, 1.0, 2.0], work: :paving(1))
   expect count(driven(lower + along_x([1.5, 2.5], 60, :paving(2))), 1.75, 0.0) == 2

@@ -113,8 +113,8 @@ fn Machine.visits(self, x: Int, y: Int) -> List<Visit> {
 fn Visit.continues(self, earlier: Visit) -> Bool {
   is_onward = @move.east * earlier.move.east + @move.north * earlier.move.north >= 0
   is_soon = @move.from.time - earlier.move.to.time < 10_000
-  is_near = @move.trip == earlier.move.trip and @traveled - earlier.traveled <= @move.from.width
-  is_onward and (is_soon or is_near)
+  is_near = @traveled - earlier.traveled <= @move.from.width
+  is_onward and if @move.trip == earlier.move.trip { is_near } else { is_soon }
 }
 
 // A layer's requirements.
