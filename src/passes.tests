@@ -60,3 +60,9 @@ test "a hot reading doesn't count once the layer must have cooled" {
   expect on_layer(1, [laid(0, 1), rolled(3600)]) == 1
   expect on_layer(1, [laid(0, 1), rolled(each(3601, 100_000_000_000))]) == 0
 }
+
+// A count that compared each sweep with every other would be over the test's limit.
+test "a spot that's swept a great many times is counted quickly" {
+  sweeps = List.filled_by(200_000, i => if i == 0 { laid(0, 1) } else { rolled(1 + i % 3000) })
+  expect on_layer(1, sweeps) == 199_999
+}
