@@ -2,6 +2,7 @@
 //
 // All that's known of a sweep is the report before it and the report after it. Where those leave
 // its temperature or its order with the paver in doubt, it isn't a pass.
+import cost
 import ./layer { Layer, LayerNumber }
 import ./leg { Crossing }
 import ./report { Report }
@@ -13,6 +14,9 @@ pub fn count(sweeps: [Crossing], number: LayerNumber, layer: Layer) -> Int? {
     last_laying(sweeps, number) is some(laying)
       and passes == sweeps.count(sweep => earns_pass(sweep, laying, layer, sweeps))
   }
+
+  // The work grows no faster than the number of sweeps.
+  claim cost.steps() <= 100 * (sweeps.size + 1)
 
   laying = try last_laying(sweeps, number)
   sweeps.count(sweep => is_pass(sweep, laying, layer, sweeps))
