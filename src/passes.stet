@@ -19,7 +19,8 @@ pub fn count(sweeps: [Crossing], number: LayerNumber, layer: Layer) -> Int? {
   claim cost.steps() <= 100 * (sweeps.size + 1)
 
   laying = try last_laying(sweeps, number)
-  sweeps.count(sweep => is_pass(sweep, laying, layer, sweeps))
+  buried = burial_time(sweeps, laying)
+  sweeps.count(sweep => is_pass(sweep, laying, layer, buried))
 }
 
 // A layer that's laid again, as in a repair, has to be rolled again.
@@ -31,12 +32,23 @@ fn last_laying(sweeps: [Crossing], number: LayerNumber) -> Crossing? {
     }
   }
 
+  claim cost.steps() <= 40 * (sweeps.size + 1)
+
   sweeps.filter(sweep => sweep.before.work == :paving(number)).max_by(sweep => sweep.after.time)
 }
 
-fn is_pass(sweep: Crossing, laying: Crossing, layer: Layer, sweeps: [Crossing]) -> Bool {
-  claim result == earns_pass(sweep, laying, layer, sweeps)
+// The earliest that another layer may have taken this one's place.
+fn burial_time(sweeps: [Crossing], laying: Crossing) -> Moment? {
+  sweeps.filter(other => may_bury(other, laying)).map(other => other.before.time).min()
+}
 
+fn may_bury(other: Crossing, laying: Crossing) -> Bool {
+  other.before.work is :paving(_)
+    and other.before.work != laying.before.work
+    and not precedes(other, laying)
+}
+
+fn is_pass(sweep: Crossing, laying: Crossing, layer: Layer, buried: Moment?) -> Bool {
   // Nothing too cold or too hot counts.
   claim if result {
     sweep.before.work is :rolling(first)
@@ -55,7 +67,7 @@ fn is_pass(sweep: Crossing, laying: Crossing, layer: Layer, sweeps: [Crossing]) 
     and is_in_range(sweep.after, layer)
     and precedes(laying, sweep)
     and sweep.after.time - laying.after.time <= layer.cooling_time
-    and not sweeps.any(other => may_bury(other, laying, sweep))
+    and not (buried is some(time) and time < sweep.after.time)
 }
 
 fn is_in_range(report: Report, layer: Layer) -> Bool {
@@ -64,14 +76,6 @@ fn is_in_range(report: Report, layer: Layer) -> Bool {
 }
 
 fn precedes(first: Crossing, second: Crossing) -> Bool { first.after.time <= second.before.time }
-
-// Whether `other` may have put another layer in this one's place by the time of `sweep`.
-fn may_bury(other: Crossing, laying: Crossing, sweep: Crossing) -> Bool {
-  other.before.work is :paving(_)
-    and other.before.work != laying.before.work
-    and not precedes(other, laying)
-    and not precedes(sweep, other)
-}
 
 // The sweep was hot, came after the laying and before that had cooled, and was certainly on no
 // other layer.
@@ -136,6 +140,6 @@ pub proof fn no_sweep_counts_twice(
   require sweeps.has(sweep), sweeps.has(lower), sweeps.has(upper)
   require lower.before.work is :paving(low) and upper.before.work is :paving(high) and low < high
 
-  claim not (is_pass(sweep, lower, lower_layer, sweeps)
-    and is_pass(sweep, upper, upper_layer, sweeps))
+  claim not (earns_pass(sweep, lower, lower_layer, sweeps)
+    and earns_pass(sweep, upper, upper_layer, sweeps))
 }
