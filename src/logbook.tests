@@ -1,4 +1,5 @@
 import random
+import tasks
 import ./geometry { Point }
 import ./samples { report_at, usual_limits }
 
@@ -68,4 +69,17 @@ test "leaving out the shifts that were elsewhere changes no leg near a spot" (se
     track.legs(0, reports, usual_limits).filter(leg => leg.bounds().overlap(bounds) is not none)
   expect near.map(leg => (leg.reports, leg.heading, leg.entry))
     == whole.map(leg => (leg.reports, leg.heading, leg.entry))
+}
+
+test "a spot's legs are found in the memory of one shift, however many shifts came near" {
+  reports = List.filled_by(40 * 3000, i => {
+    report_at(F64(i / 3000) * 86_400.0 + F64(i % 3000) / 10.0, F64(i % 3000) / 10.0, 0.0)
+  })
+
+  state = recorded(reports)
+  legs = tasks.isolated(limits: tasks.Limits { memory: 4 << 20 }, () => {
+    legs_near(state, "a7", usual_limits, spot(100.25))
+  })
+
+  expect legs.size == 40 * 7
 }
