@@ -6,6 +6,10 @@ import ./geometry { Bounds, Point, Segment, Vector }
 import ./report { Report }
 import ./units { Millimeters, nearest_int }
 
+// A machine has to move this far to show which way it's going. Anything less may be the wandering
+// fix of a machine that's standing still.
+pub const min_leg: Millimeters = 500
+
 // How far a machine has come on one trip, less what its fix has jumped or drifted, since that much
 // driving may only take the fix back over the same ground. A new trip begins when it turns up
 // somewhere else after a long gap, since there's no telling how it got there.

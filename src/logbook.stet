@@ -3,6 +3,7 @@
 import ./geometry { Bounds }
 import ./leg { Leg }
 import ./minute { Minute }
+import ./pause { Pause }
 import ./report { Limits, Report, is_unbroken }
 import ./state { State, zone_of }
 import ./track
@@ -85,25 +86,41 @@ pub fn legs_near(state: State, road_id: Str, limits: Limits, bounds: Bounds) -> 
   }
 
   margin = limits.reach_in(limits.max_gap) + report.max_width
-  minutes = minutes_near(state, road_id, bounds.widened(margin)).keys().sorted()
+  shifts = shifts_near(state, road_id, bounds.widened(margin))
 
+  // One shift is read at a time, since together they may not fit in memory.
   var found = List<Leg>()
-  for machine, its_minutes in minutes.chunks_by(((name, _)) => name) {
-    reports = reports_in(state, road_id, its_minutes[0].0, its_minutes.map(((_, number)) => number))
-    var legs = track.legs(machine, reports, limits)
-    legs.retain(leg => leg.bounds().overlap(bounds) is not none)
-    found.append(legs)
+  for machine, its_shifts in shifts.chunks_by(shift => shift.machine[..]) {
+    var pause: Pause? = none
+    for shift in its_shifts {
+      reports = reports_in(state, road_id, shift)
+      var legs = track.legs(machine, reports, limits, pause)
+      pause = track.last_pause(legs, reports, pause)
+      legs.retain(leg => leg.bounds().overlap(bounds) is not none)
+      found.append(legs)
+    }
   }
 
   found
 }
 
-fn reports_in(state: State, road_id: Str, machine: Str, numbers: [Int]) -> List<Report> {
-  claim if succeeds { were_sent(state, road_id, machine, result) }
+// A machine's minutes from `first` to `last`, which have a silent one on either side. Where a leg
+// begins depends on the legs before it, so a shift is only ever read whole.
+data Shift { machine: Text, first: Int, last: Int }
+
+fn shift_at(state: State, road_id: Str, machine: Str, number: Int) -> Shift {
+  var first = number, last = number
+  while state.minutes.has((road_id, machine, first - 1)) { first -= 1 }
+  while state.minutes.has((road_id, machine, last + 1)) { last += 1 }
+  Shift { machine, first, last }
+}
+
+fn reports_in(state: State, road_id: Str, shift: Shift) -> List<Report> {
+  claim if succeeds { were_sent(state, road_id, shift.machine, result) }
 
   var reports = List<Report>()
-  for number in numbers {
-    saved = state.minutes.get((road_id, machine, number)) else panic("that minute was just found")
+  for number in shift.first..=shift.last {
+    saved = state.minutes.get((road_id, shift.machine, number)) else panic("a shift has no holes")
     reports.extend(saved.reports)
   }
 
@@ -116,25 +133,26 @@ spec fn were_sent(state: State, road_id: Str, machine: Str, reports: [Report]) -
   }
 }
 
-// Finds, by machine and number, each minute that has a report near `bounds`. Where a leg begins
-// depends on the legs before it, so this adds the minutes on either side, up to a silent one.
-fn minutes_near(state: State, road_id: Str, bounds: Bounds) -> Set<(Text, Int)> {
+// Finds the shifts that have a report near `bounds`, by machine and then by time.
+fn shifts_near(state: State, road_id: Str, bounds: Bounds) -> List<Shift> {
   ((west, south), (east, north)) = (zone_of(bounds.low), zone_of(bounds.high))
-  var found = Set<(Text, Int)>()
+  var minutes = Set<(Text, Int)>()
   for column in west..=east {
     rows = state.minutes
       .all_by(it => it.zone)
       .from((road_id, column, south))
       .through((road_id, column, north))
-    for (_, machine, number) in rows.keys() {
-      if found.has((machine, number)) { continue }
-
-      var first = number, last = number
-      while state.minutes.has((road_id, machine, first - 1)) { first -= 1 }
-      while state.minutes.has((road_id, machine, last + 1)) { last += 1 }
-      for each in first..=last { found.add((machine, each)) }
-    }
+    for (_, machine, number) in rows.keys() { minutes.add((machine, number)) }
   }
 
-  found
+  var shifts = List<Shift>()
+  for (machine, number) in minutes.keys().sorted() {
+    if shifts.last() is some(shift) and shift.machine == machine and number <= shift.last {
+      continue
+    }
+
+    shifts.push(shift_at(state, road_id, machine, number))
+  }
+
+  shifts
 }

@@ -1,7 +1,7 @@
 import random
 import tasks
 import ./geometry { Point }
-import ./samples { report_at, usual_limits }
+import ./samples { along_x, report_at, usual_limits }
 
 const loosest = Limits { max_gap: 1m, max_speed: 10_000 }
 
@@ -36,7 +36,8 @@ test "a leg is found though both of its reports are far away" {
 
 test "a shift that never came near isn't read" {
   state = recorded([report_at(0.0, 0.0, 0.0), report_at(600.0, 5000.0, 0.0)])
-  expect minutes_near(state, "a7", spot(5000.0)).keys() == [("roller", 10)]
+  expect shifts_near(state, "a7", spot(5000.0))
+    == [Shift { machine: "roller", first: 10, last: 10 }]
 }
 
 test "a wide screed is found from the next zone, however strict the road's limits" {
@@ -82,4 +83,11 @@ test "a spot's legs are found in the memory of one shift, however many shifts ca
   })
 
   expect legs.size == 40 * 7
+}
+
+test "a trip carries over from shift to shift, as it does within one" {
+  restart: List<F64> = each([1.5], [1.7], [1.2, -4.0])
+  reports = along_x([0.0, 1.0]) + along_x([1.1], 600) + along_x(restart + [-1.0], 1200)
+  odometers = legs_near(recorded(reports), "a7", usual_limits, spot(0.0)).map(leg => leg.odometer)
+  expect odometers == track.legs(0, reports, usual_limits).map(leg => leg.odometer)
 }

@@ -1,16 +1,13 @@
 // Turns one machine's reports into the legs that it drove.
 import ./geometry { Vector }
-import ./leg { Leg, Odometer }
+import ./leg { Leg, min_leg }
+import ./pause { Pause }
 import ./report { Limits, Report, is_possible_step, is_unbroken }
 import ./runs { may_end_run, unbroken_size }
-import ./units { Millimeters }
 
-// A machine has to move this far to show which way it's going. Anything less may be the wandering
-// fix of a machine that's standing still.
-const min_leg: Millimeters = 500
-
-// `reports` are in the order of their times.
-pub fn legs(machine: Int, reports: [Report], limits: Limits) -> List<Leg> {
+// `reports` are in the order of their times. `earlier` is the pause that they begin in, if the
+// machine has driven before.
+pub fn legs(machine: Int, reports: [Report], limits: Limits, earlier: Pause? = none) -> List<Leg> {
   claim every leg in result { is_unbroken(leg.reports, limits) }
 
   // No leg is made up.
@@ -40,40 +37,24 @@ pub fn legs(machine: Int, reports: [Report], limits: Limits) -> List<Leg> {
     first = end
   }
 
-  set_odometers(edit found, reports, limits)
+  set_odometers(edit found, reports, limits, earlier)
   found
 }
 
-fn set_odometers(edit path: List<Leg>, reports: [Report], limits: Limits) {
+fn set_odometers(edit path: List<Leg>, reports: [Report], limits: Limits, earlier: Pause?) {
   claim path.size == (old path).size
   claim every i, leg in path { leg == Leg { ..(old path)[i], odometer: leg.odometer } }
 
-  for i in 1..path.size {
-    previous = path[i - 1]
-    hop = previous.end().to(path[i].start())
-    between = reports[previous.last()..path[i].first + 1]
-    path[i].odometer = if hop.is_within(min_leg) or time_unseen(between) <= limits.max_gap {
-      previous.odometer.plus(previous.axis().length() - hop.length())
-    } else {
-      Odometer { trip: previous.odometer.trip + 1 }
-    }
+  for i in 0..path.size {
+    pause = last_pause(path[..i], reports[..path[i].first + 1], earlier) else continue
+    path[i].odometer = pause.next_odometer(limits)
   }
 }
 
-// For how long the machine was on the move between two legs, in gaps and jumps. It's judged a
-// second at a time, or a step at a time if that's longer.
-fn time_unseen(between: [Report]) -> Duration {
-  var unseen = 0s, since = between[0]
-  for at in 1..between.size {
-    (before, after) = (between[at - 1], between[at])
-    if after.time - since.time >= 1s { since = before }
-    if not since.position.to(after.position).is_within(min_leg) {
-      unseen += after.time - since.time
-      since = after
-    }
-  }
-
-  unseen
+// The pause that the reports end in. `path` has their legs.
+pub fn last_pause(path: [Leg], reports: [Report], earlier: Pause?) -> Pause? {
+  leg = path.last() else return earlier.map(pause => pause.extended(reports))
+  Pause.after(leg).extended(reports[leg.last() + 1..])
 }
 
 // The run is `reports[start..end]`.

@@ -1,3 +1,4 @@
+import ./leg { Odometer }
 import ./samples { along_x, report_at, usual_limits }
 
 // Where each leg starts and ends on the x axis, in millimeters.
