@@ -2,6 +2,7 @@ import random
 import tasks
 import ./geometry { Point }
 import ./samples { along_x, report_at, usual_limits }
+import ./sweeps
 
 const loosest = Limits { max_gap: 1m, max_speed: 10_000 }
 
@@ -90,4 +91,15 @@ test "a trip carries over from shift to shift, as it does within one" {
   reports = along_x([0.0, 1.0]) + along_x([1.1], 600) + along_x(restart + [-1.0], 1200)
   odometers = legs_near(recorded(reports), "a7", usual_limits, spot(0.0)).map(leg => leg.odometer)
   expect odometers == track.legs(0, reports, usual_limits).map(leg => leg.odometer)
+}
+
+fn count(legs: [Leg], x: F64) -> Int {
+  var borrowed = List<read Leg>()
+  for leg in legs { borrowed.push(leg) }
+  sweeps.sweeps_over(Point.from_meters(x, 0.0), borrowed).size
+}
+
+test "a roller that works elsewhere, and restarts where it had stopped, makes a new sweep" {
+  reports = along_x([8.0, 10.0]) + along_x([900.0, 902.0], 600) + along_x([9.6, 12.0], 1200)
+  expect count(legs_near(recorded(reports), "a7", usual_limits, spot(10.0)), 9.8) == 2
 }
