@@ -103,3 +103,18 @@ test "a roller that works elsewhere, and restarts where it had stopped, makes a 
   reports = along_x([8.0, 10.0]) + along_x([900.0, 902.0], 600) + along_x([9.6, 12.0], 1200)
   expect count(legs_near(recorded(reports), "a7", usual_limits, spot(10.0)), 9.8) == 2
 }
+
+test "a spot has the same sweeps, however much of the road is surveyed with it" (seed: u64) {
+  var dice = random.new(seed), reports = List<Report>()
+  for shift in 0..12 {
+    // It starts at one of two sites, and either stands or goes a little way in either direction.
+    start = F64(900 * dice.below(2)) + F64(dice.below(6)) / 5.0
+    reports.append(along_x([start, start + F64(dice.between(-1, 2)) * 0.6], 600 * shift))
+  }
+
+  near = legs_near(recorded(reports), "a7", usual_limits, spot(0.5))
+  whole = track.legs(0, reports, usual_limits)
+  for step in 0..10 {
+    expect count(near, F64(step) / 10.0) == count(whole, F64(step) / 10.0)
+  }
+}
