@@ -32,7 +32,7 @@ SPEC.md is a brief, so these were decided without the owner.
   that's further off than that, but within the top speed, can't be told from driving.
 - A turn of more than a right angle is a reversal. Crossing a spot again in the same direction is a
   new sweep only after more than a drum's width of travel, or else at least 10 s later with a move
-  of over 0.5 m across a long gap. A shift that never came near the stretch isn't such a move.
+  of over 0.5 m across a long gap.
 - What a fix jumps or drifts is taken off that travel, so a jump never makes a second sweep. Driving
   at over the top speed is taken for a jump, or for a long gap if it lasts longer than that.
 - Between two reports, the narrower width is swept, centered on the straight line between them.

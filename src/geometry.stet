@@ -44,6 +44,10 @@ expect Point.from_meters(1.0, 1.0).to(Point.from_meters(4.0, -3.0)).length() == 
 // A rectangle on the grid's axes, which includes its edges.
 pub data Bounds { low: Point, high: Point }
 
+pub fn Bounds.has(self, point: Point) -> Bool {
+  @low.x <= point.x <= @high.x and @low.y <= point.y <= @high.y
+}
+
 pub fn Bounds.widened(self, margin: Millimeters) -> Bounds {
   Bounds {
     low: Point { x: @low.x - margin, y: @low.y - margin },

@@ -85,19 +85,27 @@ pub fn legs_near(state: State, road_id: Str, limits: Limits, bounds: Bounds) -> 
     }
   }
 
-  margin = limits.reach_in(limits.max_gap) + report.max_width
-  shifts = shifts_near(state, road_id, bounds.widened(margin))
+  area = bounds.widened(limits.reach_in(limits.max_gap) + report.max_width)
+  shifts = shifts_near(state, road_id, area)
 
   // One shift is read at a time, since together they may not fit in memory.
   var found = List<Leg>()
   for machine, its_shifts in shifts.chunks_by(shift => shift.machine[..]) {
     var pause: Pause? = none
-    for shift in its_shifts {
+    var shift = its_shifts[0]
+    loop {
       reports = reports_in(state, road_id, shift)
       var legs = track.legs(machine, reports, limits, pause)
       pause = track.last_pause(legs, reports, pause)
       legs.retain(leg => leg.bounds().overlap(bounds) is not none)
       found.append(legs)
+
+      // A sweep that stopped in the area may go on later, unless the machine drives elsewhere
+      // first.
+      next_near =
+        its_shifts.get(its_shifts.partition_point(each => each.first <= shift.last)) else break
+      has_stopped_here = pause is some(stop) and area.has(stop.start)
+      shift = if has_stopped_here { shift_after(state, road_id, shift) } else { next_near }
     }
   }
 
@@ -113,6 +121,12 @@ fn shift_at(state: State, road_id: Str, machine: Str, number: Int) -> Shift {
   while state.minutes.has((road_id, machine, first - 1)) { first -= 1 }
   while state.minutes.has((road_id, machine, last + 1)) { last += 1 }
   Shift { machine, first, last }
+}
+
+// The machine has to have a later one.
+fn shift_after(state: State, road_id: Str, shift: Shift) -> Shift {
+  (_, _, first) = state.minutes.all().after((road_id, shift.machine, shift.last)).limit(1).keys()[0]
+  shift_at(state, road_id, shift.machine, first)
 }
 
 fn reports_in(state: State, road_id: Str, shift: Shift) -> List<Report> {

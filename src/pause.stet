@@ -5,7 +5,7 @@ import ./leg { Leg, Odometer, min_leg }
 import ./report { Limits, Report }
 
 pub type Pause {
-  start: Point,
+  pub readonly start: Point,
   odometer: Odometer,  // The reading at its start.
   latest: Report,
   unseen: Duration = 0s,  // How long the machine has been on the move, in gaps and jumps.
