@@ -36,6 +36,22 @@ test "the road stops at its edges and its ends" {
   expect cells_in(corner, 1_000_000, 1_005_000).size == 50 * 40
 }
 
+fn road_through(points: [(Int, Int)], width: Millimeters) -> Alignment {
+  centerline = points.map(((x, y)) => Point { x: x * 1000, y: y * 1000 })
+  Alignment { centerline, start: 0, width }
+}
+
+test "a road that ends beside itself takes no bite out of itself" {
+  turning_loop = road_through([(-20, 0), (20, 0), (20, 20), (0, 20), (0, 4)], 8000)
+  expect cells_in(turning_loop, 10_000, 30_000).size == 200 * 80
+}
+
+test "a ring has its corner where its ends meet" {
+  ring = road_through([(0, 0), (10, 0), (10, 10), (0, 10), (0, 0)], 4000)
+  cells = cells_in(ring, 0, ring.end())
+  expect cells.get(Point { x: -1050, y: -1050 }) == Location { distance: 0, offset: 1485 }
+}
+
 test "a short stretch of a long diagonal has its area in cells" {
   far = Point { x: -30_000_000_000, y: 40_000_000_000 }
   road = Alignment { centerline: [Point { x: 0, y: 0 }, far], start: 0, width: 4000 }
