@@ -84,6 +84,29 @@ test "tiles leave out no cell, and no piece that's nearest to one" (bends: [(Met
   }
 }
 
+test "all the ground beside the centerline is road, wherever its ends are" (
+  bends: [(Meters, Meters); 4],
+  is_ring: Bool,
+) {
+  var points: List<(Int, Int)> = [(7, 0)]
+  for (x, y) in bends { points.push((x, y)) }
+  if is_ring { points.push((7, 0)) }
+  points.dedup()
+  road = road_through(points, 4500)
+  (cells, pieces) = (cells_in(road, 0, road.end() + 1), pieces_of(road))
+  for row in -90..90 {
+    for column in -90..100 {
+      center = tiles.Cell { row, column }.center()
+      is_beside = pieces.any(piece => {
+        geometry.Projection { along, distance, .. } = piece.segment.project(center)
+        distance < 2249.0 and (is_ring or 0.0 < along < piece.segment.length())
+      })
+
+      if is_beside { expect cells.has(center) }
+    }
+  }
+}
+
 test "two stretches share out a winding road's cells between them" (
   bends: [(Meters, Meters); 3],
   cut: Cut,
