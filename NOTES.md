@@ -27,6 +27,8 @@ SPEC.md is a brief, so these were decided without the owner.
 ## Other rules
 - A cell has the passes of its center. A patch's distances and offsets are those of its cells'
   centers, and cells are connected if they share a side. A patch is cut at the stretch's ends.
+- A road is cut off square at its ends, except where another part of it runs past them. If its
+  centerline's last point is its first, it's a ring, and has no ends.
 - A machine has to move 0.5 m before it's taken to have set off, or 0.5 m back from its farthest
   point to have reversed, so the wandering fix of one that's standing sweeps nothing. A wrong fix
   that's further off than that, but within the top speed, can't be told from driving.
