@@ -52,6 +52,13 @@ test "a ring has its corner where its ends meet" {
   expect cells.get(Point { x: -1050, y: -1050 }) == Location { distance: 0, offset: 1485 }
 }
 
+test "the outside of a sharp left bend is on the right" {
+  cells = cells_in(road_through([(0, 0), (10, 0), (0, 10)], 4000), 0, 20_000)
+  for (x, y) in [(10_550, -1050), (11_050, 550)] {
+    expect cells.get(Point { x, y }) == Location { distance: 10_000, offset: 1185 }
+  }
+}
+
 test "a short stretch of a long diagonal has its area in cells" {
   far = Point { x: -30_000_000_000, y: 40_000_000_000 }
   road = Alignment { centerline: [Point { x: 0, y: 0 }, far], start: 0, width: 4000 }
