@@ -114,6 +114,16 @@ test "all the ground beside the centerline is road, wherever its ends are" (
   }
 }
 
+test "the cells that are nearest to a bend's point are on its outside" (x: Meters, y: Meters) {
+  if y == 0 { return }
+
+  cells = cells_in(road_through([(-5, 0), (0, 0), (x, y)], 2000), 0, 5500)
+  for center, location in cells {
+    is_outside = center.x > 0 and center.x * x + center.y * y < 0
+    if is_outside { expect location.offset.sign() == y.sign() }
+  }
+}
+
 test "two stretches share out a winding road's cells between them" (
   bends: [(Meters, Meters); 3],
   cut: Cut,
