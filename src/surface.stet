@@ -21,6 +21,19 @@ fn Piece.faces(self, point: Point) -> Bool {
   @previous is some(previous) and previous.project(point).along >= previous.length()
 }
 
+// The piece faces the point. Outside a sharp bend, the two pieces may have it on different sides.
+fn Piece.has_on_left(self, point: Point) -> Bool {
+  projection = @segment.project(point)
+  if projection.along < 0.0
+      and @previous is some(previous)
+      and previous.project(point).is_left != projection.is_left {
+    turns_left = previous.project(@segment.to).is_left
+    return not turns_left
+  }
+
+  projection.is_left
+}
+
 pub type RoadTile {
   pub readonly tile: Tile,
   is_near_an_end: Bool,
@@ -92,7 +105,7 @@ pub fn Surface.locate(self, tile: RoadTile, point: Point) -> Location? {
 
   projection = piece.segment.project(point)
   distance = nearest_int(piece.start + max(projection.along, 0.0))
-  offset = nearest_int(if projection.is_left { -projection.distance } else { projection.distance })
+  offset = nearest_int(projection.distance) * if piece.has_on_left(point) { -1 } else { 1 }
   if not (@stretch.has(distance) and -@width <= 2 * offset < @width) { return none }
   Location { distance, offset }
 }
