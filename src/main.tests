@@ -518,7 +518,8 @@ test "the grid, patches and sections of a whole crew's work agree with a plain m
 
 // All of the crew share every road, so each of the library's "customers" is the same crew.
 fn set_up_crew(name: Str) -> Customer {
-  named = strict_road().replace("A7", name)
+  named =
+    strict_road().replace("A7", name).replace(`{"x":20,"y":0}`, `{"x":9,"y":1},{"x":20,"y":2}`)
   road = "/roads/{foreman().post("/roads", named).text_at("id")}"
   _ = foreman().put("{road}/layers/1", new_layer)
   _ = pave(road, Run { minute: 0, from_x: 0, to_x: 3 })
@@ -533,6 +534,9 @@ fn set_up_crew(name: Str) -> Customer {
       (roller, "/roads/* except /roads/:road_id/roller-reports"),
       (paver, "/roads/* except /roads/:road_id/paver-reports"),
       (inspector(), "POST PUT /roads/* except /roads/:road_id/sections/:id/reopen"),
+      (foreman(), "/roads/:road_id/paver-reports"),
+      (foreman(), "/roads/:road_id/roller-reports"),
+      (foreman(), "/roads/:road_id/sections/:id/reopen"),
     ],
   }
 }
