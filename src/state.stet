@@ -23,10 +23,27 @@ pub data Section {
 }
 
 fn Section.clashes_with(self, other: Section) -> Bool {
+  // Two sections that don't clash have finished no part of a layer twice.
+  claim every layer: Int {
+    every distance: Int {
+      result or not (@has_finished(layer, distance) and other.has_finished(layer, distance))
+    }
+  }
+
+  // Two that do have both finished the place where the later one starts.
+  spec start = max(@stretch.from, other.stretch.from)
+  claim if result {
+    @has_finished(@layer, start) and other.has_finished(@layer, start)
+  }
+
   @reopened is none
     and other.reopened is none
     and @layer == other.layer
     and @stretch.overlaps(other.stretch)
+}
+
+spec fn Section.has_finished(self, layer: Int, distance: Int) -> Bool {
+  @reopened is none and @layer == layer and @stretch.from <= distance < @stretch.to
 }
 
 pub type State {
