@@ -244,3 +244,34 @@ test "every run back or forth is a sweep of the spots that it goes over, however
     expect count(legs, 0.0, F64(y) / 1000.0) == distances.count(distance => distance < 1000.0)
   }
 }
+
+type Radius = Int where 3 <= it <= 12
+type RollerWidth = Int where 800 <= it <= 2500
+
+test "each noisy lap of a curve is one sweep, at any rate, speed and radius" (
+  rate: ReportsPerSecond,
+  speed: CentimetersPerSecond,
+  radius: Radius,
+  width: RollerWidth,
+  seed: u64,
+) {
+  // It goes round one and a half times. No step is over a meter, which would cut the curve.
+  step = min(F64(speed) / 100.0 / F64(rate), 1.0) / F64(radius)
+  var noise = random.new(seed)
+  turn = if noise.chance(0.5) { step } else { -step }
+  legs = driven(List.filled_by(nearest_int(1.5 * tau / step) + 1, i => {
+    x = F64(radius) * (turn * F64(i)).cos() + noise.normal() * 0.02
+    y = F64(radius) * (turn * F64(i)).sin() + noise.normal() * 0.02
+    Report { ..report_at(F64(i) / F64(rate), x, y), width }
+  }))
+
+  for degrees in 20..=340 by 5 {
+    if 160 < degrees < 200 { continue }
+
+    angle = F64(degrees).to_radians() * turn / step
+    for side in [-1.0, 0.0, 1.0] {
+      out = F64(radius) + side * (F64(width) / 2000.0 - 0.15)
+      expect count(legs, out * angle.cos(), out * angle.sin()) == if degrees < 180 { 2 } else { 1 }
+    }
+  }
+}
