@@ -2,43 +2,14 @@
 // survey, with a kill before the survey.
 import exec
 import json { Json }
-import settings
 import web
+import ./built_server { Coverage, Road, client, start }
 
 const points = 10_000
 
-data Road is Json { id: Text }
-data Coverage is Json { unpaved_m2: F64, under_rolled_m2: F64, compacted_m2: F64 }
 data Section is Json { coverage: Coverage }
 data Patch is Json { from_m: F64, to_m: F64, area_m2: F64 }
 data Patches is Json { patches: List<Patch> }
-
-fn token(name: Str) -> Text { "{name}-0123456789abcdef" }
-
-fn client(name: Str) -> web.Client {
-  url = settings.url("URL") else panic("URL isn't set")
-  web.Client { site: web.site(url), auth: web.bearer_from_secret(token(name), url), timeout: 2m }
-}
-
-// Starts the server, and waits until it says that it's ready.
-fn start() -> exec.Child {
-  program = settings.program("PROGRAM") else panic("PROGRAM isn't set")
-  options = exec.Start {
-    output: :pipe,
-    error: :inherit,
-    overrides: exec.any_environment(),
-    env: [
-      exec.Variable { name: "FOREMAN_TOKENS", value: "fran:{token("fran")}" },
-      exec.Variable { name: "INSPECTOR_TOKENS", value: "ines:{token("ines")}" },
-      exec.Variable { name: "PAVER_TOKENS", value: "paver:{token("paver")}" },
-      exec.Variable { name: "ROLLER_TOKENS", value: "roller:{token("roller")}" },
-    ],
-  }
-
-  :started(server) = exec.start(program, options) else panic("the server didn't start")
-  if Exec.stream(server, :output)?.next() is none { panic("the server didn't start") }
-  server
-}
 
 // The reports of a drive down the whole road at 4 m/s, which takes 42 minutes.
 fn drive(minute: Int, y: F64, width: Int, field: Str, value: Int) -> Text {
