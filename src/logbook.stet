@@ -72,8 +72,18 @@ spec fn is_saved(state: State, road_id: Str, machine: Str, report: Report) -> Bo
   saved_in(state, (road_id, machine, minute.number_at(report.time))).has(report)
 }
 
+// A shift that has more reports is read in parts. This is 11 hours at the highest rate.
+const max_part_size = 4_000_000
+
 // Returns the legs that may reach into `bounds`, with each machine's together and in order.
-pub fn legs_near(state: State, road_id: Str, limits: Limits, bounds: Bounds) -> List<Leg> {
+pub fn legs_near(
+  state: State,
+  road_id: Str,
+  limits: Limits,
+  bounds: Bounds,
+  part_size: Int = max_part_size,
+) -> List<Leg> {
+  require part_size > 0
   claim if succeeds {
     every leg in result { is_unbroken(leg.reports, limits) }
   }
@@ -91,17 +101,31 @@ pub fn legs_near(state: State, road_id: Str, limits: Limits, bounds: Bounds) -> 
   // One shift is read at a time, since together they may not fit in memory.
   var found = List<Leg>()
   for machine, its_shifts in shifts.chunks_by(shift => shift.machine[..]) {
+    invariant every leg in found { is_unbroken(leg.reports, limits) }
+    invariant every leg in found {
+      any name: Text { were_sent(state, road_id, name, leg.reports) }
+    }
+
     var pause: Pause? = none
     var shift = its_shifts[0]
     loop {
-      reports = reports_in(state, road_id, shift)
+      invariant every leg in found { is_unbroken(leg.reports, limits) }
+      invariant every leg in found {
+        any name: Text { were_sent(state, road_id, name, leg.reports) }
+      }
+
+      (reports, rest) = first_part(state, road_id, shift, part_size)
       var legs = track.legs(machine, reports, limits, pause)
+      prove every leg in legs { were_sent(state, road_id, shift.machine, leg.reports) }
       pause = track.last_pause(legs, reports, pause)
       legs.retain(leg => leg.bounds().overlap(bounds) is not none)
       found.append(legs)
+      if rest is some(unread) {
+        shift = unread
+        continue
+      }
 
-      // A sweep that stopped in the area may go on later, unless the machine drives elsewhere
-      // first.
+      // Whether a sweep that stopped here goes on later depends on where the machine drives next.
       next_near =
         its_shifts.get(its_shifts.partition_point(each => each.first <= shift.last)) else break
       has_stopped_here = pause is some(stop) and area.has(stop.start)
@@ -113,7 +137,7 @@ pub fn legs_near(state: State, road_id: Str, limits: Limits, bounds: Bounds) -> 
 }
 
 // A machine's minutes from `first` to `last`, which have a silent one on either side. Where a leg
-// begins depends on the legs before it, so a shift is only ever read whole.
+// begins depends on the legs before it, so a shift is always read from its start.
 data Shift { machine: Text, first: Int, last: Int }
 
 fn shift_at(state: State, road_id: Str, machine: Str, number: Int) -> Shift {
@@ -129,16 +153,23 @@ fn shift_after(state: State, road_id: Str, shift: Shift) -> Shift {
   shift_at(state, road_id, shift.machine, first)
 }
 
-fn reports_in(state: State, road_id: Str, shift: Shift) -> List<Report> {
-  claim if succeeds { were_sent(state, road_id, shift.machine, result) }
+// Reads minutes until it has `size` reports, and also returns any that are left. A part ends with
+// the report that the next begins with, so that no step falls between them.
+fn first_part(state: State, road_id: Str, shift: Shift, size: Int) -> (List<Report>, Shift?) {
+  claim if succeeds { were_sent(state, road_id, shift.machine, result.0) }
 
   var reports = List<Report>()
   for number in shift.first..=shift.last {
     saved = state.minutes.get((road_id, shift.machine, number)) else panic("a shift has no holes")
+    if reports.size >= size {
+      reports.push(saved.reports[0])
+      return (reports, Shift { ..shift, first: number })
+    }
+
     reports.extend(saved.reports)
   }
 
-  reports
+  (reports, none)
 }
 
 spec fn were_sent(state: State, road_id: Str, machine: Str, reports: [Report]) -> Bool {

@@ -118,3 +118,16 @@ test "a spot has the same sweeps, however much of the road is surveyed with it" 
     expect count(near, F64(step) / 10.0) == count(whole, F64(step) / 10.0)
   }
 }
+
+type PartSize = Int where 1 <= it <= 300
+
+test "a shift that's read in parts is still one unbroken sweep" (part_size: PartSize, seed: u64) {
+  var dice = random.new(seed), x = 0.0
+  reports = List.filled_by(600, i => {
+    x += 0.2 * dice.float()
+    report_at(F64(i), x, 0.0)
+  })
+
+  legs = legs_near(recorded(reports), "a7", usual_limits, spot(0.0).widened(100_000), part_size)
+  for step in 2..500 { expect count(legs, F64(step) / 10.0) == 1 }
+}
