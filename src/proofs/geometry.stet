@@ -80,8 +80,6 @@ proof fn start_is_nearest(
 
   spec (east, north) = (whole * x - part * way_x, whole * y - part * way_y)
   claim not is_no_longer(east, north, whole * reach)
-
-  prove (part * way_x) * (part * way_x) >= 0 and (part * way_y) * (part * way_y) >= 0
 }
 
 pub proof fn triangle_inequality(x1: Int, y1: Int, a: Int, x2: Int, y2: Int, b: Int, sum: Int) {
