@@ -5,7 +5,19 @@ SPEC.md is a brief, so these were decided without the owner.
 - **What coordinates do the machines send?** Taken to be meters on the site's flat survey grid, for
   the middle of the drum or screed. Latitude and longitude have to be projected first.
 - **How noisy are their fixes?** Taken to be about 2 cm on each axis, so two of them are at most
-  20 cm out. A machine that reports often with much worse fixes will seem to jump, and lose coverage.
+  20 cm out. Much worse fixes both lose passes and invent them: with 10 cm of noise, a roller that
+  stands for five minutes can earn dozens where it stands. So does one wrong fix that's within the
+  top speed, which looks like backing up: 3 m out, at a report a second, adds two passes to 4 m².
+  If the machines can send each fix's accuracy, poor fixes could be treated as gaps.
+- **Is driving at over the top speed a jump?** Yes, unless it lasts longer than the longest gap. So
+  if a roller races back in a few seconds and rolls the same way again, both runs are one pass.
+  Counting two would also count a fix that jumps backward twice. Set the top speed generously.
+- **Do the machines' clocks agree?** Taken to, as GPS time does. If a roller's clock is minutes fast,
+  its last passes on a lower layer can count toward the one above. Reports may come late, so the
+  service can't tell.
+- **What if the paver's reports of an upper layer have a gap?** That part of the layer is unpaved,
+  and hot passes there go to the layer below, if it was laid within its cooling time. The
+  alternative is for a foreman to say when a layer is closed.
 - **Does a tandem roller make one pass or two?** One. A machine has one position and one drum.
 - **What finishes a section, and what about reports that arrive later?** A foreman finishes it,
   which fixes its totals. Later reports show only in the live coverage, unless an inspector reopens
@@ -18,7 +30,7 @@ SPEC.md is a brief, so these were decided without the owner.
 ## Rules that must always hold
 1. One sweep over a spot is one pass, however often the roller reports and however long it stands.
 2. A pass counts only if the asphalt was within its layer's temperature range.
-3. Rolling one layer never counts toward another.
+3. Rolling one layer never counts toward another, as the machines' reports place and time them.
 4. Nothing is paved or rolled across a long gap or an impossible jump in a machine's positions.
 5. An acknowledged report is never lost, and sending reports twice or out of order changes nothing.
 6. Every paved spot that's short of passes is in exactly one patch, and is never called compacted.
@@ -35,8 +47,8 @@ SPEC.md is a brief, so these were decided without the owner.
 - A turn of more than a right angle is a reversal. Crossing a spot again in the same direction is a
   new sweep only after more than a drum's width of travel, or else at least 10 s later with a move
   of over 0.5 m across a long gap.
-- What a fix jumps or drifts is taken off that travel, so a jump never makes a second sweep. Driving
-  at over the top speed is taken for a jump, or for a long gap if it lasts longer than that.
+- What a fix jumps or drifts is taken off that travel, so a jump doesn't make a second sweep. Jumps
+  in a row count as a long gap if together they last longer than the road's longest gap.
 - Between two reports, the narrower width is swept, centered on the straight line between them.
   Both temperatures have to be in the range, which includes its ends. A gap or a speed that's
   exactly at the road's limit is allowed.
@@ -45,9 +57,8 @@ SPEC.md is a brief, so these were decided without the owner.
   always too fast sweeps nothing. Noise can still cost coverage at very nearly the top speed.
 - A machine that sends 4 million reports without a silent minute is taken to stop and set off again
   there, and after each 4 million more. That can cost up to 0.5 m of its work.
-- A pass goes to the layer that the pavers' reports put on top at its time, so the machines' clocks
-  have to agree. If a sweep may have been either before or after a paver, it counts toward neither
-  layer. Where an upper layer was never reported, the lower one is on top until its cooling time ends.
+- A pass goes to the layer that the pavers' reports put on top at its time. If a sweep may have been
+  either before or after a paver, it counts toward neither layer.
 - Where a layer is laid again, as in a repair or an overlap at a joint, its count starts over.
 - Road that no paver reported is `unpaved`. It's in no patch, but it lowers `compacted_percent`,
   which is of the whole stretch, is rounded down, and is left out if the stretch has no cell.

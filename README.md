@@ -74,7 +74,9 @@ Coverage, patches and grid take `?from_m=…&to_m=…`, which default to the roa
 
 A batch may have 10,000 reports, and a machine 6,000 for any minute. A road may have 10,000 points
 and be 50 m wide. One request can survey 100,000 m², such as 10 km of a 10 m road. With 700,000
-reports, that took about 8 s and 400 MB, and 100 m of it took 0.2 s.
+reports, that took about 5 s and 160 MB. A survey reads the whole of each shift that came near, at
+some 5 million reports a second, and keeps the reports that were made on its stretch. If those don't
+fit in 1 GB, it gets 507, and a shorter stretch has to be asked for.
 
 ## What's proved, and what's tested
 
@@ -85,22 +87,26 @@ on which it returns. That none panics, and that they add up to the right grid, i
 | Stage | Proved | Only tested |
 |-|-|-|
 | Saving | Recording a batch keeps each of its reports under that road and machine, and adds nothing else. No route alters or removes a saved report. | That a valid batch is accepted and outlasts crashes, and that order and repeats make no difference |
-| Reading | Each leg is made of reports that one machine has saved for that road. | That all of the reports that matter to a stretch are read, in order |
+| Reading | Each leg is made of reports that one machine has saved for that road. | That all of the reports that matter to a stretch are read, in order and in limited memory |
 | Runs | No step in a leg spans a long gap or a change of layer, or is over the top speed, except by up to 20 cm in a step of under a second. A run's two ends are within the top speed exactly. A run is never cut at a step that's within the limits. | That noise is let through, and that a jump made in many small steps isn't |
 | Legs | A leg has consecutive ones of the reports that were read, and no step is in two legs. Every step that's within the limits is in a leg, unless the machine stays within 0.5 m of one spot from there to a gap, a jump or its last report. | Where a machine turns or reverses, and how far it has traveled |
-| Sweeps | A swept point is within half of the narrower width of the straight line between the two reports that it's credited to. Every point level with a leg is crossed, if it's that near to the leg's first step past it. Each crossing is a sweep, unless it continues the same roller's last one, as NOTES.md defines that. | That every leg near a cell is tried, and that one real sweep is exactly one sweep here |
-| Passes | A point's count is exactly its sweeps that have both readings in range, come after the layer was last laid there and within its cooling time, and can't have been on another layer. Rolling the top layer again, hot and in time, adds exactly one. No sweep is a pass on two layers. | Which cells are on the road, and their distances along it |
+| Sweeps | A swept point is within half of the narrower width of the straight line between the two reports that it's credited to. Every point level with a leg is crossed, if it's that near to the leg's first step past it. Each crossing is a sweep, unless it continues the same roller's last one by NOTES.md's rule, given the travel and gaps that were worked out. | Working those out, that every leg near a cell is tried, and that one real sweep is exactly one sweep here |
+| Passes | A point's count is exactly its sweeps that have both readings in range, come after the layer was last laid there and within its cooling time, and can't have been on another layer. Rolling the top layer again, hot and in time, adds exactly one. No sweep is a pass on two layers. The work of counting grows no faster than the sweeps. | Which cells are on the road, and their distances along it |
 | Totals | Given a grid, the compacted area is just the cells that have enough passes, the three areas add up to the whole, and the patches' areas add up to the under-rolled area. | `m2_by_passes`, the percentage, and which cells make up each patch |
 | Records | No route changes a road, a layer's requirements or a finished section's totals, or finishes a section that overlaps a finished one of its layer. | That a section is saved with its own stretch's totals; roles; and the JSON that's read and sent |
 
 What no route may do is also checked on every change to the data. Those proofs assume that the
 store's library works as it says.
 
-Two tests cover most of what's between the proofs:
+These tests cover most of what's between the proofs:
 - One straight sweep with a long stop counts once, at 1 to 100 reports a second and 0.5 to 3.5 m/s,
   with the default limits and 2 cm of normal noise on each axis. That's not checked for its outer
   10 cm, or the 0.5 m at each end.
+- With that noise, each lap of a circle counts once, for radii of 3 to 12 m and drums of 0.8 to
+  2.5 m. That's not checked for the drum's outer 15 cm, or near the run's ends.
+- A roller that never comes back sweeps no spot twice, however its fix jumps, and each run of a
+  quick zigzag counts once. These have no other noise.
 - Two pavers and two rollers work two layers at once, with reversals, stops, gaps, jumps, changing
   widths and temperatures, and cooling. They post their reports shuffled and repeated, and after a
   power loss the routes' grid and totals have to match a plain model (src/workday.tests). Its
-  machines move along straight lines with exact fixes, so curves are tested only by examples.
+  machines move along straight lines with exact fixes.
