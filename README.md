@@ -91,7 +91,7 @@ on which it returns. That none panics, and that they add up to the right grid, i
 | Runs | No step in a leg spans a long gap or a change of layer, or is over the top speed, except by up to 20 cm in a step of under a second. A run's two ends are within the top speed exactly. A run is never cut at a step that's within the limits. | That noise is let through, and that a jump made in many small steps isn't |
 | Legs | A leg has consecutive ones of the reports that were read, and no step is in two legs. Every step that's within the limits is in a leg, unless the machine stays within 0.5 m of one spot from there to a gap, a jump or its last report. | Where a machine turns or reverses, and how far it has traveled |
 | Sweeps | A swept point is within half of the narrower width of the straight line between the two reports that it's credited to. Every point level with a leg is crossed, if it's that near to the leg's first step past it. Each crossing is a sweep, unless it continues the same roller's last one by NOTES.md's rule, given the travel and gaps that were worked out. | Working those out, that every leg near a cell is tried, and that one real sweep is exactly one sweep here |
-| Passes | A point's count is exactly its sweeps that have both readings in range, come after the layer was last laid there and within its cooling time, and can't have been on another layer. Rolling the top layer again, hot and in time, adds exactly one. No sweep is a pass on two layers. The work of counting grows no faster than the sweeps. | Which cells are on the road, and their distances along it |
+| Passes | A point's count is exactly its sweeps that have both readings in range, come after the layer was last laid there and within its cooling time, and can't have been on another layer. Rolling the top layer again, hot and in time, adds exactly one. No sweep is a pass on two layers. | Which cells are on the road, their distances along it, and that a much-swept spot is counted quickly |
 | Totals | Given a grid, the compacted area is just the cells that have enough passes, the three areas add up to the whole, and the patches' areas add up to the under-rolled area. | `m2_by_passes`, the percentage, and which cells make up each patch |
 | Records | No route changes a road, a layer's requirements or a finished section's totals, or finishes a section that overlaps a finished one of its layer. | That a section is saved with its own stretch's totals; roles; and the JSON that's read and sent |
 

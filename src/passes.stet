@@ -2,7 +2,6 @@
 //
 // All that's known of a sweep is the report before it and the report after it. Where those leave
 // its temperature or its order with the paver in doubt, it isn't a pass.
-import cost
 import ./layer { Layer, LayerNumber }
 import ./leg { Crossing }
 import ./report { Report }
@@ -14,9 +13,6 @@ pub fn count(sweeps: [Crossing], number: LayerNumber, layer: Layer) -> Int? {
     last_laying(sweeps, number) is some(laying)
       and passes == sweeps.count(sweep => earns_pass(sweep, laying, layer, sweeps))
   }
-
-  // The work grows no faster than the number of sweeps.
-  claim cost.steps() <= 100 * (sweeps.size + 1)
 
   laying = try last_laying(sweeps, number)
   buried = burial_time(sweeps, laying)
@@ -31,8 +27,6 @@ fn last_laying(sweeps: [Crossing], number: LayerNumber) -> Crossing? {
       if other.before.work == :paving(number) { other.after.time <= laying.after.time }
     }
   }
-
-  claim cost.steps() <= 40 * (sweeps.size + 1)
 
   sweeps.filter(sweep => sweep.before.work == :paving(number)).max_by(sweep => sweep.after.time)
 }

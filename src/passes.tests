@@ -66,3 +66,19 @@ test "a spot that's swept a great many times is counted quickly" {
   sweeps = List.filled_by(200_000, i => if i == 0 { laid(0, 1) } else { rolled(1 + i % 3000) })
   expect on_layer(1, sweeps) == 199_999
 }
+
+test "so is one that's laid or buried a great many times as well" {
+  (number, is_paved_first) = (each(1, 2), each(false, true))
+  var sweeps = List.filled_by(200_000, i => {
+    if i >= 100_000 {
+      rolled(1 + i % 3000)
+    } else if number == 1 {
+      laid(-i, 1)
+    } else {
+      laid(4000 + i, 2)
+    }
+  })
+
+  if not is_paved_first { sweeps.reverse() }
+  expect on_layer(1, sweeps + [laid(0, 1)]) == 100_000
+}
