@@ -10,7 +10,7 @@ import ./logbook
 import ./minute
 import ./report { Report }
 import ./state { database }
-import ./units { Celsius, to_thousandths }
+import ./units { Celsius, to_nanometers, to_thousandths }
 
 const max_batch = 10_000
 const max_clock_lead = 5m
@@ -24,6 +24,7 @@ pub fn add_routes(edit router: http.Router<Text>) {
 
 type ScreedWidth = F64 where 0.1 <= it <= 20.0
 type DrumWidth = F64 where 0.1 <= it <= 5.0
+type Accuracy = F64 where 0.0 <= it <= 10_000.0
 
 data PaverReport {
   time: Moment,
@@ -39,7 +40,10 @@ data RollerReport {
   y: Coordinate,
   width_m: DrumWidth,
   temperature_c: Celsius,
+  accuracy_m: Accuracy?,
 }
+
+RollerReport is Json { null_is_none = false }
 
 type PaverReports = List<PaverReport> where it.size <= max_batch
 type RollerReports = List<RollerReport> where it.size <= max_batch
@@ -64,6 +68,7 @@ fn post_rolling(roller: Roller, request: Request, road_id: Str, batch: RollerBat
     position: Point.from_meters(sent.x, sent.y),
     width: to_thousandths(sent.width_m),
     work: :rolling(to_thousandths(sent.temperature_c)),
+    accuracy: sent.accuracy_m.map(meters => to_nanometers(meters)),
   })
 
   save(roller.caller, request, road_id, reports)

@@ -374,6 +374,79 @@ test "a noisy sweep is credited its whole lane once, however often it's reported
   })
 }
 
+// One of a roller's reports. `accuracy` is its JSON.
+data Sent { x: F64, y: F64 = 1.0, accuracy: Text? = none }
+
+// A report at each whole x.
+fn lane(from: Int, to: Int, y: F64 = 1.0, accuracy: Str? = none) -> List<Sent> {
+  List.filled_by((to - from).abs() + 1, i => Sent {
+    x: F64(from + i * (to - from).sign()),
+    y,
+    accuracy,
+  })
+}
+
+// The reports are a second apart, and start `second` seconds after the road's first minute.
+fn send(road: Str, path: [Sent], second: Int = 0) -> Reply {
+  reports = List.filled_by(path.size, i => {
+    var report = json.object()
+      .put("time", shift_start + 1m + 1s * (second + i))
+      .put("x", path[i].x)
+      .put("y", path[i].y)
+      .put("width_m", 2)
+      .put("temperature_c", 120)
+    if path[i].accuracy is some(text) {
+      report = report.put("accuracy_m", json.try_decode<json.RawJson>(text) else panic("not JSON"))
+    }
+
+    report.finish()
+  })
+
+  client("roller0").post("{road}/roller-reports", "\{\"reports\":[{reports.join(",")}]}")
+}
+
+fn paved_road() -> Text {
+  road = set_out_road()
+  expect pave(road, whole_road).status() == 204
+  road
+}
+
+fn by_passes(road: Str) -> Text {
+  inspector().get("{road}/layers/1/coverage").json_at("m2_by_passes")
+}
+
+test "an accuracy is a number from 0 to 10,000, and only a roller has one" {
+  with_server(() => {
+    road = paved_road()
+    for accuracy in ["-0.01", "10000.001", `"good"`, `"0.02"`, "null", "true"] {
+      var path = lane(-2, 22)
+      path[12].accuracy = accuracy
+      refused = send(road, path)
+      expect refused.status() == 400 and refused.text_at("field") == "reports[12].accuracy_m"
+    }
+
+    expect by_passes(road) == "[80]"
+    expect send(road, lane(0, 1, accuracy: "0") + lane(2, 3, accuracy: "10000")).status() == 204
+
+    paving = whole_road.batch(4, "layer", 1).replace(`"layer"`, `"accuracy_m":0.02,"layer"`)
+    expect client("paver1").post("{road}/paver-reports", paving).status() == 400
+  })
+}
+
+test "a report that's sent again has to have the same accuracy" {
+  with_server(() => {
+    road = paved_road()
+    accuracies: List<Text?> = [none, "0", "0.02", "0.3", "0.30001", "0.29999"]
+    for second, first in accuracies {
+      expect send(road, [Sent { x: 1.0, accuracy: first }], second).status() == 204
+      for accuracy in accuracies {
+        again = send(road, [Sent { x: 1.0, accuracy }], second)
+        expect again.status() == if accuracy == first { 204 } else { 409 }
+      }
+    }
+  })
+}
+
 // Two rollers each go 4 m, and each sends that in two batches that share a minute.
 fn send_part(road: Str, part: Int) -> Reply {
   from_x = part % 2 * 2
@@ -523,7 +596,7 @@ fn set_up_crew(name: Str) -> Customer {
   road = "/roads/{foreman().post("/roads", named).text_at("id")}"
   _ = foreman().put("{road}/layers/1", new_layer)
   _ = pave(road, Run { minute: 0, from_x: 0, to_x: 3 })
-  _ = roll(road, Run { minute: 1, from_x: 0, to_x: 3 })
+  _ = send(road, lane(0, 3, y: 0.0, accuracy: "0.02"))
   _ = inspector().post("{road}/sections/{finish(road, 100, 101).text_at("id")}/reopen", "")
   _ = finish(road, 101, 102)
 

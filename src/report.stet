@@ -1,7 +1,7 @@
 // What a machine reports, and when the way between two of its reports can be trusted.
 import ./geometry { Point, is_no_longer }
 import ./layer { LayerNumber }
-import ./units { Millidegrees, Millimeters }
+import ./units { Millidegrees, Millimeters, Nanometers }
 
 pub type Work = paving(LayerNumber) | rolling(Millidegrees)
 
@@ -9,8 +9,13 @@ pub type Work = paving(LayerNumber) | rolling(Millidegrees)
 pub const max_width: Millimeters = 20_000
 
 // `position` is the middle of a roller's drum or a paver's screed, and `width` is its width.
-pub data Report { time: Moment, position: Point, width: Millimeters, work: Work }
-  where width <= max_width
+pub data Report {
+  time: Moment,
+  position: Point,
+  width: Millimeters,
+  work: Work,
+  accuracy: Nanometers? = none,  // How far out the position may be, if a roller said.
+} where width <= max_width
 
 // What makes a gap long and a jump impossible. The speed is in millimeters a second. The logbook
 // relies on a whole minute of silence always being a long gap.
