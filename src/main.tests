@@ -447,6 +447,47 @@ test "a report that's sent again has to have the same accuracy" {
   })
 }
 
+fn after_rolling(path: [Sent]) -> Text {
+  road = paved_road()
+  expect send(road, path).status() == 204
+  by_passes(road)
+}
+
+test "a standing roller's poor fixes make no passes, after a restart or when they're sent again" {
+  wandering =
+    List.filled_by(20, i => Sent { x: if i % 2 == 0 { 10.3 } else { 9.7 }, accuracy: "0.3" })
+  path = lane(6, 9) + wandering + lane(11, 12)
+  with_server(() => {
+    road = paved_road()
+    expect send(road, path).status() == 204 and by_passes(road) == "[72,8]"
+    power_loss()
+    start([])
+    expect by_passes(road) == "[72,8]"
+
+    expect send(road, path).status() == 204 and by_passes(road) == "[72,8]"
+    corrected = Sent { ..path[4], accuracy: "0.02" }
+    expect refusal(send(road, [corrected], second: 4)) == "409 conflicting_report"
+    expect by_passes(road) == "[72,8]"
+  })
+}
+
+test "a fix that's over 5 cm out costs the steps on either side, wherever it is" {
+  with_server(() => {
+    var path = lane(-2, 22, accuracy: "0.05")
+    expect after_rolling(path) == "[40,40]"
+    for (accuracy, y) in [("0.051", 1.0), ("0.051", -1.5), ("0.051", 500.0), ("0.0500001", 1.0)] {
+      path[12] = Sent { x: 10.0, y, accuracy }
+      expect after_rolling(path) == "[44,36]"
+    }
+  })
+}
+
+test "a long way back on poor fixes rolls nothing, and the next run is a second pass" {
+  with_server(() => {
+    expect after_rolling(lane(-2, 22) + lane(22, -2, -1.0, "2") + lane(-2, 22)) == "[40,0,40]"
+  })
+}
+
 // Two rollers each go 4 m, and each sends that in two batches that share a minute.
 fn send_part(road: Str, part: Int) -> Reply {
   from_x = part % 2 * 2
