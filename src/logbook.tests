@@ -1,7 +1,7 @@
 import random
 import tasks
 import ./geometry { Point }
-import ./samples { along_x, report_at, usual_limits }
+import ./samples { along_x, poor, report_at, usual_limits }
 import ./sweeps
 
 const loosest = Limits { max_gap: 1m, max_speed: 10_000 }
@@ -130,4 +130,29 @@ test "a shift that's read in parts is still one unbroken sweep" (part_size: Part
 
   legs = legs_near(recorded(reports), "a7", usual_limits, spot(0.0).widened(100_000), part_size)
   for step in 2..500 { expect count(legs, F64(step) / 10.0) == 1 }
+}
+
+test "where poor fixes say that a roller was changes none of its legs" (
+  part_size: PartSize,
+  seed: u64,
+) {
+  var dice = random.new(seed), reports = List<Report>(), moved = List<Report>()
+  for shift in 0..12 {
+    // It works at one of two sites, and its poor fixes come in spells.
+    var x = F64(900 * dice.below(2)), is_poor = false
+    for second in 0..dice.between(1, 80) {
+      if dice.chance(0.15) { is_poor = not is_poor }
+      x += 0.4 * F64(dice.between(-2, 2))
+      seconds = F64(600 * shift + second)
+      error = dice.normal() * [1.0, 20.0, 1e6][dice.below(3)]
+      elsewhere = report_at(seconds, F64(900 * dice.below(2)) + error, dice.normal())
+      report = report_at(seconds, x, 0.0)
+      reports.push(if is_poor { poor(report) } else { report })
+      moved.push(if is_poor { poor(elsewhere) } else { report })
+    }
+  }
+
+  bounds = spot(0.0).widened(10_000)
+  legs = legs_near(recorded(reports), "a7", usual_limits, bounds, part_size)
+  expect legs_near(recorded(moved), "a7", usual_limits, bounds, part_size) == legs
 }

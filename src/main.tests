@@ -532,13 +532,14 @@ fn set_out_small_road() -> Text {
 
 fn post_fixes(road: Str, machine: Machine, fixes: [Fix]) {
   reports = fixes.map(fix => {
-    json.object()
+    var report = json.object()
       .put("time", shift_start + 1ms * fix.time)
       .put("x", F64(fix.x) / 1000.0)
       .put("y", F64(fix.y) / 1000.0)
       .put("width_m", F64(fix.width) / 1000.0)
       .put(if machine.is_paver { "layer" } else { "temperature_c" }, fix.reading)
-      .finish()
+    if fix.accuracy is some(accuracy) { report = report.put("accuracy_m", F64(accuracy) / 1000.0) }
+    report.finish()
   })
 
   path = if machine.is_paver { "{road}/paver-reports" } else { "{road}/roller-reports" }

@@ -57,9 +57,14 @@ pub spec fn is_in_reach(before: Report, after: Report, limits: Limits, slack: In
   reach >= 0 and is_no_longer(east, north, reach)
 }
 
-// There's no long gap, impossible jump or change of layer between the two.
+// The report doesn't say that it may be over 5 cm out.
+pub spec fn has_good_fix(report: Report) -> Bool { (report.accuracy else 0) <= 50_000_000 }
+
+// Both fixes are good, and there's no long gap, impossible jump or change of layer between them.
 pub spec fn is_possible_step(before: Report, after: Report, limits: Limits, slack: Int) -> Bool {
-  0 < after.time.micros() - before.time.micros() <= limits.max_gap.micros()
+  has_good_fix(before)
+    and has_good_fix(after)
+    and 0 < after.time.micros() - before.time.micros() <= limits.max_gap.micros()
     and is_in_reach(before, after, limits, slack)
     and (before.work == after.work or (before.work is :rolling(_) and after.work is :rolling(_)))
 }

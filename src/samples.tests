@@ -24,6 +24,8 @@ pub fn report_at(seconds: F64, x: F64, y: F64, work: Work = hot) -> Report {
   }
 }
 
+pub fn poor(report: Report) -> Report { Report { ..report, accuracy: units.to_nanometers(0.3) } }
+
 // A report each second, at these places on the x axis.
 pub fn along_x(places: [F64], from: Int = 0, work: Work = hot) -> List<Report> {
   List.filled_by(places.size, i => report_at(F64(from + i), places[i], 0.0, work))

@@ -5,7 +5,7 @@
 import random { Rng }
 
 // `reading` is a paver's layer, or a roller's degrees.
-pub data Fix { time: Int, x: Int, y: Int, width: Int, reading: Int }
+pub data Fix { time: Int, x: Int, y: Int, width: Int, reading: Int, accuracy: Int? = none }
 
 // Each is 5 long, so that the model's arithmetic is exact.
 const bearings = [(5, 0), (-5, 0), (0, 5), (4, 3), (-4, -3), (-4, 3), (3, -4)]
@@ -52,7 +52,7 @@ fn Machine.make_trip(edit self, edit dice: Rng) {
   }
 }
 
-// It gets to somewhere near (x, y) unseen, across either a long gap or an impossible jump.
+// It gets to somewhere near (x, y) unseen, across a long gap, an impossible jump or poor fixes.
 fn Machine.turn_up(edit self, edit dice: Rng, x: Int, y: Int) {
   var fix = Fix {
     time: 250 * dice.below(80),
@@ -64,7 +64,12 @@ fn Machine.turn_up(edit self, edit dice: Rng, x: Int, y: Int) {
 
   if @fixes.last() is some(last) {
     if (fix.x - last.x).abs() + (fix.y - last.y).abs() < 2000 { fix.x = last.x + 1250 }
-    fix.time = last.time + pick(edit dice, [250, 10_250, 30_000])
+    if not @is_paver and dice.chance(0.5) {
+      fix.time = last.time + pick(edit dice, [2000, 10_000, 10_250, 30_000])
+      @wander_until(edit dice, fix.time)
+    } else {
+      fix.time = last.time + pick(edit dice, [250, 10_250, 30_000])
+    }
 
     // Only a gap begins a new trip. What a fix jumps is taken off the distance traveled.
     if fix.time - last.time > 10_000 {
@@ -79,6 +84,14 @@ fn Machine.turn_up(edit self, edit dice: Rng, x: Int, y: Int) {
   @fixes.push(fix)
 }
 
+// It sends a poor fix each second, from anywhere on the road.
+fn Machine.wander_until(edit self, edit dice: Rng, end: Int) {
+  for time in @here().time + 1000..end by 1000 {
+    (x, y) = (dice.between(-3000, 3000), dice.between(-1500, 1500))
+    @fixes.push(Fix { ..@here(), time, x, y, accuracy: pick(edit dice, [51, 2000]) })
+  }
+}
+
 fn Machine.drive(edit self, edit dice: Rng, east: Int, north: Int, distance: Int) {
   steps = pick(edit dice, [1, 2, 4, 5, 10, 20])
   length = distance / steps
@@ -89,6 +102,7 @@ fn Machine.drive(edit self, edit dice: Rng, east: Int, north: Int, distance: Int
     if dice.chance(0.1) { to.width = 100 * dice.between(10, 40) }
     if not @is_paver and dice.chance(0.15) {
       to.reading = pick(edit dice, [79, 80, 100, 120, 120, 150, 151])
+      to.accuracy = pick(edit dice, [0, 20, 50])
     }
 
     @fixes.push(to)
