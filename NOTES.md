@@ -31,7 +31,8 @@ SPEC.md is a brief, so these were decided without the owner.
 1. One sweep over a spot is one pass, however often the roller reports and however long it stands.
 2. A pass counts only if the asphalt was within its layer's temperature range.
 3. Rolling one layer never counts toward another, as the machines' reports place and time them.
-4. Nothing is paved or rolled across a long gap or an impossible jump in a machine's positions.
+4. Nothing is paved or rolled across a long gap or an impossible jump in a machine's positions, or
+   on a step that has a poor fix. Where a poor fix says that the roller was changes no answer.
 5. An acknowledged report is never lost, and sending reports twice or out of order changes nothing.
 6. Every paved spot that's short of passes is in exactly one patch, and is never called compacted.
 7. A finished section's totals never change, and no part of a layer is in two finished sections.
@@ -64,5 +65,7 @@ SPEC.md is a brief, so these were decided without the owner.
   which is of the whole stretch, is rounded down, and is left out if the stretch has no cell.
 - A batch is saved whole or refused whole. It's refused if a report is over 5 minutes in the future,
   names a layer that the road lacks, or differs from one that the machine sent for the same time.
+- An accuracy is rounded up to a nanometer. Having none differs from having any, and `null` is
+  refused.
 - A section can be finished while it's short of passes, but not if none of it is paved. A reopened
   section can still be read by its id.

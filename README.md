@@ -78,6 +78,18 @@ reports, that took about 5 s and 160 MB. A survey reads the whole of each shift 
 some 5 million reports a second, and keeps the reports that were made on its stretch. If those don't
 fit in 1 GB, it gets 507, and a shorter stretch has to be asked for.
 
+## Bad fixes
+
+A roller's report may have `accuracy_m`, from 0 to 10,000, and its fix is *poor* if that's over 0.05.
+A report with no accuracy is trusted, and a paver's has none. A poor report is kept like any other,
+so sending it again with another accuracy is a conflict. But where it says that the roller was counts
+for nothing. Nothing is rolled on a step to or from it, and the good fixes on either side aren't
+joined up. If more than the road's longest gap passes between those, that's a long gap, and otherwise
+it's a jump from one to the other.
+
+**A bad fix that's sent as good, or with no accuracy, can still invent passes.** Within the top speed
+it looks like driving: one that's 3 m out, at a report a second, adds two passes to 4 m².
+
 ## What's proved, and what's tested
 
 A machine's reports are cut into *runs* at each gap or jump, and runs into nearly straight *legs*. A

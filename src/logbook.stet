@@ -178,7 +178,7 @@ spec fn were_sent(state: State, road_id: Str, machine: Str, reports: [Report]) -
   }
 }
 
-// Finds the shifts that have a report near `bounds`, by machine and then by time.
+// Finds the shifts that have a good fix near `bounds`, by machine and then by time.
 fn shifts_near(state: State, road_id: Str, bounds: Bounds) -> List<Shift> {
   ((west, south), (east, north)) = (zone_of(bounds.low), zone_of(bounds.high))
   var minutes = Set<(Text, Int)>()

@@ -20,9 +20,11 @@ pub fn Pause.after(leg: Leg) -> Pause {
 }
 
 // Whether the machine is moving is judged a second at a time, or a step at a time if that's longer.
+// A spell of poor fixes is one step, between the good ones on either side.
 pub fn Pause.extended(self, reports: [Report]) -> Pause {
   var pause = self, since = @latest
   for report in reports {
+    if report.is_poor() { continue }
     if report.time - since.time >= 1s { since = pause.latest }
     if not since.position.to(report.position).is_within(min_leg) {
       pause.unseen += report.time - since.time

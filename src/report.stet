@@ -17,6 +17,11 @@ pub data Report {
   accuracy: Nanometers? = none,  // How far out the position may be, if a roller said.
 } where width <= max_width
 
+const worst_good_accuracy: Nanometers = 50_000_000
+
+// Where a poor fix says that the machine was counts for nothing.
+pub fn Report.is_poor(self) -> Bool { @accuracy is some(error) and error > worst_good_accuracy }
+
 // What makes a gap long and a jump impossible. The speed is in millimeters a second. The logbook
 // relies on a whole minute of silence always being a long gap.
 pub data Limits { max_gap: Duration, max_speed: Int } where max_gap <= 1m
@@ -26,7 +31,8 @@ pub data Limits { max_gap: Duration, max_speed: Int } where max_gap <= 1m
 pub fn Limits.connects(self, before: Report, after: Report, slack: Millimeters) -> Bool {
   claim result == is_possible_step(before, after, self, slack)
 
-  0s < after.time - before.time <= @max_gap
+  not (before.is_poor() or after.is_poor())
+    and 0s < after.time - before.time <= @max_gap
     and @reaches(before, after, slack)
     and is_same_job(before.work, after.work)
 }

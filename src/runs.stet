@@ -1,4 +1,4 @@
-// Cuts a machine's reports into runs, at each long gap or impossible jump.
+// Cuts a machine's reports into runs, at each long gap, impossible jump or poor fix.
 //
 // Between quick reports, the noise in two fixes can be more than the top speed would cover. So a
 // quick step may look a little too fast, as long as that doesn't add up to a higher speed.
@@ -11,7 +11,8 @@ const max_noise: Millimeters = 200
 // A machine that looks too fast for this long has jumped.
 const settling_time = 1s
 
-// Returns how many reports come before the first gap or jump.
+// Returns how many reports come before the first gap, jump or poor fix. A poor fix is a run of its
+// own.
 pub fn unbroken_size(reports: [Report], limits: Limits) -> Int {
   require not reports.is_empty()
   claim 1 <= result <= reports.size and is_unbroken(reports[..result], limits)
@@ -47,7 +48,7 @@ fn may_be_noise(earlier: Report, later: Report, limits: Limits) -> Bool {
   later.time - earlier.time < settling_time and limits.connects(earlier, later, max_noise)
 }
 
-// There's no report at `end`, or the step to it is over a limit.
+// There's no report at `end`, or the step to it is over a limit or has a poor fix.
 pub spec fn may_end_run(reports: [Report], end: Int, limits: Limits) -> Bool {
   end == reports.size
     or (0 < end < reports.size and not is_possible_step(reports[end - 1], reports[end], limits, 0))

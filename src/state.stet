@@ -59,12 +59,13 @@ pub State is store.Tables
 
 pub const database = saved_state.Database<State>.new()
 
-// A minute is found by its road, with each zone that it has a report in.
+// A minute is found by its road, with each zone that it has a good fix in.
 pub data MinuteIndexes { zone: store.Index<(Text, Int, Int)> }
 
 MinuteIndexes is store.Indexes<(Text, Text, Int), Minute> {
   fn add_keys(edit self, key: (Text, Text, Int), saved: Minute) {
-    for (column, row) in Set.of(saved.reports.map(each => zone_of(each.position))) {
+    good = saved.reports.filter(each => not each.is_poor())
+    for (column, row) in Set.of(good.map(each => zone_of(each.position))) {
       @zone.add((key.0, column, row))
     }
   }

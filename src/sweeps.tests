@@ -2,7 +2,7 @@ import math { tau }
 import random
 import ./geometry { Segment }
 import ./report { Report }
-import ./samples { along_x, hot, report_at, usual_limits }
+import ./samples { along_x, hot, poor, report_at, usual_limits }
 import ./track
 import ./units { nearest_int }
 
@@ -123,6 +123,13 @@ test "so is a run that starts nearby, once the roller has moved during a gap" {
 test "a gap of a few seconds is too short to have gone back in, even where it's a long one" {
   reports = along_x([0.0, 3.0]) + along_x([0.0, 3.0], from: 4)
   expect count(track.legs(0, reports, Limits { ..usual_limits, max_gap: 1s }), 1.5, 0.0) == 1
+}
+
+test "a spell of poor fixes is a jump, unless it's longer than the longest gap" {
+  (restart, sweeps) = each((12.0, 1), (12.001, 2))
+  way_back = along_x([1.5, 1.0, 0.5], from: 3).map(each => poor(each))
+  again = [report_at(restart, 0.0, 0.0), report_at(13.0, 2.0, 0.0)]
+  expect count(driven(along_x([0.0, 1.0, 2.0]) + way_back + again), 1.25, 0.0) == sweeps
 }
 
 test "a paver that backs up a little to start the next layer lays both" {
