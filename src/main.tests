@@ -488,6 +488,29 @@ test "a long way back on poor fixes rolls nothing, and the next run is a second 
   })
 }
 
+test "two wild fixes on the way back cost only their own steps, however far out they are" {
+  with_server(() => {
+    for y in [19.0, 24.0, 499.0, 1e8] {
+      var way_back = lane(22, -2, -1.0)
+      for at in [12, 13] { way_back[at].y = y }
+      expect after_rolling(lane(-2, 22) + way_back + lane(-2, 22)) == "[6,34,40]"
+    }
+  })
+}
+
+test "wild fixes may last the whole way back, whether they follow the roller or are stuck" {
+  way_back = each(lane(22, -2, 24.0), List.filled(25, Sent { x: 10.0, y: 24.0 }))
+  with_server(() => {
+    expect after_rolling(lane(-2, 22) + way_back + lane(-2, 22)) == "[40,0,40]"
+  })
+}
+
+test "a fix that jumps backward during one run makes no second pass" {
+  with_server(() => {
+    expect after_rolling(lane(-2, 18) + lane(3, 22)) == "[40,40]"
+  })
+}
+
 // Two rollers each go 4 m, and each sends that in two batches that share a minute.
 fn send_part(road: Str, part: Int) -> Reply {
   from_x = part % 2 * 2
