@@ -1,0 +1,123 @@
+// Spoils the reports of a roller whose real work is known, and checks the sweeps that are left.
+import random { Rng }
+import ./geometry { Point }
+import ./leg { Leg }
+import ./report { Report }
+import ./samples { report_at, usual_limits }
+import ./sweeps { sweeps_over }
+import ./track
+import ./units
+
+fn count(legs: [Leg], x: F64, y: F64) -> Int {
+  var borrowed = List<read Leg>()
+  for leg in legs { borrowed.push(leg) }
+  sweeps_over(Point.from_meters(x, y), borrowed).size
+}
+
+type ReportsPerSecond = Int where 1 <= it <= 20
+type CentimetersPerSecond = Int where 50 <= it <= 300
+type Meters = Int where 3 <= it <= 40
+
+// A roller that starts at the origin.
+data Drive { rate: ReportsPerSecond, speed: CentimetersPerSecond }
+
+fn Drive.report(self, edit reports: List<Report>, x: F64, y: F64) {
+  reports.push(report_at(F64(reports.size) / F64(@rate), x, y))
+}
+
+fn Drive.go_to(self, edit reports: List<Report>, x: F64, y: F64) {
+  if reports.is_empty() { @report(edit reports, 0.0, 0.0) }
+  from = reports[reports.size - 1].position.in_meters()
+  steps =
+    units.nearest_int(((x - from.x).hypot(y - from.y) * F64(100 * @rate) / F64(@speed)).ceil())
+  for step in 1..=steps {
+    share = F64(step) / F64(steps)
+    @report(edit reports, from.x + (x - from.x) * share, from.y + (y - from.y) * share)
+  }
+}
+
+// What the fix does while it's away.
+type Wildness = follows | sticks | scatters | wanders
+
+// Puts the reports from 12 m to 10,000 km to one side of the x axis.
+fn spoil(edit reports: [Report], wildness: Wildness, edit dice: Rng) {
+  far = 12.0 * 10.0.pow(5.9 * dice.float().powi(4))
+  side = if dice.chance(0.5) { 1.0 } else { -1.0 }
+  (east, north) = (far * dice.normal() / 2.0, far * side)
+  for at, edit report in reports {
+    real = report.position.in_meters()
+    seconds = (report.time - Moment.epoch()).float_seconds()
+    report.position = match wildness {
+      :follows => Point.from_meters(real.x + east, real.y + north)
+      :sticks => Point.from_meters(east, north)
+      :scatters => Point.from_meters(east + 9.0 * dice.normal(), north + side * F64(at % 2 * 9))
+      :wanders => Point.from_meters(east + 2.0 * seconds.cos(), north + 2.0 * seconds.sin())
+    }
+  }
+}
+
+test "wild fixes between two runs take no sweep from either" (
+  drive: Drive,
+  length: Meters,
+  wildness: Wildness,
+  seed: u64,
+) {
+  var dice = random.new(seed), reports = List<Report>()
+  for _ in 0..3 {
+    drive.go_to(edit reports, F64(length), 0.0)
+    turn = reports.size
+    drive.go_to(edit reports, F64(length), -2.5)
+    drive.go_to(edit reports, 0.0, -2.5)
+    drive.go_to(edit reports, 0.0, 0.0)
+
+    // They may hide all of the way back, or come in several spells.
+    var first = turn, end = reports.size - 1
+    if dice.chance(0.3) {
+      spoil(edit reports[first..end], wildness, edit dice)
+      continue
+    }
+
+    for _ in 0..dice.between(1, 3) {
+      if first >= end { break }
+      start = dice.between(first, end - 1)
+      first = dice.between(start + 1, end)
+      spoil(edit reports[start..first], wildness, edit dice)
+      first += 2 * drive.rate
+    }
+  }
+
+  legs = track.legs(0, reports, usual_limits)
+  for step in 11..10 * length - 10 { expect count(legs, F64(step) / 10.0, 0.5) == 3 }
+}
+
+test "wild fixes add no sweep to one run, though it stops, or the fix comes back too far behind" (
+  drive: Drive,
+  wildness: Wildness,
+  seed: u64,
+) {
+  var dice = random.new(seed), reports = List<Report>()
+  drive.go_to(edit reports, 60.0, 0.0)
+  first = reports.size
+  for _ in 0..dice.between(1, 12 * drive.rate) { drive.report(edit reports, 60.0, 0.0) }
+  spoil(edit reports[first..], wildness, edit dice)
+
+  // Jumps in a row that last longer than the longest gap are a long gap, and not a jump.
+  away = F64(reports.size - first + 1) / F64(drive.rate)
+  behind = if away > 9.0 or dice.chance(0.5) { 0.5 * dice.float() } else { 4.0 * away + 2.5 }
+  drive.report(edit reports, 60.0 - behind, 0.0)
+  drive.go_to(edit reports, 70.0, 0.0)
+
+  legs = track.legs(0, reports, usual_limits)
+  for step in 0..1400 { expect count(legs, F64(step) / 20.0, 0.5) == 1 }
+}
+
+test "a fix that runs ahead or behind for a while sweeps no spot twice" (drive: Drive, seed: u64) {
+  var dice = random.new(seed), reports = List<Report>()
+  drive.go_to(edit reports, 80.0, 0.0)
+  first = dice.between(1, reports.size - 2)
+  error = dice.between(8000, 40_000) * if dice.chance(0.5) { 1 } else { -1 }
+  for at in first..dice.between(first + 1, reports.size - 1) { reports[at].position.x += error }
+
+  legs = track.legs(0, reports, usual_limits)
+  for step in 0..800 { expect count(legs, F64(step) / 10.0, 0.5) <= 1 }
+}
