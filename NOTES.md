@@ -28,7 +28,8 @@ SPEC.md is a brief, so these were decided without the owner.
   lay-by needs a road of its own.
 
 ## Rules that must always hold
-1. One sweep over a spot is one pass, however often the roller reports and however long it stands.
+1. One sweep over a spot is one pass, however often the roller reports and however long it stands. A
+   jump adds none, and a jump out and back takes none from the sweeps around it.
 2. A pass counts only if the asphalt was within its layer's temperature range.
 3. Rolling one layer never counts toward another, as the machines' reports place and time them.
 4. Nothing is paved or rolled across a long gap or an impossible jump in a machine's positions, or
@@ -50,6 +51,11 @@ SPEC.md is a brief, so these were decided without the owner.
   of over 0.5 m across a long gap.
 - What a fix jumps or drifts is taken off that travel, so a jump doesn't make a second sweep. Jumps
   in a row count as a long gap if together they last longer than the road's longest gap.
+- Between two crossings, jumps out and back cancel, if the roller could have driven from where the
+  first one left to where the last one landed, and that's over 0.5 m. Otherwise they cost no more
+  than one jump between those two places.
+- If a fix jumps to a spot over a drum's width off the roller's way, stays within 20 cm of it, and
+  jumps back to where the roller could have driven, the straight line that it hid counts as travel.
 - Between two reports, the narrower width is swept, centered on the straight line between them.
   Both temperatures have to be in the range, which includes its ends. A gap or a speed that's
   exactly at the road's limit is allowed.

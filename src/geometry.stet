@@ -23,6 +23,10 @@ pub fn Point.in_meters(self) -> PointJson {
 
 pub fn Point.to(self, other: Point) -> Vector { Vector { x: other.x - @x, y: other.y - @y } }
 
+pub fn Vector.plus(self, other: Vector) -> Vector { Vector { x: @x + other.x, y: @y + other.y } }
+
+pub fn Vector.minus(self, other: Vector) -> Vector { Vector { x: @x - other.x, y: @y - other.y } }
+
 pub fn Vector.length(self) -> F64 { (F64(@x) * F64(@x) + F64(@y) * F64(@y)).sqrt() }
 
 // This is positive if the two point the same way, give or take less than a right angle.

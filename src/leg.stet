@@ -3,21 +3,13 @@
 // That's the ground beside its reports, and the wedge that the outer end of the drum swings through
 // as it turns from the leg before. A point on the line between two legs belongs to the later one.
 import ./geometry { Bounds, Point, Segment, Vector }
+import ./odometer { Odometer }
 import ./report { Report }
 import ./units { Millimeters, nearest_int }
 
 // A machine has to move this far to show which way it's going. Anything less may be the wandering
 // fix of a machine that's standing still.
 pub const min_leg: Millimeters = 500
-
-// How far a machine has come on one trip, less what its fix has jumped or drifted, since that much
-// driving may only take the fix back over the same ground. A new trip begins when it turns up
-// somewhere else after a long gap, since there's no telling how it got there.
-pub data Odometer { trip: Int = 0, traveled: Millimeters = 0 }
-
-pub fn Odometer.plus(self, distance: F64) -> Odometer {
-  Odometer { trip: @trip, traveled: @traveled + nearest_int(distance) }
-}
 
 pub data Leg {
   machine: Int,  // Tells one machine's legs from another's.
@@ -42,6 +34,8 @@ pub fn Leg.last(self) -> Int { @first + @reports.size - 1 }
 pub fn Leg.start(self) -> Point { @reports[0].position }
 
 pub fn Leg.end(self) -> Point { @reports[@reports.size - 1].position }
+
+pub fn Leg.final_odometer(self) -> Odometer { @odometer.plus(@axis().length()) }
 
 // All that the leg crosses is within its `reach` of this.
 pub fn Leg.axis(self) -> Segment { Segment { from: @start(), to: @end() } }

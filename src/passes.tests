@@ -1,4 +1,5 @@
 import ./geometry { Vector }
+import ./odometer { Odometer }
 import ./report { Work }
 import ./samples { report_at, usual_layer }
 
@@ -6,7 +7,7 @@ import ./samples { report_at, usual_layer }
 fn sweep_at(second: Int, before: Work, after: Work) -> Crossing {
   Crossing {
     machine: 0,
-    odometer: leg.Odometer {},
+    odometer: Odometer {},
     heading: Vector { x: 1000, y: 0 },
     before: report_at(F64(second), 0.0, 0.0, before),
     after: report_at(F64(second + 1), 1.0, 0.0, after),

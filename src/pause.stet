@@ -1,22 +1,28 @@
 // What a machine does between the end of one leg and the start of the next, which may be in a later
 // shift. That decides whether its trip goes on.
-import ./geometry { Point }
-import ./leg { Leg, Odometer, min_leg }
-import ./report { Limits, Report }
+import ./geometry { Point, Segment }
+import ./leg { Leg, min_leg }
+import ./odometer { Odometer }
+import ./report { Limits, Report, could_cover }
+import ./runs { max_noise }
 
 pub type Pause {
   pub readonly start: Point,
   odometer: Odometer,  // The reading at its start.
   latest: Report,
   unseen: Duration = 0s,  // How long the machine has been on the move, in gaps and jumps.
+  last_at_start: Moment,
+  landing: Point? = none,    // Where the fix last jumped to.
+  rebound: Rebound? = none,  // That jump, if it was one.
 }
 
+// A jump from a spot that the fix had jumped to and stuck at, `away` after it left the pause's
+// start.
+data Rebound { from: Point, away: Duration }
+
 pub fn Pause.after(leg: Leg) -> Pause {
-  Pause {
-    start: leg.end(),
-    odometer: leg.odometer.plus(leg.axis().length()),
-    latest: leg.reports[leg.reports.size - 1],
-  }
+  latest = leg.reports[leg.reports.size - 1]
+  Pause { start: leg.end(), odometer: leg.final_odometer(), latest, last_at_start: latest.time }
 }
 
 // Whether the machine is moving is judged a second at a time, or a step at a time if that's longer.
@@ -31,15 +37,36 @@ pub fn Pause.extended(self, reports: [Report]) -> Pause {
       since = report
     }
 
-    pause.latest = report
+    pause.move_to(report)
   }
 
   pause
 }
 
+fn Pause.move_to(edit self, report: Report) {
+  from = @latest.position
+  if not from.to(report.position).is_within(min_leg) {
+    was_stuck = @landing is some(landing) and landing.to(from).is_within(max_noise)
+    @rebound = if was_stuck { Rebound { from, away: report.time - @last_at_start } } else { none }
+    @landing = report.position
+  }
+
+  if @start.to(report.position).is_within(min_leg) { @last_at_start = report.time }
+  @latest = report
+}
+
 // The reading for a leg that starts at the latest report.
 pub fn Pause.next_odometer(self, limits: Limits) -> Odometer {
   hop = @start.to(@latest.position)
-  if hop.is_within(min_leg) or @unseen <= limits.max_gap { return @odometer.plus(-hop.length()) }
-  Odometer { trip: @odometer.trip + 1 }
+  if hop.is_within(min_leg) { return @odometer.after_jump(hop) }
+  if @unseen > limits.max_gap { return Odometer { trip: @odometer.trip + 1 } }
+  if @has_come_back(limits) { @odometer.after_hidden_drive(hop) } else { @odometer.after_jump(hop) }
+}
+
+// The fix was well off the machine's way, and is now where the machine could have driven meanwhile.
+fn Pause.has_come_back(self, limits: Limits) -> Bool {
+  way = Segment { from: @start, to: @latest.position }
+  @rebound is some(rebound)
+    and way.project(rebound.from).distance > F64(@latest.width)
+    and could_cover(way.from.to(way.to), rebound.away, limits.max_speed)
 }

@@ -1,5 +1,5 @@
 // What a machine reports, and when the way between two of its reports can be trusted.
-import ./geometry { Point, is_no_longer }
+import ./geometry { Point, Vector, is_no_longer }
 import ./layer { LayerNumber }
 import ./units { Millidegrees, Millimeters, Nanometers }
 
@@ -45,6 +45,11 @@ pub fn Limits.reaches(self, before: Report, after: Report, slack: Millimeters) -
 
 pub fn Limits.reach_in(self, elapsed: Duration) -> Millimeters {
   (@max_speed * elapsed.micros()).floor_div(1_000_000)
+}
+
+// Unlike `reach_in`, this takes any length of time.
+pub fn could_cover(way: Vector, elapsed: Duration, max_speed: Int) -> Bool {
+  way.length() <= F64(max_speed) * elapsed.float_seconds()
 }
 
 fn is_same_job(before: Work, after: Work) -> Bool {

@@ -6,7 +6,7 @@ import ./report { Limits, Report, is_in_reach, is_possible_step, is_unbroken }
 import ./units { Millimeters }
 
 // Two fixes may be this much further apart than the machine really moved.
-const max_noise: Millimeters = 200
+pub const max_noise: Millimeters = 200
 
 // A machine that looks too fast for this long has jumped.
 const settling_time = 1s

@@ -1,6 +1,7 @@
 // Turns one machine's reports into the legs that it drove.
 import ./geometry { Vector }
 import ./leg { Leg, min_leg }
+import ./odometer { Mark, RunEnds }
 import ./pause { Pause }
 import ./report { Limits, Report, is_possible_step, is_unbroken }
 import ./runs { may_end_run, unbroken_size }
@@ -48,6 +49,24 @@ fn set_odometers(edit path: List<Leg>, reports: [Report], limits: Limits, earlie
   for i in 0..path.size {
     pause = last_pause(path[..i], reports[..path[i].first + 1], earlier) else continue
     path[i].odometer = pause.next_odometer(limits)
+  }
+
+  // A run's legs are those that follow on from each other.
+  var first = 0
+  for last in 0..path.size {
+    if path.get(last + 1) is some(next) and next.first == path[last].last() { continue }
+
+    run = ends_of(path[first], path[last], limits)
+    for i in first..=last { path[i].odometer.run = run }
+    first = last + 1
+  }
+}
+
+fn ends_of(first: Leg, last: Leg, limits: Limits) -> RunEnds {
+  RunEnds {
+    start: Mark(first.reports[0], first.odometer),
+    end: Mark(last.reports[last.reports.size - 1], last.final_odometer()),
+    max_speed: limits.max_speed,
   }
 }
 

@@ -1,4 +1,3 @@
-import ./leg { Odometer }
 import ./samples { along_x, report_at, usual_limits }
 
 // Where each leg starts and ends on the x axis, in millimeters.
@@ -53,7 +52,8 @@ test "backing up for half a meter is a reversal, wherever the last leg ended" {
 }
 
 test "a trip goes on across a gap, unless the machine has moved over half a meter" {
-  (restart, reading) = each((1.5, Odometer { traveled: 500 }), (1.501, Odometer { trip: 1 }))
+  (restart, trip, traveled) = each((1.5, 0, 500), (1.501, 1, 0))
   reports = along_x([0.0, 1.0]) + along_x([restart, 3.0], from: 60)
-  expect legs(0, reports, usual_limits)[1].odometer == reading
+  reading = legs(0, reports, usual_limits)[1].odometer
+  expect reading.trip == trip and reading.traveled == traveled
 }

@@ -3,7 +3,7 @@ import random { Rng }
 import ./geometry { Point }
 import ./leg { Leg }
 import ./report { Report }
-import ./samples { report_at, usual_limits }
+import ./samples { along_x, report_at, usual_limits }
 import ./sweeps { sweeps_over }
 import ./track
 import ./units
@@ -65,14 +65,17 @@ test "wild fixes between two runs take no sweep from either" (
   var dice = random.new(seed), reports = List<Report>()
   for _ in 0..3 {
     drive.go_to(edit reports, F64(length), 0.0)
-    turn = reports.size
-    drive.go_to(edit reports, F64(length), -2.5)
-    drive.go_to(edit reports, 0.0, -2.5)
-    drive.go_to(edit reports, 0.0, 0.0)
+    marks = [(F64(length), -2.5), (0.0, -2.5), (0.0, 0.0)].map(((x, y)) => {
+      start = reports.size
+      drive.go_to(edit reports, x, y)
+      start
+    })
 
-    // They may hide all of the way back, or come in several spells.
-    var first = turn, end = reports.size - 1
-    if dice.chance(0.3) {
+    // They may hide all of the way back, or come in several spells. But ones that wander leave the
+    // changes of lane in sight, since they may happen to carry straight on (see the last test).
+    var first = marks[0], end = reports.size - 1
+    if wildness is :wanders { (first, end) = (marks[1], marks[2] - 1) }
+    if first < end and dice.chance(0.3) {
       spoil(edit reports[first..end], wildness, edit dice)
       continue
     }
@@ -120,4 +123,30 @@ test "a fix that runs ahead or behind for a while sweeps no spot twice" (drive: 
 
   legs = track.legs(0, reports, usual_limits)
   for step in 0..800 { expect count(legs, F64(step) / 10.0, 0.5) <= 1 }
+}
+
+test "a stuck fix hides a drive back only if it was off the way, and the roller had time" {
+  (x, y, restart, sweeps) =
+    each((5.0, 24.0, 13.0, 2), (5.0, 24.0, 12.999, 1), (5.0, 2.001, 30.0, 2), (5.0, 2.0, 30.0, 1))
+
+  // It's stuck from a moment after the first run until a moment before the second.
+  stuck = List.filled_by(9, i => report_at(10.1 + (restart - 10.2) * F64(i) / 8.0, x, y))
+  reports = [report_at(0.0, 0.0, 0.0), report_at(10.0, 12.0, 0.0)]
+    + stuck
+    + [report_at(restart, 0.0, 0.0), report_at(restart + 10.0, 12.0, 0.0)]
+  expect count(track.legs(0, reports, usual_limits), 6.0, 0.0) == sweeps
+}
+
+test "a wild fix while the roller stands doesn't excuse a later jump backward" {
+  stop = List.filled(20, 8.0)
+  var reports = along_x([0.0, 4.0, 8.0] + stop + [-0.1, 3.0, 6.0])
+  reports[each(3, 12, 22)].position.y = 24_000
+  expect count(track.legs(0, reports, usual_limits), 5.0, 0.0) == 1
+}
+
+// This could also be a roller that went back while its fix was away. Nothing tells them apart.
+test "wild fixes that carry straight on, and come back behind, are taken for one run" {
+  var reports = along_x([0.0, 3.0, 4.0, 5.0, 6.0, 0.0, 3.0])
+  for at in 2..5 { reports[at].position.y = 24_000 }
+  expect count(track.legs(0, reports, usual_limits), 1.5, 0.0) == 1
 }

@@ -10,8 +10,8 @@ pub data Fix { time: Int, x: Int, y: Int, width: Int, reading: Int, accuracy: In
 // Each is 5 long, so that the model's arithmetic is exact.
 const bearings = [(5, 0), (-5, 0), (0, 5), (4, 3), (-4, -3), (-4, 3), (3, -4)]
 
-// A straight move between two fixes, which begins `traveled` into one of the machine's trips.
-data Move { from: Fix, to: Fix, east: Int, north: Int, length: Int, trip: Int, traveled: Int }
+// A straight move between two fixes, on one of the machine's trips.
+data Move { from: Fix, to: Fix, east: Int, north: Int, length: Int, trip: Int }
 
 pub type Machine {
   pub readonly name: Text,
@@ -19,7 +19,6 @@ pub type Machine {
   pub readonly fixes: List<Fix> = [],
   moves: List<Move> = [],
   trip: Int = 0,
-  traveled: Int = 0,
 }
 
 // Two pavers and two rollers, which all work at once.
@@ -71,14 +70,8 @@ fn Machine.turn_up(edit self, edit dice: Rng, x: Int, y: Int) {
       fix.time = last.time + pick(edit dice, [250, 10_250, 30_000])
     }
 
-    // Only a gap begins a new trip. What a fix jumps is taken off the distance traveled.
-    if fix.time - last.time > 10_000 {
-      @trip += 1
-      @traveled = 0
-    } else {
-      jump = F64(fix.x - last.x).hypot(F64(fix.y - last.y))
-      @traveled -= jump.round().to_int() else panic("a jump is a few meters")
-    }
+    // Only a gap begins a new trip.
+    if fix.time - last.time > 10_000 { @trip += 1 }
   }
 
   @fixes.push(fix)
@@ -106,29 +99,62 @@ fn Machine.drive(edit self, edit dice: Rng, east: Int, north: Int, distance: Int
     }
 
     @fixes.push(to)
-    @moves.push(Move { from, to, east, north, length, trip: @trip, traveled: @traveled })
-    @traveled += length
+    @moves.push(Move { from, to, east, north, length, trip: @trip })
   }
 }
 
-// A move that went over some point, with how far into its trip that was.
-data Visit { move: Move, traveled: Int }
+// A move that went over some point, with its place among the moves and how far along it that was.
+data Visit { move: Move, at: Int, along: Int }
 
 fn Machine.visits(self, x: Int, y: Int) -> List<Visit> {
-  @moves.filter_map(move => {
+  var found = List<Visit>()
+  for at, move in @moves {
     along = (x - move.from.x) * move.east + (y - move.from.y) * move.north
     across = (y - move.from.y) * move.east - (x - move.from.x) * move.north
     width = min(move.from.width, move.to.width)
-    if not (0 <= along < 5 * move.length and 2 * across.abs() <= 5 * width) { return none }
-    Visit { move, traveled: move.traveled + (along + 2) / 5 }
-  })
+    if not (0 <= along < 5 * move.length and 2 * across.abs() <= 5 * width) { continue }
+    found.push(Visit { move, at, along: (along + 2) / 5 })
+  }
+
+  found
 }
 
-fn Visit.continues(self, earlier: Visit) -> Bool {
-  is_onward = @move.east * earlier.move.east + @move.north * earlier.move.north >= 0
-  is_soon = @move.from.time - earlier.move.to.time < 10_000
-  is_near = @traveled - earlier.traveled <= @move.from.width
-  is_onward and if @move.trip == earlier.move.trip { is_near } else { is_soon }
+fn distance(x: Int, y: Int) -> Int {
+  F64(x).hypot(F64(y)).round().to_int() else panic("a jump is a few meters")
+}
+
+// How far the machine is taken to have gone between two visits on one trip.
+fn Machine.travel(self, earlier: Visit, later: Visit) -> Int {
+  moves = @moves[earlier.at..later.at + 1]
+  driven = moves[..moves.size - 1].sum(move => move.length) - earlier.along + later.along
+  var breaks = List<Int>(), jumps = 0, east = 0, north = 0
+  for i in 1..moves.size {
+    (from, to) = (moves[i - 1].to, moves[i].from)
+    if (from.x, from.y) != (to.x, to.y) or to.time - from.time > 10_000 { breaks.push(i) }
+    jumps += distance(to.x - from.x, to.y - from.y)
+    east += to.x - from.x
+    north += to.y - from.y
+  }
+
+  // If the fix went away and came back to where the machine could have got, its jumps cancel.
+  // Otherwise all from the first break to the last may be taken as one jump.
+  (first, last) = (breaks.first() else return driven, breaks[breaks.size - 1])
+  (left, back) = (moves[first - 1].to, moves[last].from)
+  hop = F64(back.x - left.x).hypot(F64(back.y - left.y))
+  lost = if 500.0 < hop <= F64(4 * (back.time - left.time)) {
+    distance(east, north)
+  } else {
+    moves[first..last].sum(move => move.length) + distance(back.x - left.x, back.y - left.y)
+  }
+
+  driven - min(jumps, lost)
+}
+
+fn Machine.continues(self, earlier: Visit, later: Visit) -> Bool {
+  (was, now) = (earlier.move, later.move)
+  if was.east * now.east + was.north * now.north < 0 { return false }
+  if was.trip != now.trip { return now.from.time - was.to.time < 10_000 }
+  @travel(earlier, later) <= now.from.width
 }
 
 // A layer's requirements.
@@ -162,7 +188,7 @@ fn verdicts(machines: [Machine], mix: Mix, x: Int, y: Int) -> List<Verdict>? {
       if to.time > laid.to.time + 60_000 * mix.cooling_minutes { verdict = :cooled }
       if covers.any(cover => cover.from.time < to.time) { verdict = :buried }
       if from.time < laid.to.time { verdict = :too_early }
-      if at > 0 and visit.continues(visits[at - 1]) { verdict = :same_sweep }
+      if at > 0 and machine.continues(visits[at - 1], visit) { verdict = :same_sweep }
       found.push(verdict)
     }
   }

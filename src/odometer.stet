@@ -1,0 +1,68 @@
+// How far a machine has traveled between two moments, though its fix may have jumped.
+import ./geometry { Point, Vector }
+import ./leg { min_leg }
+import ./report { Report, could_cover }
+import ./units { Millimeters, nearest_int }
+
+// A new trip begins when the machine turns up somewhere else after a long gap, since there's no
+// telling how it got there. The other fields count from the start of the trip.
+pub data Odometer {
+  trip: Int = 0,
+
+  // What it has driven, less all that its fix has jumped or drifted, since that much driving may
+  // only take the fix back over the same ground.
+  traveled: Millimeters = 0,
+
+  // The same two, kept apart. Here the jumps have directions, so one out and one back cancel.
+  driven: Millimeters = 0,
+  jumped: Vector = Vector { x: 0, y: 0 },
+
+  run: RunEnds? = none,  // Those of the run that this was read in, once they're known.
+}
+
+// Where a run's first leg starts and its last one ends, and the road's top speed.
+pub data RunEnds { start: Mark, end: Mark, max_speed: Int }
+pub data Mark { time: Moment, position: Point, driven: Millimeters }
+
+pub fn Mark.new(report: Report, reading: Odometer) -> Mark {
+  Mark { time: report.time, position: report.position, driven: reading.driven }
+}
+
+pub fn Odometer.plus(self, distance: F64) -> Odometer {
+  length = nearest_int(distance)
+  Odometer { ..self, traveled: @traveled + length, driven: @driven + length }
+}
+
+pub fn Odometer.after_jump(self, hop: Vector) -> Odometer {
+  Odometer { ..self, traveled: @traveled - nearest_int(hop.length()), jumped: @jumped.plus(hop) }
+}
+
+// The machine seems to have driven the hop while its fix was away. That's only believed where jumps
+// may cancel, since the fix may still be wrong.
+pub fn Odometer.after_hidden_drive(self, hop: Vector) -> Odometer {
+  length = nearest_int(hop.length())
+  Odometer { ..self, traveled: @traveled - length, driven: @driven + length }
+}
+
+// Both readings are on one trip.
+pub fn Odometer.travel_since(self, earlier: Odometer) -> Millimeters {
+  // Letting jumps cancel never takes a sweep away.
+  claim result >= @traveled - earlier.traveled
+
+  least = @traveled - earlier.traveled
+  (some(first), some(last)) = (earlier.run, @run) else return least
+  if first == last { return least }
+
+  // Whatever came between the two runs may be wild fixes, which can wander back and forth while the
+  // machine doesn't. So it counts only if the machine could have driven from one run to the other.
+  (left, back) = (first.end, last.start)
+  hop = left.position.to(back.position)
+  is_driven = not hop.is_within(min_leg) and could_cover(hop, back.time - left.time, last.max_speed)
+  travel = if is_driven {
+    @driven - earlier.driven - nearest_int(@jumped.minus(earlier.jumped).length())
+  } else {
+    left.driven - earlier.driven + @driven - back.driven - nearest_int(hop.length())
+  }
+
+  max(travel, least)
+}
