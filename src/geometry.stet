@@ -23,9 +23,12 @@ pub fn Point.in_meters(self) -> PointJson {
 
 pub fn Point.to(self, other: Point) -> Vector { Vector { x: other.x - @x, y: other.y - @y } }
 
-pub fn Vector.plus(self, other: Vector) -> Vector { Vector { x: @x + other.x, y: @y + other.y } }
+pub fn Point.plus(self, way: Vector) -> Point { Point { x: @x + way.x, y: @y + way.y } }
 
-pub fn Vector.minus(self, other: Vector) -> Vector { Vector { x: @x - other.x, y: @y - other.y } }
+pub fn Point.distance_to(self, other: Point) -> F64 {
+  (east, north) = (F64(other.x) - F64(@x), F64(other.y) - F64(@y))
+  (east * east + north * north).sqrt()
+}
 
 pub fn Vector.length(self) -> F64 { (F64(@x) * F64(@x) + F64(@y) * F64(@y)).sqrt() }
 

@@ -13,9 +13,10 @@ pub data Odometer {
   // only take the fix back over the same ground.
   traveled: Millimeters = 0,
 
-  // The same two, kept apart. Here the jumps have directions, so one out and one back cancel.
   driven: Millimeters = 0,
-  jumped: Vector = Vector { x: 0, y: 0 },
+
+  // Where its jumps alone would lead from the origin, so one out and one back cancel.
+  jumped: Point = Point { x: 0, y: 0 },
 
   run: RunEnds? = none,  // Those of the run that this was read in, once they're known.
 }
@@ -44,25 +45,27 @@ pub fn Odometer.after_hidden_drive(self, hop: Vector) -> Odometer {
   Odometer { ..self, traveled: @traveled - length, driven: @driven + length }
 }
 
-// Both readings are on one trip.
-pub fn Odometer.travel_since(self, earlier: Odometer) -> Millimeters {
-  // Letting jumps cancel never takes a sweep away.
-  claim result >= @traveled - earlier.traveled
+// Returns whether the machine has traveled over `distance` since an earlier reading on this trip.
+// Claims call this, so it uses numbers that can't overflow.
+pub fn Odometer.is_beyond(self, earlier: Odometer, distance: Millimeters) -> Bool {
+  // Letting jumps cancel never takes a sweep away, and adds none within one run.
+  spec has_outrun_jumps = @traveled - earlier.traveled > distance
+  claim if has_outrun_jumps { result }
+  claim if @run == earlier.run { result == has_outrun_jumps }
 
-  least = @traveled - earlier.traveled
-  (some(first), some(last)) = (earlier.run, @run) else return least
-  if first == last { return least }
+  if i128(@traveled) - earlier.traveled > distance { return true }
+  (some(first), some(last)) = (earlier.run, @run) else return false
+  if first == last { return false }
 
   // Whatever came between the two runs may be wild fixes, which can wander back and forth while the
   // machine doesn't. So it counts only if the machine could have driven from one run to the other.
   (left, back) = (first.end, last.start)
-  hop = left.position.to(back.position)
-  is_driven = not hop.is_within(min_leg) and could_cover(hop, back.time - left.time, last.max_speed)
-  travel = if is_driven {
-    @driven - earlier.driven - nearest_int(@jumped.minus(earlier.jumped).length())
+  hop = left.position.distance_to(back.position)
+  lost = if hop > F64(min_leg) and could_cover(hop, back.time - left.time, last.max_speed) {
+    earlier.jumped.distance_to(@jumped).round()
   } else {
-    left.driven - earlier.driven + @driven - back.driven - nearest_int(hop.length())
+    F64(back.driven) - F64(left.driven) + hop.round()
   }
 
-  max(travel, least)
+  F64(@driven) - F64(earlier.driven) - lost > F64(distance)
 }

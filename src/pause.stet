@@ -68,5 +68,5 @@ fn Pause.has_come_back(self, limits: Limits) -> Bool {
   way = Segment { from: @start, to: @latest.position }
   @rebound is some(rebound)
     and way.project(rebound.from).distance > F64(@latest.width)
-    and could_cover(way.from.to(way.to), rebound.away, limits.max_speed)
+    and could_cover(way.length(), rebound.away, limits.max_speed)
 }

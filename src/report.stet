@@ -1,5 +1,5 @@
 // What a machine reports, and when the way between two of its reports can be trusted.
-import ./geometry { Point, Vector, is_no_longer }
+import ./geometry { Point, is_no_longer }
 import ./layer { LayerNumber }
 import ./units { Millidegrees, Millimeters, Nanometers }
 
@@ -48,8 +48,8 @@ pub fn Limits.reach_in(self, elapsed: Duration) -> Millimeters {
 }
 
 // Unlike `reach_in`, this takes any length of time.
-pub fn could_cover(way: Vector, elapsed: Duration, max_speed: Int) -> Bool {
-  way.length() <= F64(max_speed) * elapsed.float_seconds()
+pub fn could_cover(distance: F64, elapsed: Duration, max_speed: Int) -> Bool {
+  distance <= F64(max_speed) * elapsed.float_seconds()
 }
 
 fn is_same_job(before: Work, after: Work) -> Bool {

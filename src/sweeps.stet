@@ -63,7 +63,7 @@ fn is_same_sweep(earlier: Crossing, later: Crossing) -> Bool {
   claim result == continues(earlier, later)
 
   is_close_behind = if later.odometer.trip == earlier.odometer.trip {
-    later.odometer.travel_since(earlier.odometer) <= later.before.width
+    not later.odometer.is_beyond(earlier.odometer, later.before.width)
   } else {
     later.before.time - earlier.after.time < quickest_loop
   }
@@ -91,7 +91,7 @@ spec fn continues(earlier: Crossing, later: Crossing) -> Bool {
 
   has_reversed = earlier.heading.x * later.heading.x + earlier.heading.y * later.heading.y < 0
   has_waited = later.before.time.micros() >= earlier.after.time.micros() + 10_000_000
-  has_driven_off = later.odometer.travel_since(earlier.odometer) > later.before.width
+  has_driven_off = later.odometer.is_beyond(earlier.odometer, later.before.width)
   was_lost = later.odometer.trip != earlier.odometer.trip
   not (has_reversed or (not was_lost and has_driven_off) or (was_lost and has_waited))
 }
