@@ -40,6 +40,7 @@ pub fn sweeps_over(point: Point, legs: [read Leg]) -> List<Crossing> {
   }
 
   var found = List<Crossing>()
+  found.reserve(legs.size)
   var latest: Crossing? = none
   for at, leg in legs {
     spec crossings = legs[..at].filter_map(each => each.crossing(point))
