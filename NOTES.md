@@ -1,31 +1,14 @@
 # Notes
 
 ## Open questions
-SPEC.md is a brief, so these were decided without the owner.
-- **What coordinates do the machines send?** Taken to be meters on the site's flat survey grid, for
-  the middle of the drum or screed. Latitude and longitude have to be projected first.
-- **How noisy are their fixes?** Taken to be about 2 cm on each axis, so two of them are at most
-  20 cm out. Much worse fixes both lose passes and invent them: with 10 cm of noise, a roller that
-  stands for five minutes can earn dozens where it stands. So does one wrong fix that's within the
-  top speed, which looks like backing up: 3 m out, at a report a second, adds two passes to 4 m².
-  If the machines can send each fix's accuracy, poor fixes could be treated as gaps.
-- **Is driving at over the top speed a jump?** Yes, unless it lasts longer than the longest gap. So
-  if a roller races back in a few seconds and rolls the same way again, both runs are one pass.
-  Counting two would also count a fix that jumps backward twice. Set the top speed generously.
-- **Do the machines' clocks agree?** Taken to, as GPS time does. If a roller's clock is minutes fast,
-  its last passes on a lower layer can count toward the one above. Reports may come late, so the
-  service can't tell.
-- **What if the paver's reports of an upper layer have a gap?** That part of the layer is unpaved,
-  and hot passes there go to the layer below, if it was laid within its cooling time. The
-  alternative is for a foreman to say when a layer is closed.
-- **Does a tandem roller make one pass or two?** One. A machine has one position and one drum.
-- **What finishes a section, and what about reports that arrive later?** A foreman finishes it,
-  which fixes its totals. Later reports show only in the live coverage, unless an inspector reopens
-  the section and it's finished again.
-- **Can a wrong report be taken back,** as when a paver was set to the wrong layer? Not today.
-  Reports are the evidence, so none is ever changed or removed.
-- **Does a road's width vary?** Taken to be constant. Work outside that width isn't measured, so a
-  lay-by needs a road of its own.
+Wild fixes that are sent as good can hide all of a roller's way back. The same reports could then
+come from two runs, or from one run whose fix came back too far behind, so these were decided without
+the owner.
+- **What if the fix comes back behind where it left, but within the top speed?** If it was stuck or
+  scattered to one side, it's taken to be on the roller's real path, and the next run is a second
+  pass. If the roller never went back, that pass is invented.
+- **What if the wild fixes themselves carry straight on, or are stuck on the roller's way?** That's
+  taken for one run with a jump backward. If the roller did go back, its second pass is lost.
 
 ## Rules that must always hold
 1. One sweep over a spot is one pass, however often the roller reports and however long it stands. A
@@ -39,6 +22,16 @@ SPEC.md is a brief, so these were decided without the owner.
 7. A finished section's totals never change, and no part of a layer is in two finished sections.
 
 ## Other rules
+The owner has decided these, and README.md gives the limits that follow from them.
+- Machines send meters on the site's survey grid, and their clocks agree.
+- Good fixes have about 2 cm of noise, and the 20 cm allowance for it stays.
+- Racing back at over the top speed is a jump.
+- Where an upper layer's paver didn't report, the layer below is still on top.
+- A tandem roller makes one pass, a road has one width, and `cooling_minutes` stays.
+- A foreman finishes a section, and later reports show only in the live coverage.
+- A saved report is never changed or removed.
+
+The rest are the program's own.
 - A cell has the passes of its center. A patch's distances and offsets are those of its cells'
   centers, and cells are connected if they share a side. A patch is cut at the stretch's ends.
 - A road is cut off square at its ends, except where another part of it runs past them. If its

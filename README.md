@@ -73,8 +73,8 @@ Coverage, patches and grid take `?from_m=…&to_m=…`, which default to the roa
 `limit`, and a `cursor` from the last page's `next`. An error has an `error` code and a `message`.
 
 A batch may have 10,000 reports, and a machine 6,000 for any minute. A road may have 10,000 points
-and be 50 m wide. One request can survey 100,000 m², such as 10 km of a 10 m road. With 700,000
-reports, that took about 5 s and 160 MB. A survey reads the whole of each shift that came near, at
+and be 50 m wide. One request can survey 100,000 m², such as 10 km of a 10 m road. With 660,000
+reports, that took about 10 s and 280 MB. A survey reads the whole of each shift that came near, at
 some 5 million reports a second, and keeps the reports that were made on its stretch. If those don't
 fit in 1 GB, it gets 507, and a shorter stretch has to be asked for.
 
@@ -90,19 +90,46 @@ it's a jump from one to the other.
 **A bad fix that's sent as good, or with no accuracy, can still invent passes.** Within the top speed
 it looks like driving: one that's 3 m out, at a report a second, adds two passes to 4 m².
 
+A fix that jumps away and comes back to the roller's path costs only the steps that it spoils, and
+one that jumps backward during a run makes no second pass. Reports can't always tell which happened:
+- If wild fixes hide all but about a meter of the way back, and themselves carry straight on or are
+  stuck on the roller's way, the runs on either side are one pass.
+- If a fix goes wild and comes back too far behind, but within the top speed, that can be a second
+  pass. So can a jump backward that follows wild fixes which wandered back and forth.
+- Up to 0.5 m of a lane can lose a pass, if one run's fix goes wild just after it, and the next run's
+  comes back just before it.
+
+## Limits
+
+- Machines send meters on the site's flat survey grid, for the middle of the drum or screed. Latitude
+  and longitude have to be projected first.
+- Their clocks have to agree. If a roller's is minutes fast, its last passes on a lower layer can
+  count toward the one above.
+- Good fixes are taken to have about 2 cm of noise on each axis, so that two are at most 20 cm out.
+- Driving at over the top speed is a jump. If a roller races back in less than the longest gap and
+  rolls the same way again, both runs are one pass, so set the top speed generously. The same goes
+  for a way back that's all in one short spell of poor fixes.
+- Where an upper layer's paver didn't report, that layer is unpaved. Hot passes there go to the layer
+  below, if it was laid within its `cooling_minutes`.
+- A tandem roller makes one pass. A road has one width, so a lay-by needs a road of its own.
+- A finished section keeps its totals. Later reports show only in the live coverage, unless an
+  inspector reopens it and a foreman finishes it again.
+- A saved report is never changed or removed, even if a paver was set to the wrong layer.
+
 ## What's proved, and what's tested
 
-A machine's reports are cut into *runs* at each gap or jump, and runs into nearly straight *legs*. A
-*step* is the way from one report to the next. Each stage below is proved by itself, for every input
-on which it returns. That none panics, and that they add up to the right grid, is only tested.
+A machine's reports are cut into *runs* at each gap, jump or poor fix, and runs into nearly straight
+*legs*. A *step* is the way from one report to the next. Each stage below is proved by itself, for
+every input on which it returns. That none panics, and that they add up to the right grid, is only
+tested.
 
 | Stage | Proved | Only tested |
 |-|-|-|
 | Saving | Recording a batch keeps each of its reports under that road and machine, and adds nothing else. No route alters or removes a saved report. | That a valid batch is accepted and outlasts crashes, and that order and repeats make no difference |
 | Reading | Each leg is made of reports that one machine has saved for that road. | That all of the reports that matter to a stretch are read, in order and in limited memory |
-| Runs | No step in a leg spans a long gap or a change of layer, or is over the top speed, except by up to 20 cm in a step of under a second. A run's two ends are within the top speed exactly. A run is never cut at a step that's within the limits. | That noise is let through, and that a jump made in many small steps isn't |
-| Legs | A leg has consecutive ones of the reports that were read, and no step is in two legs. Every step that's within the limits is in a leg, unless the machine stays within 0.5 m of one spot from there to a gap, a jump or its last report. | Where a machine turns or reverses, and how far it has traveled |
-| Sweeps | A swept point is within half of the narrower width of the straight line between the two reports that it's credited to. Every point level with a leg is crossed, if it's that near to the leg's first step past it. Each crossing is a sweep, unless it continues the same roller's last one by NOTES.md's rule, given the travel and gaps that were worked out. | Working those out, that every leg near a cell is tried, and that one real sweep is exactly one sweep here |
+| Runs | No step in a leg has a poor fix, spans a long gap or a change of layer, or is over the top speed, except by up to 20 cm in a step of under a second. A run's two ends are within the top speed exactly. A run is never cut at a step that has good fixes and is within the limits. | That noise is let through, that a jump made in many small steps isn't, and that where a poor fix was changes nothing |
+| Legs | A leg has consecutive ones of the reports that were read, and no step is in two legs. Every step that has good fixes and is within the limits is in a leg, unless the machine stays within 0.5 m of one spot from there to a gap, a jump, a poor fix or its last report. | Where a machine turns or reverses, and how far it has traveled |
+| Sweeps | A swept point is within half of the narrower width of the straight line between the two reports that it's credited to, and neither has a poor fix. Every point level with a leg is crossed, if it's that near to the leg's first step past it. Each crossing is a sweep, unless it continues the same roller's last one by NOTES.md's rule, given the travel and gaps that were worked out. | Working those out, that a jump out and back costs no sweep, that every leg near a cell is tried, and that one real sweep is exactly one sweep here |
 | Passes | A point's count is exactly its sweeps that have both readings in range, come after the layer was last laid there and within its cooling time, and can't have been on another layer. Rolling the top layer again, hot and in time, adds exactly one. No sweep is a pass on two layers. | Which cells are on the road, their distances along it, and that a much-swept spot is counted quickly |
 | Totals | Given a grid, the compacted area is just the cells that have enough passes, the three areas add up to the whole, and the patches' areas add up to the under-rolled area. | `m2_by_passes`, the percentage, and which cells make up each patch |
 | Records | No route changes a road, a layer's requirements or a finished section's totals, or finishes a section that overlaps a finished one of its layer. | That a section is saved with its own stretch's totals; roles; and the JSON that's read and sent |
@@ -118,7 +145,11 @@ These tests cover most of what's between the proofs:
   2.5 m. That's not checked for the drum's outer 15 cm, or near the run's ends.
 - A roller that never comes back sweeps no spot twice, however its fix jumps, and each run of a
   quick zigzag counts once. These have no other noise.
-- Two pavers and two rollers work two layers at once, with reversals, stops, gaps, jumps, changing
-  widths and temperatures, and cooling. They post their reports shuffled and repeated, and after a
-  power loss the routes' grid and totals have to match a plain model (src/workday.tests). Its
-  machines move along straight lines with exact fixes.
+- Wild fixes on the way back take no sweep from the runs around them, whether they follow the roller,
+  stick, scatter or wander, from 12 m to 10,000 km away. Those that wander leave its changes of lane
+  in sight. They add no sweep to one run, if the fix comes back under 0.5 m behind, or further than
+  the roller could have gone (src/wild_fixes.tests). These have no other noise.
+- Two pavers and two rollers work two layers at once, with reversals, stops, gaps, jumps, poor fixes,
+  changing widths and temperatures, and cooling. They post their reports shuffled and repeated, and
+  after a power loss the routes' grid and totals have to match a plain model (src/workday.tests). Its
+  machines move along straight lines, and their good fixes are exact.
