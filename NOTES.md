@@ -1,14 +1,9 @@
 # Notes
 
 ## Open questions
-Wild fixes that are sent as good can hide all of a roller's way back. The same reports could then
-come from two runs, or from one run whose fix came back too far behind, so these were decided without
-the owner.
-- **What if the fix comes back behind where it left, but within the top speed?** If it was stuck or
-  scattered to one side, it's taken to be on the roller's real path, and the next run is a second
-  pass. If the roller never went back, that pass is invented.
-- **What if the wild fixes themselves carry straight on, or are stuck on the roller's way?** That's
-  taken for one run with a jump backward. If the roller did go back, its second pass is lost.
+- **Is a cell covered once an upper layer's paver has crept over it, but hasn't yet moved 0.5 m?** Only
+  later reports can tell that from a standing paver's wandering fix, so rules 8 and 10 clash there.
+  The program keeps rule 10, and the cell stays open until the paver has set off.
 
 ## Rules that must always hold
 1. One sweep over a spot is one pass, however often the roller reports and however long it stands. A
@@ -20,6 +15,11 @@ the owner.
 5. An acknowledged report is never lost, and sending reports twice or out of order changes nothing.
 6. Every paved spot that's short of passes is in exactly one patch, and is never called compacted.
 7. A finished section's totals never change, and no part of a layer is in two finished sections.
+8. No roller is sent where it can't help. A sweep over an open cell, within the temperature range and
+   between `at` and its deadline, is a pass on that layer if nothing is laid there meanwhile.
+9. Every paved cell that's short of passes at `at` is in exactly one of the work's patches, open or
+   lost, so `open_m2` and `lost_m2` add up to `under_rolled_m2`.
+10. A report dated after `at` changes nothing in the answer.
 
 ## Other rules
 The owner has decided these, and README.md gives the limits that follow from them.
@@ -30,6 +30,17 @@ The owner has decided these, and README.md gives the limits that follow from the
 - A tandem roller makes one pass, a road has one width, and `cooling_minutes` stays.
 - A foreman finishes a section, and later reports show only in the live coverage.
 - A saved report is never changed or removed.
+- Where wild fixes that are sent as good hide all of a roller's way back:
+  - A fix that was stuck or scattered to one side, and comes back behind where it left but within the
+    top speed, is on the roller's real path. The next run is a second pass, even if that invents one.
+  - Wild fixes that carry straight on, or are stuck on the roller's way, are one run with a jump
+    backward, even if that loses a second pass.
+- A cell's deadline is the later of the paver's two reports around its last laying, plus the window.
+  The window changes no count of passes, and finished sections make no difference to the work.
+- A cell that's short of passes is `covered`, `cold`, `late` or `open`, whichever fits first. It's
+  cold if the latest sweep that certainly followed its last laying had both readings under the
+  minimum. Sweeps are timed by their later report, and if several tie, all must be cold. A step that
+  rolls nothing says nothing about temperature, and a cell that last read too hot is open.
 
 The rest are the program's own.
 - A cell has the passes of its center. A patch's distances and offsets are those of its cells'
@@ -68,3 +79,5 @@ The rest are the program's own.
   refused.
 - A section can be finished while it's short of passes, but not if none of it is paved. A reopened
   section can still be read by its id.
+- An empty `at` or `window_minutes` is a bad value. With no `at`, the work leaves out reports that are
+  dated in the future, while coverage, patches and grid count them.
