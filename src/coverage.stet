@@ -1,4 +1,5 @@
-// The routes that show how a layer stands now: its totals, its patches and its grid.
+// The routes that show how a layer stands, now or at another time: its totals, its patches and its
+// grid.
 import error
 import json { Json }
 import server/http { Request }
@@ -35,19 +36,20 @@ pub type Distance = F64 where 0.0 <= it <= 1e13
 
 pub data Survey { stretch: Stretch, required_passes: Int, strips: List<Strip> }
 
-// An end that's left out is the road's own.
+// An end that's left out is the road's own. Reports that are dated after `until` are ignored.
 pub fn survey(
   state: State,
   road_id: Str,
   number: LayerNumber,
   from_m: Distance?,
   to_m: Distance?,
+  until: Moment? = none,
 ) -> Survey {
   road = error.found(state.roads.get(road_id))
   layer = error.found(state.layers.get((road_id, number)))
   stretch = stretch_of(road.alignment, from_m, to_m)
   surface = Surface(road.alignment, stretch)
-  legs = logbook.legs_near(state, road_id, road.limits, surface.bounds)
+  legs = logbook.legs_near(state, road_id, road.limits, surface.bounds, until: until)
   strips = grid.survey(surface, legs, number, layer)
   Survey { stretch, required_passes: layer.required_passes, strips }
 }
@@ -108,15 +110,20 @@ expect percent(999_999, 1_000_000) == 99.99 and percent(0, 0) is none
 
 data StretchQuery is http.Query { from_m: Distance?, to_m: Distance? }
 
+// This is a record of its own, since an empty `at` is refused and an empty `from_m` isn't.
+data TimeQuery { at: Moment? }
+TimeQuery is http.Query { null_is_none = false }
+
 fn show_coverage(
   _: Person,
   request: Request,
   road_id: Str,
   number: LayerNumber,
   query: StretchQuery,
+  when: TimeQuery,
 ) -> CoverageJson {
   database.read(request, state => {
-    found = survey(state, road_id, number, query.from_m, query.to_m)
+    found = survey(state, road_id, number, query.from_m, query.to_m, when.at)
     CoverageJson(found.stretch, found.required_passes, found.totals())
   })
 }
@@ -156,9 +163,10 @@ fn show_patches(
   road_id: Str,
   number: LayerNumber,
   query: PatchQuery,
+  when: TimeQuery,
 ) -> PatchesJson {
   database.read(request, state => {
-    found = survey(state, road_id, number, query.from_m, query.to_m)
+    found = survey(state, road_id, number, query.from_m, query.to_m, when.at)
     PatchesJson {
       coverage: CoverageJson(found.stretch, found.required_passes, found.totals()),
       patches: patches.find(found.strips, found.required_passes)
@@ -193,8 +201,9 @@ fn show_grid(
   road_id: Str,
   number: LayerNumber,
   query: StretchQuery,
+  when: TimeQuery,
 ) -> GridJson {
   database.read(request, state => {
-    GridJson(survey(state, road_id, number, query.from_m, query.to_m).strips)
+    GridJson(survey(state, road_id, number, query.from_m, query.to_m, when.at).strips)
   })
 }

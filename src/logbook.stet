@@ -75,35 +75,37 @@ spec fn is_saved(state: State, road_id: Str, machine: Str, report: Report) -> Bo
 // A shift that has more reports is read in parts. This is 11 hours at the highest rate.
 const max_part_size = 4_000_000
 
-// Returns the legs that may reach into `bounds`, with each machine's together and in order.
+// Returns the legs that may reach into `bounds`, with each machine's together and in order. It's
+// as if no report that's dated after `until` had been saved.
 pub fn legs_near(
   state: State,
   road_id: Str,
   limits: Limits,
   bounds: Bounds,
   part_size: Int = max_part_size,
+  until: Moment? = none,
 ) -> List<Leg> {
   require part_size > 0
   claim if succeeds {
     every leg in result { is_unbroken(leg.reports, limits) }
   }
 
-  // Each leg is made of reports that one machine has sent for this road.
+  // Each leg is made of reports that one machine has sent for this road, and none is too late.
   claim if succeeds {
     every leg in result {
-      any name: Text { were_sent(state, road_id, name, leg.reports) }
+      any name: Text { were_sent(state, road_id, name, leg.reports, until) }
     }
   }
 
   area = bounds.widened(limits.reach_in(limits.max_gap) + report.max_width)
-  shifts = shifts_near(state, road_id, area)
+  shifts = shifts_near(state, road_id, area, until)
 
   // One shift is read at a time, since together they may not fit in memory.
   var found = List<Leg>()
   for machine, its_shifts in shifts.chunks_by(shift => shift.machine[..]) {
     invariant every leg in found { is_unbroken(leg.reports, limits) }
     invariant every leg in found {
-      any name: Text { were_sent(state, road_id, name, leg.reports) }
+      any name: Text { were_sent(state, road_id, name, leg.reports, until) }
     }
 
     var pause: Pause? = none
@@ -111,12 +113,12 @@ pub fn legs_near(
     loop {
       invariant every leg in found { is_unbroken(leg.reports, limits) }
       invariant every leg in found {
-        any name: Text { were_sent(state, road_id, name, leg.reports) }
+        any name: Text { were_sent(state, road_id, name, leg.reports, until) }
       }
 
-      (reports, rest) = first_part(state, road_id, shift, part_size)
+      (reports, rest) = first_part(state, road_id, shift, part_size, until)
       var legs = track.legs(machine, reports, limits, pause)
-      prove every leg in legs { were_sent(state, road_id, shift.machine, leg.reports) }
+      prove every leg in legs { were_sent(state, road_id, shift.machine, leg.reports, until) }
       pause = track.last_pause(legs, reports, pause)
       legs.retain(leg => leg.bounds().overlap(bounds) is not none)
       found.append(legs)
@@ -155,31 +157,47 @@ fn shift_after(state: State, road_id: Str, shift: Shift) -> Shift {
 
 // Reads minutes until it has `size` reports, and also returns any that are left. A part ends with
 // the report that the next begins with, so that no step falls between them.
-fn first_part(state: State, road_id: Str, shift: Shift, size: Int) -> (List<Report>, Shift?) {
-  claim if succeeds { were_sent(state, road_id, shift.machine, result.0) }
+fn first_part(
+  state: State,
+  road_id: Str,
+  shift: Shift,
+  size: Int,
+  until: Moment?,
+) -> (List<Report>, Shift?) {
+  claim if succeeds { were_sent(state, road_id, shift.machine, result.0, until) }
 
   var reports = List<Report>()
   for number in shift.first..=shift.last {
     saved = state.minutes.get((road_id, shift.machine, number)) else panic("a shift has no holes")
+    sent = saved.reports_until(until)
+    if sent.is_empty() { break }
     if reports.size >= size {
-      reports.push(saved.reports[0])
+      reports.push(sent[0])
       return (reports, Shift { ..shift, first: number })
     }
 
-    reports.extend(saved.reports)
+    reports.extend(sent)
   }
 
   (reports, none)
 }
 
-spec fn were_sent(state: State, road_id: Str, machine: Str, reports: [Report]) -> Bool {
+spec fn were_sent(
+  state: State,
+  road_id: Str,
+  machine: Str,
+  reports: [Report],
+  until: Moment?,
+) -> Bool {
   every report in reports {
-    any number: Int { saved_in(state, (road_id, machine, number)).has(report) }
+    report.is_dated_by(until)
+      and any number: Int { saved_in(state, (road_id, machine, number)).has(report) }
   }
 }
 
-// Finds the shifts that have a good fix near `bounds`, by machine and then by time.
-fn shifts_near(state: State, road_id: Str, bounds: Bounds) -> List<Shift> {
+// Finds the shifts that have a good fix near `bounds`, by machine and then by time. That fix may be
+// later in the minute of `until`, and then its shift is read but has no leg nearby.
+fn shifts_near(state: State, road_id: Str, bounds: Bounds, until: Moment? = none) -> List<Shift> {
   ((west, south), (east, north)) = (zone_of(bounds.low), zone_of(bounds.high))
   var minutes = Set<(Text, Int)>()
   for column in west..=east {
@@ -187,7 +205,10 @@ fn shifts_near(state: State, road_id: Str, bounds: Bounds) -> List<Shift> {
       .all_by(it => it.zone)
       .from((road_id, column, south))
       .through((road_id, column, north))
-    for (_, machine, number) in rows.keys() { minutes.add((machine, number)) }
+    for (_, machine, number) in rows.keys() {
+      if until is some(time) and number > minute.number_at(time) { continue }
+      minutes.add((machine, number))
+    }
   }
 
   var shifts = List<Shift>()

@@ -156,3 +156,33 @@ test "where poor fixes say that a roller was changes none of its legs" (
   legs = legs_near(recorded(reports), "a7", usual_limits, bounds, part_size)
   expect legs_near(recorded(moved), "a7", usual_limits, bounds, part_size) == legs
 }
+
+test "the legs up to a time are those of a logbook that has no later report" (
+  part_size: PartSize,
+  seed: u64,
+) {
+  var dice = random.new(seed), reports = List<Report>()
+  for shift in 0..6 {
+    // It works at one of two sites, and now and then jumps to the other.
+    var x = F64(900 * dice.below(2))
+    start = 600 * shift + dice.below(60)
+    for second in start..start + dice.between(1, 150) {
+      x = if dice.chance(0.02) { 900.0 - x } else { x + 0.4 * F64(dice.between(-2, 2)) }
+      reports.push(report_at(F64(second), x, 0.0))
+    }
+  }
+
+  (state, bounds) = (recorded(reports), spot(0.0).widened(10_000))
+  for _ in 0..10 {
+    until = reports[dice.below(reports.size)].time + [-1m, -1us, 0s, 500ms, 2m][dice.below(5)]
+    earlier = recorded(reports.filter(report => report.time <= until))
+    expect legs_near(state, "a7", usual_limits, bounds, part_size, until)
+      == legs_near(earlier, "a7", usual_limits, bounds, part_size)
+  }
+}
+
+test "a part doesn't end with a later report from the next minute" {
+  state = recorded([report_at(58.0, 0.0, 0.0), report_at(61.0, 1.0, 0.0)])
+  expect legs_near(state, "a7", usual_limits, spot(0.0), 1, Moment.from_seconds(60)).is_empty()
+  expect legs_near(state, "a7", usual_limits, spot(0.0), 1, Moment.from_seconds(61)).size == 1
+}

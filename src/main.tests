@@ -108,12 +108,19 @@ test "a layer's requirements are set once" {
 const shift_start = Moment.from_seconds(1_803_884_400)
 
 // A straight run at 1 m/s, with a report each second.
-data Run { minute: Int, second: Int = 0, from_x: Int, to_x: Int, y: Int = 0 }
+data Run {
+  minute: Int,
+  second: Int = 0,
+  from_x: Int,
+  to_x: Int,
+  y: Int = 0,
+  shift: Moment = shift_start,
+}
 
 fn Run.batch(self, width: Int, field: Str, value: Int) -> Text {
   reports = List.filled_by((@to_x - @from_x).abs() + 1, i => {
     json.object()
-      .put("time", shift_start + 1m * @minute + 1s * (@second + i))
+      .put("time", @shift + 1m * @minute + 1s * (@second + i))
       .put("x", @from_x + i * (@to_x - @from_x).sign())
       .put("y", @y)
       .put("width_m", width)
@@ -508,6 +515,83 @@ test "wild fixes may last the whole way back, whether they follow the roller or 
 test "a fix that jumps backward during one run makes no second pass" {
   with_server(() => {
     expect after_rolling(lane(-2, 18) + lane(3, 22)) == "[40,40]"
+  })
+}
+
+// 2026-06-01T08:00:00Z.
+const june_shift = Moment.from_seconds(1_780_300_800)
+
+// A time on that day.
+fn june(clock: Str) -> Text { "2026-06-01T{clock}Z" }
+
+// Each place is a time and an x.
+fn lay(road: Str, layer: Int, places: [(Str, Int)]) {
+  reports = places.map(((clock, x)) => {
+    json.object()
+      .put("time", june(clock))
+      .put("x", x)
+      .put("y", 0)
+      .put("width_m", 4)
+      .put("layer", layer)
+      .finish()
+  })
+
+  batch = "\{\"reports\":[{reports.join(",")}]}"
+  expect client("paver").post("{road}/paver-reports", batch).status() == 204
+}
+
+fn roll_there_and_back(road: Str, minute: Int, y: Int) {
+  there = Run { minute, from_x: 0, to_x: 20, y, shift: june_shift }
+  expect roll(road, there).status() == 204
+  expect roll(road, Run { ..there, second: 20, from_x: 20, to_x: 0 }).status() == 204
+}
+
+// Layer 1 is laid at 08:00 and cools in an hour. Its left half is rolled twice at 08:05.
+fn half_rolled_road() -> Text {
+  road = "/roads/{foreman().post("/roads", new_road.replace(":100", ":0")).text_at("id")}"
+  for number in 1..=2 {
+    layer = new_layer.replace("}", `,"cooling_minutes":60}`)
+    expect foreman().put("{road}/layers/{number}", layer).status() == 201
+  }
+
+  lay(road, 1, [("08:00:00", 0), ("08:00:05", 10), ("08:00:10", 20)])
+  roll_there_and_back(road, 5, 1)
+  road
+}
+
+test "coverage, patches and grid show an earlier moment" {
+  with_server(() => {
+    road = half_rolled_road()
+    layer = "{road}/layers/1"
+    for at in [june("08:05:10"), june("08:05:10.9"), "2026-06-01T10:05:10%2B02:00"] {
+      expect foreman().get("{layer}/coverage?at={at}").json_at("m2_by_passes") == "[60,20]"
+
+      rows = json.decode<List<ShownRow>>(foreman().get("{layer}/grid?at={at}").json_at("rows"))
+      cells = rows.flat_map(row => row.passes)
+      expect cells.size == 8000
+      expect cells.count(n => n == 0) == 6000 and cells.count(n => n == 1) == 2000
+
+      shown = foreman().get("{layer}/patches?at={at}")
+      expect shown.int_at("patches.size") == 1 and shown.int_at("patches.0.area_m2") == 80
+    }
+
+    expect by_passes(road) == "[40,0,40]"
+  })
+}
+
+test "an `at` has to be a time" {
+  with_server(() => {
+    layer = "{half_rolled_road()}/layers/1"
+    for route in ["coverage", "patches", "grid"] {
+      for at in ["noon", "", "2026-06-01", "2026-06-01T08:10:00", "1780300800"] {
+        refused = foreman().get("{layer}/{route}?at={at}")
+        expect refused.status() == 400 and refused.text_at("field") == "at"
+      }
+
+      for at in ["0000-01-01T00:00:00Z", "9999-12-31T23:59:59.999999Z"] {
+        expect foreman().get("{layer}/{route}?from_m=&at={at}").status() == 200
+      }
+    }
   })
 }
 

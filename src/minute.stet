@@ -45,6 +45,15 @@ pub fn Minute.has_all_of(self, other: Minute) -> Bool {
   other.reports.all(report => @reports.get(@position_for(report)) == report)
 }
 
+// With no `time`, that's all of them.
+pub fn Minute.reports_until(self, time: Moment?) -> [Report] {
+  claim every report in result { @reports.has(report) }
+  claim every report in @reports { result.has(report) == report.is_dated_by(time) }
+
+  last = time else return @reports
+  @reports[..@reports.partition_point(each => each.time <= last)]
+}
+
 fn Minute.position_for(self, report: Report) -> Int {
   @reports.partition_point(each => each.time < report.time)
 }

@@ -71,6 +71,10 @@ pub spec fn is_in_reach(before: Report, after: Report, limits: Limits, slack: In
 // The report doesn't say that it may be over 5 cm out.
 pub spec fn has_good_fix(report: Report) -> Bool { (report.accuracy else 0) <= 50_000_000 }
 
+pub spec fn Report.is_dated_by(self, time: Moment?) -> Bool {
+  if time is some(last) { @time <= last } else { true }
+}
+
 // Both fixes are good, and there's no long gap, impossible jump or change of layer between them.
 pub spec fn is_possible_step(before: Report, after: Report, limits: Limits, slack: Int) -> Bool {
   has_good_fix(before)
