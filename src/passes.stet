@@ -20,7 +20,7 @@ pub fn count(sweeps: [Crossing], number: LayerNumber, layer: Layer) -> Int? {
 }
 
 // A layer that's laid again, as in a repair, has to be rolled again.
-fn last_laying(sweeps: [Crossing], number: LayerNumber) -> Crossing? {
+pub fn last_laying(sweeps: [Crossing], number: LayerNumber) -> Crossing? {
   claim (result is not none) == any sweep in sweeps { sweep.before.work == :paving(number) }
   claim if result is some(laying) {
     sweeps.has(laying) and laying.before.work == :paving(number) and every other in sweeps {
@@ -32,7 +32,7 @@ fn last_laying(sweeps: [Crossing], number: LayerNumber) -> Crossing? {
 }
 
 // The earliest that another layer may have taken this one's place.
-fn burial_time(sweeps: [Crossing], laying: Crossing) -> Moment? {
+pub fn burial_time(sweeps: [Crossing], laying: Crossing) -> Moment? {
   sweeps.filter(other => may_bury(other, laying)).map(other => other.before.time).min()
 }
 
@@ -69,7 +69,9 @@ fn is_in_range(report: Report, layer: Layer) -> Bool {
     and layer.min_temperature <= temperature <= layer.max_temperature
 }
 
-fn precedes(first: Crossing, second: Crossing) -> Bool { first.after.time <= second.before.time }
+pub fn precedes(first: Crossing, second: Crossing) -> Bool {
+  first.after.time <= second.before.time
+}
 
 // The sweep was hot, came after the laying and before that had cooled, and was certainly on no
 // other layer.
@@ -113,7 +115,7 @@ pub proof fn rolling_again_adds_a_pass(
   }
 }
 
-spec fn is_on_top(laying: Crossing, sweeps: [Crossing]) -> Bool {
+pub spec fn is_on_top(laying: Crossing, sweeps: [Crossing]) -> Bool {
   every other in sweeps {
     other.before.work is :rolling(_)
       or other.before.work == laying.before.work

@@ -1,26 +1,4 @@
-import ./geometry { Vector }
-import ./odometer { Odometer }
-import ./report { Work }
-import ./samples { report_at, usual_layer }
-
-// This takes the second that begins at `second`.
-fn sweep_at(second: Int, before: Work, after: Work) -> Crossing {
-  Crossing {
-    machine: 0,
-    odometer: Odometer {},
-    heading: Vector { x: 1000, y: 0 },
-    before: report_at(F64(second), 0.0, 0.0, before),
-    after: report_at(F64(second + 1), 1.0, 0.0, after),
-  }
-}
-
-fn laid(second: Int, number: LayerNumber) -> Crossing {
-  sweep_at(second, :paving(number), :paving(number))
-}
-
-fn rolled(second: Int, before: Int = 120_000, after: Int = 120_000) -> Crossing {
-  sweep_at(second, :rolling(before), :rolling(after))
-}
+import ./samples { laid, rolled, usual_layer }
 
 fn on_layer(number: LayerNumber, sweeps: [Crossing]) -> Int? { count(sweeps, number, usual_layer) }
 

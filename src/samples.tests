@@ -1,6 +1,8 @@
-// Reports and limits for tests, which are written in seconds and meters.
-import ./geometry { Point }
-import ./layer { Layer }
+// Reports, sweeps and limits for tests, which are written in seconds and meters.
+import ./geometry { Point, Vector }
+import ./layer { Layer, LayerNumber }
+import ./leg { Crossing }
+import ./odometer { Odometer }
 import ./report { Limits, Report, Work }
 import ./units
 
@@ -29,4 +31,23 @@ pub fn poor(report: Report) -> Report { Report { ..report, accuracy: units.to_na
 // A report each second, at these places on the x axis.
 pub fn along_x(places: [F64], from: Int = 0, work: Work = hot) -> List<Report> {
   List.filled_by(places.size, i => report_at(F64(from + i), places[i], 0.0, work))
+}
+
+// This takes the second that begins at `second`.
+fn sweep_at(second: Int, before: Work, after: Work) -> Crossing {
+  Crossing {
+    machine: 0,
+    odometer: Odometer {},
+    heading: Vector { x: 1000, y: 0 },
+    before: report_at(F64(second), 0.0, 0.0, before),
+    after: report_at(F64(second + 1), 1.0, 0.0, after),
+  }
+}
+
+pub fn laid(second: Int, number: LayerNumber) -> Crossing {
+  sweep_at(second, :paving(number), :paving(number))
+}
+
+pub fn rolled(second: Int, before: Int = 120_000, after: Int = 120_000) -> Crossing {
+  sweep_at(second, :rolling(before), :rolling(after))
 }
