@@ -2,15 +2,16 @@
 import ./geometry { Point }
 import ./layer { Layer, LayerNumber }
 import ./leg { Leg }
+import ./outlook { Outlook, Timing }
 import ./passes
 import ./surface { Location, RoadTile, Surface }
 import ./sweeps { sweeps_over }
 import ./tiles { Cell, Tile, cells_per_side }
 import ./units { Millimeters }
 
-// Neighboring cells that have the same count, from `first` eastward. `passes` is none where the
-// layer wasn't laid.
-pub data Strip { first: Cell, cells: Size, passes: Int?, extent: Extent }
+// Neighboring cells that have the same count and condition, from `first` eastward. `passes` is none
+// where the layer wasn't laid.
+pub data Strip { first: Cell, cells: Size, passes: Int?, extent: Extent, outlook: Outlook? = none }
 
 // The least and greatest distances and offsets of some cells' centers.
 pub data Extent { from: Millimeters, to: Millimeters, left: Millimeters, right: Millimeters }
@@ -35,8 +36,14 @@ pub fn Strip.end_column(self) -> Int { @first.column + @cells }
 pub fn Strip.next_cell(self) -> Cell { Cell { row: @first.row, column: @end_column() } }
 
 // Returns each of the surface's cells once, by row and then by column. A cell has the count of its
-// center.
-pub fn survey(surface: Surface, legs: [Leg], number: LayerNumber, layer: Layer) -> List<Strip> {
+// center. With a `timing`, those that are short of passes have its outlook too.
+pub fn survey(
+  surface: Surface,
+  legs: [Leg],
+  number: LayerNumber,
+  layer: Layer,
+  timing: Timing? = none,
+) -> List<Strip> {
   legs_by_tile = legs_near_tiles(surface, legs)
   var strips = List<Strip>()
   for band in surface.tiles.chunks_by(each => each.tile.row) {
@@ -48,8 +55,16 @@ pub fn survey(surface: Surface, legs: [Leg], number: LayerNumber, layer: Layer) 
         for column in 0..cells_per_side {
           cell = road_tile.tile.cell(row, column)
           location = surface.locate(road_tile, cell.center()) else continue
-          count = passes.count(sweeps_over(cell.center(), nearby), number, layer)
-          add_cell(edit strips, cell, count, location)
+          sweeps = sweeps_over(cell.center(), nearby)
+          count = passes.count(sweeps, number, layer)
+          is_short = count is some(made) and made < layer.required_passes
+          ahead = if is_short and timing is some(asked) {
+            outlook.of_point(sweeps, number, layer, asked)
+          } else {
+            none
+          }
+
+          add_cell(edit strips, cell, count, location, ahead)
         }
       }
     }
@@ -70,13 +85,23 @@ fn legs_near_tiles(surface: Surface, legs: [Leg]) -> Map<Tile, List<Int>> {
   found
 }
 
-fn add_cell(edit strips: List<Strip>, cell: Cell, count: Int?, location: Location) {
+fn add_cell(
+  edit strips: List<Strip>,
+  cell: Cell,
+  count: Int?,
+  location: Location,
+  ahead: Outlook?,
+) {
   extent = Extent.at(location)
-  if edit strips.last() is some(last) and last.passes == count and cell == last.next_cell() {
+  if edit strips.last() is some(last)
+      and last.passes == count
+      and last.outlook?.condition == ahead?.condition
+      and cell == last.next_cell() {
     last.cells += 1
     last.extent = last.extent.joined(extent)
+    last.outlook = outlook.joined(last.outlook, ahead)
     return
   }
 
-  strips.push(Strip { first: cell, cells: 1, passes: count, extent })
+  strips.push(Strip { first: cell, cells: 1, passes: count, extent, outlook: ahead })
 }

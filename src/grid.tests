@@ -23,6 +23,31 @@ test "the totals share out a road's cells by their passes" {
     == Totals { unpaved: 800, under_rolled: 800, compacted: 200, by_passes: [400, 400, 200] }
 }
 
+test "with a timing, a row is cut where its condition changes, and not at each deadline" {
+  paver = along_x([-3.0, -2.0, -1.0, 0.0, 1.0, 2.0], work: :paving(1))
+  legs =
+    track.legs(0, paver, usual_limits) + track.legs(1, along_x([1.0, 3.0, 1.0], 10), usual_limits)
+  timing = Timing(Moment.from_seconds(62), 1m, usual_layer)
+  strips = survey(Surface(road, Stretch { from: 0, to: 6000 }), legs, 1, usual_layer, timing)
+
+  row = strips.filter(strip => strip.first.row == 0)
+  expect row.map(strip => strip.cells) == [20, 20, 10, 10]
+  expect row.map(strip => strip.outlook) == [
+    Outlook {
+      condition: :late,
+      roll_by: Moment.from_seconds(61),
+      lost_by: Moment.from_seconds(62),
+    },
+    Outlook {
+      condition: :open,
+      roll_by: Moment.from_seconds(63),
+      lost_by: Moment.from_seconds(64),
+    },
+    none,
+    none,
+  ]
+}
+
 // A machine that drifts east as it staggers about, so that its legs are far from straight.
 fn stagger(edit dice: random.Rng, start: Int, work: Work) -> List<Report> {
   var position = Point { x: -3500, y: dice.between(-2000, 2000) }

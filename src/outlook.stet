@@ -19,6 +19,16 @@ pub type Condition = covered | cold | late | open
 // The condition that some cells share, with the earliest and the latest of their deadlines.
 pub data Outlook { condition: Condition, roll_by: Moment, lost_by: Moment }
 
+// Both have the same condition, or both are none.
+pub fn joined(one: Outlook?, other: Outlook?) -> Outlook? {
+  (first, second) = (try one, try other)
+  Outlook {
+    condition: first.condition,
+    roll_by: min(first.roll_by, second.roll_by),
+    lost_by: max(first.lost_by, second.lost_by),
+  }
+}
+
 // The sweeps over the point are those up to `timing.at`. Returns none if the layer wasn't laid.
 pub fn of_point(sweeps: [Crossing], number: LayerNumber, layer: Layer, timing: Timing) -> Outlook? {
   claim (result is not none) == any sweep in sweeps { sweep.before.work == :paving(number) }

@@ -1,14 +1,21 @@
 // Gathers the cells that need more rolling into connected patches.
 import graph { UnionFind }
 import ./grid { Extent, Strip }
+import ./outlook { Outlook }
 import ./tiles { Cell }
 import ./totals { cells_short_of }
 
 // `worst` is one of the cells that have the fewest passes.
-pub data Patch { cells: Int, extent: Extent, fewest_passes: Int, worst: Cell }
+pub data Patch {
+  cells: Int,
+  extent: Extent,
+  fewest_passes: Int,
+  worst: Cell,
+  outlook: Outlook? = none,
+}
 
-// Cells are connected if they share a side. The strips are in the order that `grid.survey` gives,
-// and the patches are in order along the road.
+// Cells are connected if they share a side and a condition. The strips are in the order that
+// `grid.survey` gives, and the patches are in order along the road.
 pub fn find(strips: [Strip], required: Int) -> List<Patch> {
   claim result.sum(patch => patch.cells) == cells_short_of(strips, required)
   claim every patch in result { patch.fewest_passes < required }
@@ -30,15 +37,26 @@ pub fn find(strips: [Strip], required: Int) -> List<Patch> {
 fn Patch.from_strip(strip: Strip, required: Int) -> Patch? {
   passes = try strip.passes
   if passes >= required { return none }
-  Patch { cells: strip.cells, extent: strip.extent, fewest_passes: passes, worst: strip.first }
+  Patch {
+    cells: strip.cells,
+    extent: strip.extent,
+    fewest_passes: passes,
+    worst: strip.first,
+    outlook: strip.outlook,
+  }
 }
 
 fn Patch.joined(self, other: Patch) -> Patch {
   worse = if other.fewest_passes < @fewest_passes { other } else { self }
-  Patch { ..worse, cells: @cells + other.cells, extent: @extent.joined(other.extent) }
+  Patch {
+    ..worse,
+    cells: @cells + other.cells,
+    extent: @extent.joined(other.extent),
+    outlook: outlook.joined(@outlook, other.outlook),
+  }
 }
 
-// Groups the positions of the strips that are short of passes and touch.
+// Groups the positions of the strips that are short of passes, alike and touching.
 fn connect(strips: [Strip], required: Int) -> UnionFind {
   is_short = strips.map(strip => Patch.from_strip(strip, required) is not none)
   var groups = UnionFind()
@@ -47,17 +65,21 @@ fn connect(strips: [Strip], required: Int) -> UnionFind {
 
     Cell { row, column } = strip.first
     if at > 0 and is_short[at - 1] and end_of(strips[at - 1]) == (row, column) {
-      _ = groups.union(at - 1, at)
+      if are_alike(strips[at - 1], strip) { _ = groups.union(at - 1, at) }
     }
 
     first_below = strips.partition_point(other => end_of(other) <= (row - 1, column))
     for below in first_below..at {
       if start_of(strips[below]) >= (row - 1, strip.end_column()) { break }
-      if is_short[below] { _ = groups.union(below, at) }
+      if is_short[below] and are_alike(strips[below], strip) { _ = groups.union(below, at) }
     }
   }
 
   groups
+}
+
+fn are_alike(one: Strip, other: Strip) -> Bool {
+  one.outlook?.condition == other.outlook?.condition
 }
 
 fn start_of(strip: Strip) -> (Int, Int) { (strip.first.row, strip.first.column) }

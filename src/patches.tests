@@ -85,3 +85,42 @@ test "the patches are those that a flood fill finds" (marks: [[Mark; 8]; 6]) {
 
   expect short.is_empty()
 }
+
+data Spot { passes: Mark, is_open: Bool, deadline: u8 }
+
+fn Spot.outlook(self) -> Outlook {
+  deadline = Moment.from_seconds(@deadline)
+  Outlook { condition: if @is_open { :open } else { :late }, roll_by: deadline, lost_by: deadline }
+}
+
+test "a patch has one condition, and the extremes of its cells' deadlines" (spots: [[Spot; 8]; 6]) {
+  var strips = List<Strip>(), open = Set<(Int, Int)>(), late = Set<(Int, Int)>()
+  for row, line in spots {
+    for column, spot in line {
+      extent = Extent { from: column, to: column, left: row, right: row }
+      strip = Strip { first: Cell { row, column }, cells: 1, passes: spot.passes, extent }
+      if spot.passes == 3 {
+        strips.push(strip)
+        continue
+      }
+
+      strips.push(Strip { ..strip, outlook: spot.outlook() })
+      edit alike = if spot.is_open { open } else { late }
+      alike.add((row, column))
+    }
+  }
+
+  for patch in find(strips, 3) {
+    worst = spots[patch.worst.row][patch.worst.column]
+    edit alike = if worst.is_open { open } else { late }
+    before = alike.keys()
+    expect patch.cells == flood(edit alike, patch.worst.row, patch.worst.column)
+
+    cells = before.filter(cell => not alike.has(cell))
+    deadlines = cells.map(((row, column)) => spots[row][column].outlook().roll_by)
+    expect patch.outlook?.condition == worst.outlook().condition
+    expect patch.outlook?.roll_by == deadlines.min() and patch.outlook?.lost_by == deadlines.max()
+  }
+
+  expect open.is_empty() and late.is_empty()
+}
