@@ -1,6 +1,7 @@
-// The routes that show how a layer stands, now or at another time: its totals, its patches and its
-// grid.
+// The routes that show how a layer stands, now or at another time: its totals, its patches, its
+// grid and the work that can still be done.
 import error
+import format
 import json { Json }
 import server/http { Request }
 import server/verbs { Verbs }
@@ -10,12 +11,14 @@ import ./geometry { PointJson }
 import ./grid { Strip }
 import ./layer { LayerNumber }
 import ./logbook
+import ./outlook { Condition, Timing }
 import ./patches { Patch }
 import ./state { database, State }
 import ./surface { Surface }
 import ./tiles { square_meters }
 import ./totals { Totals }
 import ./units { from_thousandths, to_thousandths }
+import ./worklist { Worklist, outlook_of }
 
 // The most road that one request can survey.
 const max_square_meters = 100_000
@@ -29,6 +32,7 @@ pub fn add_routes(edit router: http.Router<Text>) {
     group.read("GET /roads/:road_id/layers/:number/coverage", show_coverage)
     group.read("GET /roads/:road_id/layers/:number/patches", show_patches)
     group.read("GET /roads/:road_id/layers/:number/grid", show_grid)
+    group.read("GET /roads/:road_id/layers/:number/work", show_work)
   })
 }
 
@@ -44,13 +48,14 @@ pub fn survey(
   from_m: Distance?,
   to_m: Distance?,
   until: Moment? = none,
+  timing: Timing? = none,
 ) -> Survey {
   road = error.found(state.roads.get(road_id))
   layer = error.found(state.layers.get((road_id, number)))
   stretch = stretch_of(road.alignment, from_m, to_m)
   surface = Surface(road.alignment, stretch)
   legs = logbook.legs_near(state, road_id, road.limits, surface.bounds, until: until)
-  strips = grid.survey(surface, legs, number, layer)
+  strips = grid.survey(surface, legs, number, layer, timing)
   Survey { stretch, required_passes: layer.required_passes, strips }
 }
 
@@ -132,6 +137,8 @@ type Area = F64 where it >= 0.0
 
 data PatchQuery is http.Query { from_m: Distance?, to_m: Distance?, min_area_m2: Area = 0.0 }
 
+fn is_listed(patch: Patch, min_area: Area) -> Bool { square_meters(patch.cells) >= min_area }
+
 data PatchJson {
   from_m: F64,
   to_m: F64,
@@ -170,8 +177,8 @@ fn show_patches(
     PatchesJson {
       coverage: CoverageJson(found.stretch, found.required_passes, found.totals()),
       patches: patches.find(found.strips, found.required_passes)
-        .map(patch => PatchJson(patch, found.required_passes))
-        .filter(patch => patch.area_m2 >= query.min_area_m2),
+        .filter(patch => is_listed(patch, query.min_area_m2))
+        .map(patch => PatchJson(patch, found.required_passes)),
     }
   })
 }
@@ -205,5 +212,77 @@ fn show_grid(
 ) -> GridJson {
   database.read(request, state => {
     GridJson(survey(state, road_id, number, query.from_m, query.to_m, when.at).strips)
+  })
+}
+
+type WindowMinutes = Int where 1 <= it <= 24 * 60
+
+data WorkQuery { at: Moment?, window_minutes: WindowMinutes? }
+WorkQuery is http.Query { null_is_none = false }
+
+data OpenPatchJson { patch: format.Flat<PatchJson>, roll_by: Moment, lost_by: Moment }
+
+fn OpenPatchJson.new(patch: Patch, required_passes: Int) -> OpenPatchJson {
+  OpenPatchJson {
+    patch: format.Flat(PatchJson(patch, required_passes)),
+    roll_by: outlook_of(patch).roll_by,
+    lost_by: outlook_of(patch).lost_by,
+  }
+}
+
+data LostPatchJson { patch: format.Flat<PatchJson>, reason: Condition }
+
+fn LostPatchJson.new(patch: Patch, required_passes: Int) -> LostPatchJson {
+  LostPatchJson {
+    patch: format.Flat(PatchJson(patch, required_passes)),
+    reason: outlook_of(patch).condition,
+  }
+}
+
+data WorkJson is Json {
+  at: Moment,
+  window_minutes: Int,
+  coverage: CoverageJson,
+  open: List<OpenPatchJson>,
+  lost: List<LostPatchJson>,
+  open_m2: F64,
+  lost_m2: F64,
+  best_percent: F64?,
+}
+
+fn WorkJson.new(found: Survey, timing: Timing, min_area: Area) -> WorkJson {
+  (totals, required) = (found.totals(), found.required_passes)
+  Worklist { open, lost } = Worklist(found.strips, required)
+  open_cells = open.sum(patch => patch.cells)
+  WorkJson {
+    at: timing.at,
+    window_minutes: timing.window.seconds() / 60,
+    coverage: CoverageJson(found.stretch, required, totals),
+    open: open
+      .filter(patch => is_listed(patch, min_area))
+      .map(patch => OpenPatchJson(patch, required)),
+    lost: lost
+      .filter(patch => is_listed(patch, min_area))
+      .map(patch => LostPatchJson(patch, required)),
+    open_m2: square_meters(open_cells),
+    lost_m2: square_meters(lost.sum(patch => patch.cells)),
+    best_percent: percent(totals.compacted + open_cells, totals.cells()),
+  }
+}
+
+fn show_work(
+  _: Person,
+  request: Request,
+  road_id: Str,
+  number: LayerNumber,
+  query: PatchQuery,
+  when: WorkQuery,
+) -> WorkJson {
+  at = when.at else Clock.now()
+  database.read(request, state => {
+    layer = error.found(state.layers.get((road_id, number)))
+    timing = Timing(at, when.window_minutes.map(minutes => 1m * minutes), layer)
+    found = survey(state, road_id, number, query.from_m, query.to_m, at, timing)
+    WorkJson(found, timing, query.min_area_m2)
   })
 }

@@ -166,8 +166,12 @@ test "a batch is refused if a report can't be right" {
 }
 
 // The square meters that are unpaved, under-rolled and compacted.
-fn areas(reply: Reply) -> (Int, Int, Int) {
-  (reply.int_at("unpaved_m2"), reply.int_at("under_rolled_m2"), reply.int_at("compacted_m2"))
+fn areas(reply: Reply, prefix: Str = "") -> (Int, Int, Int) {
+  (
+    reply.int_at("{prefix}unpaved_m2"),
+    reply.int_at("{prefix}under_rolled_m2"),
+    reply.int_at("{prefix}compacted_m2"),
+  )
 }
 
 fn areas_of(road: Str, layer: Int = 1, query: Str = "") -> (Int, Int, Int) {
@@ -309,6 +313,7 @@ test "a very long road is surveyed a stretch at a time" {
     road = "/roads/{foreman().post("/roads", new_road.replace(":20", ":25001")).text_at("id")}"
     _ = foreman().put("{road}/layers/1", new_layer)
     expect refusal(foreman().get("{road}/layers/1/patches")) == "400 stretch_too_long"
+    expect refusal(foreman().get("{road}/layers/1/work")) == "400 stretch_too_long"
     expect areas_of(road, query: "?from_m=25100") == (4, 0, 0)
   })
 }
@@ -582,7 +587,7 @@ test "coverage, patches and grid show an earlier moment" {
 test "an `at` has to be a time" {
   with_server(() => {
     layer = "{half_rolled_road()}/layers/1"
-    for route in ["coverage", "patches", "grid"] {
+    for route in ["coverage", "patches", "grid", "work"] {
       for at in ["noon", "", "2026-06-01", "2026-06-01T08:10:00", "1780300800"] {
         refused = foreman().get("{layer}/{route}?at={at}")
         expect refused.status() == 400 and refused.text_at("field") == "at"
@@ -592,6 +597,199 @@ test "an `at` has to be a time" {
         expect foreman().get("{layer}/{route}?from_m=&at={at}").status() == 200
       }
     }
+  })
+}
+
+fn work_at(road: Str, clock: Str, options: Str = "&window_minutes=20") -> Reply {
+  foreman().get("{road}/layers/1/work?at={june(clock)}{options}")
+}
+
+// Each patch's area and distances, and then an open one's deadlines or a lost one's reason.
+fn listed(work: Reply, list: Str) -> List<Text> {
+  List.filled_by(work.int_at("{list}.size"), i => {
+    patch = "{list}.{i}"
+    place = "{work.json_at("{patch}.from_m")}-{work.json_at("{patch}.to_m")}"
+    state = if list == "open" {
+      ["roll_by", "lost_by"]
+        .map(name => {
+          work.text_at("{patch}.{name}").replace("2026-06-01T", "").replace(".000Z", "")
+        })
+        .join("-")
+    } else {
+      work.text_at("{patch}.reason")
+    }
+
+    "{work.json_at("{patch}.area_m2")} at {place} {state}"
+  })
+}
+
+fn lists(work: Reply) -> List<Text> { listed(work, "open") + listed(work, "lost") }
+
+const right_half = "40 at 0.05-19.95 08:20:05-08:20:10"
+
+test "a foreman is told what can still be rolled, and by when" {
+  with_server(() => {
+    road = half_rolled_road()
+    work = work_at(road, "08:10:00")
+    expect work.json_at("open")
+      == `[{"from_m":0.05,"to_m":19.95,"left_m":0.05,"right_m":1.95,"area_m2":40,`
+        + `"passes_needed":2,"worst_spot":{"x":0.05,"y":-1.95},`
+        + `"roll_by":"2026-06-01T08:20:05.000Z","lost_by":"2026-06-01T08:20:10.000Z"}]`
+    expect work.json_at("lost") == "[]" and work.int_at("best_percent") == 100
+    expect work.int_at("open_m2") == 40 and work.int_at("lost_m2") == 0
+    expect work.text_at("at") == june("08:10:00.000") and work.int_at("window_minutes") == 20
+    expect work.json_at("coverage") == foreman().get("{road}/layers/1/coverage").body
+
+    for options in ["", "&window_minutes=90", "&window_minutes=1440"] {
+      longest = work_at(road, "08:10:00", options)
+      expect longest.int_at("window_minutes") == 60
+      expect lists(longest) == ["40 at 0.05-19.95 09:00:05-09:00:10"]
+    }
+
+    // Neither the window nor a finished section changes a count.
+    expect areas(work_at(road, "08:10:00", "&window_minutes=1"), "coverage.") == (0, 40, 40)
+    expect finish(road, 0, 10).status() == 201 and work_at(road, "08:10:00").body == work.body
+  })
+}
+
+test "a cell is late from its own deadline" {
+  with_server(() => {
+    road = half_rolled_road()
+    expect lists(work_at(road, "08:20:04")) == [right_half]
+
+    work = work_at(road, "08:20:05")
+    expect lists(work) == ["20 at 10.05-19.95 08:20:10-08:20:10", "20 at 0.05-9.95 late"]
+    expect work.int_at("best_percent") == 75
+
+    for later in [
+      work_at(road, "08:20:10"),
+      foreman().get("{road}/layers/1/work?window_minutes=20"),
+    ] {
+      expect lists(later) == ["40 at 0.05-19.95 late"] and later.int_at("best_percent") == 50
+    }
+  })
+}
+
+// A run down the right half at 08:08, which reads 70 degrees up to x = 6.
+fn roll_cold_start(road: Str, more_fields: Str = "") {
+  cold = Run { minute: 8, from_x: 0, to_x: 6, y: -1, shift: june_shift }
+  for (run, celsius) in [(cold, 70), (Run { ..cold, second: 7, from_x: 7, to_x: 20 }, 120)] {
+    batch = run.batch(2, "temperature_c", celsius).replace(`"x"`, more_fields + `"x"`)
+    expect client("roller0").post("{road}/roller-reports", batch).status() == 204
+  }
+}
+
+test "what last read cold is lost, until it reads hot" {
+  with_server(() => {
+    road = half_rolled_road()
+    roll_cold_start(road)
+    work = work_at(road, "08:10:00")
+    expect lists(work) == ["28 at 6.05-19.95 08:20:05-08:20:10", "12 at 0.05-5.95 cold"]
+    expect work.int_at("open.0.passes_needed") == 2 and work.int_at("best_percent") == 85
+    expect lists(work_at(road, "08:30:00")) == ["12 at 0.05-5.95 cold", "28 at 6.05-19.95 late"]
+
+    large = work_at(road, "08:30:00", "&window_minutes=20&min_area_m2=28")
+    expect lists(large) == ["28 at 6.05-19.95 late"] and large.int_at("lost_m2") == 40
+
+    _ = roll(road, Run { minute: 9, from_x: 20, to_x: 0, y: -1, shift: june_shift })
+    again = work_at(road, "08:10:00")
+    expect lists(again) == ["14 at 0.05-6.95 08:20:05-08:20:05"]
+    expect again.int_at("open.0.passes_needed") == 1 and again.int_at("lost_m2") == 0
+  })
+}
+
+test "poor fixes say nothing about temperature" {
+  with_server(() => {
+    road = half_rolled_road()
+    before = work_at(road, "08:10:00")
+    roll_cold_start(road, `"accuracy_m":0.3,`)
+    expect work_at(road, "08:10:00").body == before.body
+  })
+}
+
+test "what's under another layer is lost, once the paver has reported it" {
+  with_server(() => {
+    road = half_rolled_road()
+    lay(road, 2, [("08:12:00", 0), ("08:12:05", 5)])
+    expect lists(work_at(road, "08:12:04")) == [right_half]
+
+    work = work_at(road, "08:15:00")
+    expect lists(work) == ["30 at 5.05-19.95 08:20:05-08:20:10", "10 at 0.05-4.95 covered"]
+    expect work.json_at("best_percent") == "87.5"
+    expect lists(work_at(road, "08:30:00")) == ["10 at 0.05-4.95 covered", "30 at 5.05-19.95 late"]
+  })
+}
+
+test "repairs have their own deadlines, and the most urgent comes first" {
+  with_server(() => {
+    road = half_rolled_road()
+    roll_there_and_back(road, 8, -1)
+    lay(road, 1, [("08:30:00", 14), ("08:30:04", 18), ("08:35:00", 2), ("08:35:02", 4)])
+    first = "16 at 14.05-17.95 08:50:04-08:50:04"
+    expect lists(work_at(road, "08:40:00")) == [first, "8 at 2.05-3.95 08:55:02-08:55:02"]
+
+    large = work_at(road, "08:40:00", "&window_minutes=20&min_area_m2=10")
+    expect lists(large) == [first] and large.int_at("open_m2") == 24
+  })
+}
+
+test "open patches that are equally urgent are in order along the road" {
+  with_server(() => {
+    road = half_rolled_road()
+
+    // This leaves two patches in the first 10 m. The second has the more southern cells.
+    for (minute, from_x, to_x, y) in [(8, 4, 6, -1), (10, 6, 4, -1)] {
+      _ = roll(road, Run { minute, from_x, to_x, y, shift: june_shift })
+    }
+
+    for (minute, from_x, to_x) in [(12, 0, 5), (14, 5, 0)] {
+      _ = roll(road, Run { minute, from_x, to_x, y: -2, shift: june_shift })
+    }
+
+    expect lists(work_at(road, "08:15:00", "&window_minutes=20&to_m=10"))
+      == ["4 at 0.05-3.95 08:20:05-08:20:05", "8 at 6.05-9.95 08:20:05-08:20:05"]
+  })
+}
+
+test "there's no work before the paver, and no percentage of no cells" {
+  with_server(() => {
+    road = half_rolled_road()
+    work = work_at(road, "07:59:00")
+    expect lists(work).is_empty() and areas(work, "coverage.") == (80, 0, 0)
+    expect work.int_at("best_percent") == 0
+    expect not work_at(road, "08:10:00", "&to_m=0.01").contains("percent")
+  })
+}
+
+test "with no `at`, only the work leaves out reports that are dated in the future" {
+  with_server(() => {
+    road = set_out_road()
+    expect pave(road, Run { ..whole_road, minute: 124 }).status() == 204
+    expect areas_of(road) == (0, 80, 0)
+
+    (before, work, after) = (Clock.now(), foreman().get("{road}/layers/1/work"), Clock.now())
+    expect before <= json.decode<Moment>(work.json_at("at")) <= after
+    expect areas(work, "coverage.") == (80, 0, 0)
+    expect foreman().get("{road}/layers/1/work?at={after + 1h}").int_at("open_m2") == 80
+  })
+}
+
+test "the work has the patches' roles and errors, and refuses a bad window" {
+  with_server(() => {
+    road = half_rolled_road()
+    for window in ["0", "1441", "2.5", "-1", "", "soon"] {
+      refused = work_at(road, "08:10:00", "&window_minutes={window}")
+      expect refused.status() == 400 and refused.text_at("field") == "window_minutes"
+    }
+
+    expect refusal(work_at(road, "08:10:00", "&to_m=21")) == "400 bad_stretch"
+    expect work_at(road, "08:10:00", "&min_area_m2=-1").status() == 400
+    expect foreman().get("{road}/layers/3/work").status() == 404
+    expect foreman().get("/roads/none/layers/1/work").status() == 404
+
+    path = "{road}/layers/1/work?at={june("08:10:00")}&window_minutes=20"
+    expect refusal(client("roller0").get(path)) == "403 wrong_role"
+    expect inspector().get(path).body == work_at(road, "08:10:00").body
   })
 }
 
