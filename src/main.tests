@@ -1,4 +1,5 @@
 // These run the real server on a simulated network, disk and clock.
+import arrays
 import json { Json }
 import random
 import tasks
@@ -7,7 +8,7 @@ import server/request_search
 import server/scenarios {
   Reply, TestClient, anonymous, as_user, kill, power_loss, run_command, start,
 }
-import ./workday { Fix, Machine, Mix }
+import ./workday { Fix, Machine, Mix, Prospect }
 import ./units
 
 with scenarios
@@ -931,6 +932,123 @@ test "the grid, patches and sections of a whole crew's work agree with a plain m
         expect refusal(section) == "409 nothing_paved"
       } else {
         expect_totals(section, 300, inside, mix)
+      }
+    }
+  })
+}
+
+// A patch of the work, in millimeters and milliseconds. A lost one has no deadlines.
+data WorkPatch {
+  state: Text,
+  cells: Int,
+  along: (Int, Int),
+  across: (Int, Int),
+  passes_needed: Int,
+  deadlines: (Int, Int)?,
+}
+
+fn shown_work(work: Reply, list: Str) -> List<WorkPatch> {
+  List.filled_by(work.int_at("{list}.size"), i => {
+    patch = "{list}.{i}"
+    [from, to, left, right] = arrays.map(["from_m", "to_m", "left_m", "right_m"], name => {
+      units.to_thousandths(json.decode<F64>(work.json_at("{patch}.{name}")))
+    })
+
+    WorkPatch {
+      state: if list == "open" { "open" } else { work.text_at("{patch}.reason") },
+      cells: cells_at(work, "{patch}.area_m2"),
+      along: (from, to),
+      across: (left, right),
+      passes_needed: work.int_at("{patch}.passes_needed"),
+      deadlines: if list == "open" {
+        (time_at(work, "{patch}.roll_by"), time_at(work, "{patch}.lost_by"))
+      } else {
+        none
+      },
+    }
+  })
+}
+
+fn time_at(reply: Reply, path: Str) -> Int {
+  (json.decode<Moment>(reply.json_at(path)) - shift_start).ms()
+}
+
+fn extremes(values: [Int]) -> (Int, Int) {
+  in_order = values.sorted()
+  (in_order[0], in_order[in_order.size - 1])
+}
+
+// The patches that a flood fill finds, in order along the small road.
+fn modeled_work(crew: [Machine], mix: Mix, at: Int, window: Int) -> List<WorkPatch> {
+  var short = Map<(Int, Int), Prospect>(), seen = Set<(Int, Int)>(), found = List<WorkPatch>()
+  for cell in modeled_cells(crew, mix) {
+    short[(cell.x, cell.y)] =
+      workday.prospect_at(crew, mix, cell.x, cell.y, at, window) else continue
+  }
+
+  for seed, first in short {
+    var cells = List<(Int, Int)>(), next: List<(Int, Int)> = [seed]
+    while next.pop() is some((x, y)) {
+      if seen.has((x, y)) or not (short.get((x, y)) is some(it) and it.state == first.state) {
+        continue
+      }
+
+      seen.add((x, y))
+      cells.push((x, y))
+      next.extend([(x - 100, y), (x + 100, y), (x, y - 100), (x, y + 100)])
+    }
+
+    if cells.is_empty() { continue }
+    found.push(WorkPatch {
+      state: first.state,
+      cells: cells.size,
+      along: extremes(cells.map(cell => cell.0 + 3000)),
+      across: extremes(cells.map(cell => -cell.1)),
+      passes_needed: mix.passes - extremes(cells.map(cell => short[cell].passes)).0,
+      deadlines: if first.state == "open" {
+        extremes(cells.map(cell => short[cell].deadline))
+      } else {
+        none
+      },
+    })
+  }
+
+  found.sorted_by(patch => (patch.along.0, patch.across.0))
+}
+
+test "a whole crew's work at any moment agrees with a plain model, and ignores later reports" (
+  seed: u64,
+) {
+  set_time_limit(2m)
+  var dice = random.new(seed)
+  crew = workday.crew(edit dice)
+  fixes = crew.flat_map(machine => machine.fixes)
+  at = fixes[dice.below(fixes.size)].time + [0, 100, 60_000][dice.below(3)]
+  so_far = crew.map(machine => machine.until(at))
+  with_server(() => {
+    (road, unfinished) = (set_out_small_road(), set_out_small_road())
+    post_in_disorder(road, crew, seed)
+    for machine in so_far { post_fixes(unfinished, machine, machine.fixes) }
+
+    for mix in workday.mixes {
+      for minutes in [1, 3] {
+        path = "/layers/{mix.layer}/work?at={shift_start + 1ms * at}&window_minutes={minutes}"
+        work = foreman().get("{road}{path}")
+        expect work.body == foreman().get("{unfinished}{path}").body
+
+        paved = modeled_cells(so_far, mix)
+        expect_totals(work, 1800, paved, mix)
+
+        patches = modeled_work(so_far, mix, at, 60_000 * min(minutes, mix.cooling_minutes))
+        open = patches.filter(patch => patch.state == "open")
+        lost = patches.filter(patch => patch.state != "open")
+        expect shown_work(work, "open") == open.sorted_by(patch => patch.deadlines?.0 else 0)
+        expect shown_work(work, "lost") == lost
+
+        lost_cells = lost.sum(patch => patch.cells)
+        expect cells_at(work, "open_m2") == open.sum(patch => patch.cells)
+        expect cells_at(work, "lost_m2") == lost_cells
+        expect cells_at(work, "best_percent") == (paved.size - lost_cells) * 10_000 / 1800
       }
     }
   })

@@ -31,6 +31,23 @@ pub fn crew(edit dice: Rng) -> List<Machine> {
   })
 }
 
+// What the machine had done by this time.
+pub fn Machine.until(self, time: Int) -> Machine {
+  var moves = @moves.filter(move => move.to.time <= time)
+
+  // It isn't yet known to have set off or reversed, if it has gone under 0.5 m since.
+  var first = max(moves.size - 1, 0)
+  while first > 0 and moves[first].carries_on(moves[first - 1]) { first -= 1 }
+  if moves[first..].sum(move => move.length) < 500 { moves.truncate(first) }
+
+  Machine { ..self, fixes: @fixes.filter(fix => fix.time <= time), moves }
+}
+
+fn Move.carries_on(self, last: Move) -> Bool {
+  (@from.x, @from.y, @east, @north) == (last.to.x, last.to.y, last.east, last.north)
+    and @from.time - last.to.time <= 10_000
+}
+
 fn pick<T: Copy>(edit dice: Rng, items: [T]) -> T { items[dice.below(items.size)] }
 
 fn Machine.here(self) -> Fix { @fixes[@fixes.size - 1] }
@@ -167,15 +184,21 @@ pub const mixes = [
 
 type Verdict = pass | same_sweep | too_early | buried | cooled | too_cold | too_hot
 
-// What each roller's visit to the point is worth to the layer, or none if that wasn't laid there.
-fn verdicts(machines: [Machine], mix: Mix, x: Int, y: Int) -> List<Verdict>? {
-  var loads = List<Move>(), found = List<Verdict>()
+// The move that last laid the layer at the point, and those that may have covered it.
+fn laying(machines: [Machine], mix: Mix, x: Int, y: Int) -> (Move, List<Move>)? {
+  var loads = List<Move>()
   for machine in machines {
     if machine.is_paver { loads.append(machine.visits(x, y).map(visit => visit.move)) }
   }
 
   laid = try loads.filter(load => load.to.reading == mix.layer).max_by(load => load.to.time)
-  covers = loads.filter(load => load.to.reading != mix.layer and load.to.time > laid.from.time)
+  (laid, loads.filter(load => load.to.reading != mix.layer and load.to.time > laid.from.time))
+}
+
+// What each roller's visit to the point is worth to the layer, or none if that wasn't laid there.
+fn verdicts(machines: [Machine], mix: Mix, x: Int, y: Int) -> List<Verdict>? {
+  (laid, covers) = try laying(machines, mix, x, y)
+  var found = List<Verdict>()
   for machine in machines {
     if machine.is_paver { continue }
 
@@ -199,6 +222,56 @@ fn verdicts(machines: [Machine], mix: Mix, x: Int, y: Int) -> List<Verdict>? {
 // Returns none where the layer wasn't laid.
 pub fn passes_at(machines: [Machine], mix: Mix, x: Int, y: Int) -> Int? {
   (try verdicts(machines, mix, x, y)).count(verdict => verdict is :pass)
+}
+
+pub data Prospect { passes: Int, state: Text, deadline: Int }
+
+// Returns none unless the point is paved and short of passes. The machines have worked until `at`.
+pub fn prospect_at(
+  machines: [Machine],
+  mix: Mix,
+  x: Int,
+  y: Int,
+  at: Int,
+  window: Int,
+) -> Prospect? {
+  passes = try passes_at(machines, mix, x, y)
+  if passes >= mix.passes { return none }
+
+  (laid, covers) = try laying(machines, mix, x, y)
+  var sweeps = List<Move>()
+  for machine in machines {
+    if machine.is_paver { continue }
+
+    visits = machine.visits(x, y)
+    for i, visit in visits {
+      is_repeat = i > 0 and machine.continues(visits[i - 1], visit)
+      if not is_repeat and visit.move.from.time >= laid.to.time { sweeps.push(visit.move) }
+    }
+  }
+
+  last_time = sweeps.map(sweep => sweep.to.time).max()
+  latest = sweeps.filter(sweep => sweep.to.time == last_time)
+  hottest = latest.map(sweep => max(sweep.from.reading, sweep.to.reading)).max()
+
+  deadline = laid.to.time + window
+  var state = "open"
+  if at >= deadline { state = "late" }
+  if hottest is some(degrees) and degrees < mix.coldest { state = "cold" }
+  if not covers.is_empty() { state = "covered" }
+  Prospect { passes, state, deadline }
+}
+
+test "the made-up work has cells in each state" {
+  var dice = random.new(1), seen = Set<Text>()
+  for _ in 0..10 {
+    machines = crew(edit dice).map(machine => machine.until(90_000))
+    for x in -2950..3000 by 100 {
+      seen.add((prospect_at(machines, mixes[1], x, 50, 90_000, 60_000) else continue).state)
+    }
+  }
+
+  expect seen.keys().sorted() == ["cold", "covered", "late", "open"]
 }
 
 test "the made-up work has passes, and visits that fail for each reason" {
