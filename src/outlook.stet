@@ -1,7 +1,7 @@
 // Decides whether a point that's short of passes can still be rolled, and by when.
 import ./layer { Layer, LayerNumber }
 import ./leg { Crossing }
-import ./passes { is_on_top, precedes }
+import ./passes { earns_pass, is_hot, is_on_top, precedes }
 import ./report { Report }
 
 // The moment that's asked about, and how long the mix stays workable once it's laid.
@@ -100,4 +100,27 @@ spec fn is_latest(sweep: Crossing, laying: Crossing, sweeps: [Crossing]) -> Bool
 
 spec fn rolls_after(sweep: Crossing, laying: Crossing) -> Bool {
   sweep.before.work is :rolling(_) and sweep.before.time >= laying.after.time
+}
+
+// No roller is sent where it can't help. If a point is open, and only rollers come after that, a
+// hot sweep between the moment that was asked about and the deadline is a pass.
+pub proof fn a_sweep_in_time_is_a_pass(
+  sweeps: [Crossing],
+  meanwhile: [Crossing],
+  all: [Crossing],
+  sweep: Crossing,
+  number: LayerNumber,
+  layer: Layer,
+  timing: Timing,
+) {
+  require timing.window <= layer.cooling_time
+  require every each in sweeps { each.after.time <= timing.at }
+  require all == sweeps + meanwhile, every each in meanwhile { each.before.work is :rolling(_) }
+  require meanwhile.has(sweep), is_hot(sweep, layer), timing.at <= sweep.before.time
+
+  claim if of_point(sweeps, number, layer, timing) is some(found)
+      and found.condition is :open
+      and sweep.after.time <= found.roll_by {
+    passes.last_laying(all, number) is some(laying) and earns_pass(sweep, laying, layer, all)
+  }
 }

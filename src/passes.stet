@@ -75,7 +75,12 @@ pub fn precedes(first: Crossing, second: Crossing) -> Bool {
 
 // The sweep was hot, came after the laying and before that had cooled, and was certainly on no
 // other layer.
-spec fn earns_pass(sweep: Crossing, laying: Crossing, layer: Layer, sweeps: [Crossing]) -> Bool {
+pub spec fn earns_pass(
+  sweep: Crossing,
+  laying: Crossing,
+  layer: Layer,
+  sweeps: [Crossing],
+) -> Bool {
   is_hot(sweep, layer) and is_in_time(sweep, laying, layer) and every other in sweeps {
     other.before.work is :rolling(_)
       or other.before.work == laying.before.work
@@ -84,7 +89,7 @@ spec fn earns_pass(sweep: Crossing, laying: Crossing, layer: Layer, sweeps: [Cro
   }
 }
 
-spec fn is_hot(sweep: Crossing, layer: Layer) -> Bool {
+pub spec fn is_hot(sweep: Crossing, layer: Layer) -> Bool {
   sweep.before.work is :rolling(first)
     and sweep.after.work is :rolling(second)
     and layer.min_temperature <= min(first, second)

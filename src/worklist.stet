@@ -14,8 +14,12 @@ pub fn Worklist.new(strips: [Strip], required: Int) -> Worklist {
   claim every patch in result.open { patch.outlook?.condition == :open }
   claim every patch in result.lost { patch.outlook?.condition != :open }
 
+  all = patches.find(strips, required)
   var open = List<Patch>(), lost = List<Patch>()
-  for patch in patches.find(strips, required) {
+  for at, patch in all {
+    invariant open.sum(each => each.cells) + lost.sum(each => each.cells)
+      == all[..at].sum(each => each.cells)
+
     if outlook_of(patch).condition is :open { open.push(patch) } else { lost.push(patch) }
   }
 
