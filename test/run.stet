@@ -10,6 +10,7 @@ const points = 10_000
 data Section is Json { coverage: Coverage }
 data Patch is Json { from_m: F64, to_m: F64, area_m2: F64 }
 data Patches is Json { patches: List<Patch> }
+data Work is Json { open: List<Patch>, lost: List<Patch> }
 
 // The reports of a drive down the whole road at 4 m/s, which takes 42 minutes.
 fn drive(minute: Int, y: F64, width: Int, field: Str, value: Int) -> Text {
@@ -51,6 +52,14 @@ fn main() {
   patches = foreman.get_json<Patches>("/roads/{id}/layers/1/patches").patches
   if patches != [Patch { from_m: 0.05, to_m: 9998.95, area_m2: 49_995.0 }] {
     panic("the right lane isn't one patch")
+  }
+
+  // The paver had laid 4,800 m two hours before this.
+  when = "at=1970-01-01T02:20:00Z&window_minutes=120"
+  work = foreman.get_json<Work>("/roads/{id}/layers/1/work?{when}")
+  if work.lost != [Patch { from_m: 0.05, to_m: 4799.95, area_m2: 24_000.0 }]
+      or work.open != [Patch { from_m: 4800.05, to_m: 9998.95, area_m2: 25_995.0 }] {
+    panic("the right lane isn't cut at its deadline")
   }
 
   if exec.stop(server, :term, 10s) is not :exited(0) { panic("the server didn't stop cleanly") }
