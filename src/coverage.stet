@@ -278,7 +278,7 @@ fn show_work(
   query: PatchQuery,
   when: WorkQuery,
 ) -> WorkJson {
-  at = when.at else Clock.now()
+  at = when.at else Clock.now().round_down(1ms)  // A section's times are whole milliseconds too.
   database.read(request, state => {
     layer = error.found(state.layers.get((road_id, number)))
     timing = Timing(at, when.window_minutes.map(minutes => 1m * minutes), layer)

@@ -769,7 +769,8 @@ test "with no `at`, only the work leaves out reports that are dated in the futur
     expect areas_of(road) == (0, 80, 0)
 
     (before, work, after) = (Clock.now(), foreman().get("{road}/layers/1/work"), Clock.now())
-    expect before <= json.decode<Moment>(work.json_at("at")) <= after
+    at = json.decode<Moment>(work.json_at("at"))
+    expect before - 1ms < at <= after and at == at.round_down(1ms)
     expect areas(work, "coverage.") == (80, 0, 0)
     expect foreman().get("{road}/layers/1/work?at={after + 1h}").int_at("open_m2") == 80
   })
