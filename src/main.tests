@@ -531,7 +531,7 @@ const june_shift = Moment.from_seconds(1_780_300_800)
 fn june(clock: Str) -> Text { "2026-06-01T{clock}Z" }
 
 // Each place is a time and an x.
-fn lay(road: Str, layer: Int, places: [(Str, Int)]) {
+fn lay(road: Str, layer: Int, places: [(Str, F64)]) {
   reports = places.map(((clock, x)) => {
     json.object()
       .put("time", june(clock))
@@ -560,7 +560,7 @@ fn half_rolled_road() -> Text {
     expect foreman().put("{road}/layers/{number}", layer).status() == 201
   }
 
-  lay(road, 1, [("08:00:00", 0), ("08:00:05", 10), ("08:00:10", 20)])
+  lay(road, 1, [("08:00:00", 0.0), ("08:00:05", 10.0), ("08:00:10", 20.0)])
   roll_there_and_back(road, 5, 1)
   road
 }
@@ -711,7 +711,7 @@ test "poor fixes say nothing about temperature" {
 test "what's under another layer is lost, once the paver has reported it" {
   with_server(() => {
     road = half_rolled_road()
-    lay(road, 2, [("08:12:00", 0), ("08:12:05", 5)])
+    lay(road, 2, [("08:12:00", 0.0), ("08:12:05", 5.0)])
     expect lists(work_at(road, "08:12:04")) == [right_half]
 
     work = work_at(road, "08:15:00")
@@ -721,11 +721,21 @@ test "what's under another layer is lost, once the paver has reported it" {
   })
 }
 
+// This is the open question in NOTES.md.
+test "a paver that has only begun to creep covers nothing, until it has set off" {
+  with_server(() => {
+    road = half_rolled_road()
+    lay(road, 2, [("08:12:00", 0.0), ("08:12:05", 0.4), ("08:12:10", 0.8)])
+    expect lists(work_at(road, "08:12:09")) == [right_half]
+    expect listed(work_at(road, "08:12:10"), "lost") == ["1.6 at 0.05-0.75 covered"]
+  })
+}
+
 test "repairs have their own deadlines, and the most urgent comes first" {
   with_server(() => {
     road = half_rolled_road()
     roll_there_and_back(road, 8, -1)
-    lay(road, 1, [("08:30:00", 14), ("08:30:04", 18), ("08:35:00", 2), ("08:35:02", 4)])
+    lay(road, 1, [("08:30:00", 14.0), ("08:30:04", 18.0), ("08:35:00", 2.0), ("08:35:02", 4.0)])
     first = "16 at 14.05-17.95 08:50:04-08:50:04"
     expect lists(work_at(road, "08:40:00")) == [first, "8 at 2.05-3.95 08:55:02-08:55:02"]
 
