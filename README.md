@@ -2,7 +2,8 @@
 
 An HTTP service that turns road rollers' position reports into a grid of passes made while the
 asphalt was still hot enough to compact. Pavers and rollers post where they were. Foremen get the
-patches that need more rolling, and inspectors get the totals for each finished section.
+patches that need more rolling, with how long is left for each, and inspectors get the totals for each
+finished section.
 
 ## Running it
 
@@ -35,6 +36,7 @@ call roller POST $road/roller-reports '{"reports": [
   {"time": "2026-06-01T08:05:20Z", "x": 0, "y": 1, "width_m": 2, "temperature_c": 131}]}'
 
 call foreman GET $road/layers/1/patches
+call foreman GET "$road/layers/1/work?at=2026-06-01T08:10:00Z&window_minutes=20"
 call foreman POST $road/sections '{"layer": 1, "from_m": 1200, "to_m": 1220}'
 call inspector GET $road/sections
 ```
@@ -46,6 +48,16 @@ The foreman is told that the right half still needs two passes:
               "under_rolled_m2": 40, "compacted_m2": 40, "compacted_percent": 50, "m2_by_passes": [40, 0, 40]},
  "patches": [{"from_m": 1200.05, "to_m": 1219.95, "left_m": 0.05, "right_m": 1.95, "area_m2": 40,
               "passes_needed": 2, "worst_spot": {"x": 0.05, "y": -1.95}}]}
+```
+
+The work says that at 08:10 all of it could still be saved, if a roller got there by 08:20:10:
+
+```json
+{"at": "2026-06-01T08:10:00.000Z", "window_minutes": 20, "coverage": {…},
+ "open": [{"from_m": 1200.05, "to_m": 1219.95, "left_m": 0.05, "right_m": 1.95, "area_m2": 40,
+           "passes_needed": 2, "worst_spot": {"x": 0.05, "y": -1.95},
+           "roll_by": "2026-06-01T08:20:10.000Z", "lost_by": "2026-06-01T08:20:10.000Z"}],
+ "lost": [], "open_m2": 40, "lost_m2": 0, "best_percent": 100}
 ```
 
 ## Routes
@@ -61,22 +73,45 @@ from it, positive to the right.
 | `POST /roads/:id/paver-reports` | paver | Saves a batch. A paver posts only while it's laying |
 | `POST /roads/:id/roller-reports` | roller | Saves a batch. Either kind may come late, out of order or twice |
 | `GET /roads`, `/roads/:id` | foreman, inspector | The roads, or one with its centerline and layers |
-| `GET /roads/:id/layers/:n/coverage` | foreman, inspector | The totals now. `m2_by_passes[k]` is the paved area that has k passes |
+| `GET /roads/:id/layers/:n/coverage` | foreman, inspector | The totals. `m2_by_passes[k]` is the paved area that has k passes |
 | `GET /roads/:id/layers/:n/patches` | foreman, inspector | Those totals and the patches, in order along the road. Optional: `min_area_m2` |
 | `GET /roads/:id/layers/:n/grid` | foreman, inspector | The paved cells' `passes`, in `rows` that run east from a cell's center at `x`, `y` |
+| `GET /roads/:id/layers/:n/work` | foreman, inspector | What can still be rolled and by when, and what's lost. Optional: `min_area_m2`, `window_minutes` |
 | `POST /roads/:id/sections` | foreman | Finishes a stretch of a layer, which fixes its totals |
 | `GET /roads/:id/sections`, `…/sections/:id` | foreman, inspector | The finished sections, or one |
 | `POST /roads/:id/sections/:id/reopen` | inspector | Takes a section off the list, so that its stretch can be finished again |
 | `GET /healthz` | anyone | Says whether the server is ready |
 
-Coverage, patches and grid take `?from_m=…&to_m=…`, which default to the road's ends. Lists take
-`limit`, and a `cursor` from the last page's `next`. An error has an `error` code and a `message`.
+Coverage, patches, grid and work take `?from_m=…&to_m=…`, which default to the road's ends. They also
+take `at`, a time as in a report, and then answer as if no report dated after it had been saved. In a
+URL, an offset's `+` is written `%2B`. Lists take `limit`, and a `cursor` from the last page's `next`.
+An error has an `error` code and a `message`.
 
 A batch may have 10,000 reports, and a machine 6,000 for any minute. A road may have 10,000 points
 and be 50 m wide. One request can survey 100,000 m², such as 10 km of a 10 m road. With 660,000
 reports, that took about 10 s and 280 MB. A survey reads the whole of each shift that came near, at
 some 5 million reports a second, and keeps the reports that were made on its stretch. If those don't
 fit in 1 GB, it gets 507, and a shorter stretch has to be asked for.
+
+## What can still be rolled
+
+The work is for `at`, which defaults to now and may be in the future. `window_minutes`, from 1 to 1440,
+is how long the mix stays workable in today's weather. If it's missing or over the layer's
+`cooling_minutes`, that's used. A cell's deadline is when the layer was last laid there, plus the
+window. Each paved cell that's short of passes has the first of these states that fits:
+
+| State | Why |
+|-|-|
+| `covered` | Another layer has been laid over it, or may have been |
+| `cold` | Both readings of its latest sweep since it was laid were under the layer's minimum |
+| `late` | `at` is at or past its deadline |
+| `open` | None of those, even if it last read too hot |
+
+Cells that share a side and a state make a patch. `open` has the open ones, with `roll_by` and
+`lost_by`, the earliest and latest of their cells' deadlines, and the earliest `roll_by` comes first.
+`lost` has the rest in order along the road, each with its state as `reason`. `min_area_m2` shortens
+those lists, but not `open_m2` or `lost_m2`. `best_percent` is what `compacted_percent` would be if all
+the open area were compacted.
 
 ## Bad fixes
 
@@ -111,6 +146,9 @@ one that jumps backward during a run makes no second pass. Reports can't always 
   for a way back that's all in one short spell of poor fixes.
 - Where an upper layer's paver didn't report, that layer is unpaved. Hot passes there go to the layer
   below, if it was laid within its `cooling_minutes`.
+- The window is the foreman's own estimate, so an open patch may have cooled since it was last read.
+- The work knows only what was reported by `at`. A cell that an upper layer's paver has just gone over
+  stays open until that paver's next report, or if it's setting off, until it has moved 0.5 m.
 - A tandem roller makes one pass. A road has one width, so a lay-by needs a road of its own.
 - A finished section keeps its totals. Later reports show only in the live coverage, unless an
   inspector reopens it and a foreman finishes it again.
@@ -126,12 +164,13 @@ tested.
 | Stage | Proved | Only tested |
 |-|-|-|
 | Saving | Recording a batch keeps each of its reports under that road and machine, and adds nothing else. No route alters or removes a saved report. | That a valid batch is accepted and outlasts crashes, and that order and repeats make no difference |
-| Reading | Each leg is made of reports that one machine has saved for that road. | That all of the reports that matter to a stretch are read, in order and in limited memory |
+| Reading | Each leg is made of reports that one machine has saved for that road, and none is dated after `at`. | That all of the reports that matter to a stretch are read, in order and in limited memory, and that a later one changes nothing else |
 | Runs | No step in a leg has a poor fix, spans a long gap or a change of layer, or is over the top speed, except by up to 20 cm in a step of under a second. A run's two ends are within the top speed exactly. A run is never cut at a step that has good fixes and is within the limits. | That noise is let through, that a jump made in many small steps isn't, and that where a poor fix was changes nothing |
 | Legs | A leg has consecutive ones of the reports that were read, and no step is in two legs. Every step that has good fixes and is within the limits is in a leg, unless the machine stays within 0.5 m of one spot from there to a gap, a jump, a poor fix or its last report. | Where a machine turns or reverses, and how far it has traveled |
 | Sweeps | A swept point is within half of the narrower width of the straight line between the two reports that it's credited to, and neither has a poor fix. Every point level with a leg is crossed, if it's that near to the leg's first step past it. Each crossing is a sweep, unless it continues the same roller's last one by NOTES.md's rule, given the travel and gaps that were worked out. | Working those out, that a jump out and back costs no sweep, that every leg near a cell is tried, and that one real sweep is exactly one sweep here |
 | Passes | A point's count is exactly its sweeps that have both readings in range, come after the layer was last laid there and within its cooling time, and can't have been on another layer. Rolling the top layer again, hot and in time, adds exactly one. No sweep is a pass on two layers. | Which cells are on the road, their distances along it, and that a much-swept spot is counted quickly |
 | Totals | Given a grid, the compacted area is just the cells that have enough passes, the three areas add up to the whole, and the patches' areas add up to the under-rolled area. | `m2_by_passes`, the percentage, and which cells make up each patch |
+| Work | Given a point's sweeps, its state and deadline follow NOTES.md's rule, and the window is never over the cooling time. If it's open and only rollers come after that, a sweep that's in range and between `at` and the deadline is a pass. Given a grid, the open and lost patches' areas add up to the under-rolled area. | That a patch has its cells' state and deadlines, the lists' order, and `best_percent` |
 | Records | No route changes a road, a layer's requirements or a finished section's totals, or finishes a section that overlaps a finished one of its layer. | That a section is saved with its own stretch's totals; roles; and the JSON that's read and sent |
 
 What no route may do is also checked on every change to the data. Those proofs assume that the
@@ -153,3 +192,5 @@ These tests cover most of what's between the proofs:
   changing widths and temperatures, and cooling. They post their reports shuffled and repeated, and
   after a power loss the routes' grid and totals have to match a plain model (src/workday.tests). Its
   machines move along straight lines, and their good fixes are exact.
+- At a random moment in that crew's day, the work's patches and areas have to match the model's too.
+  The whole answer has to be that of a road that was never sent the later reports.
