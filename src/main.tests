@@ -1,5 +1,4 @@
 // These run the real server on a simulated network, disk and clock.
-import arrays
 import json { Json }
 import random
 import tasks
@@ -961,15 +960,11 @@ data WorkPatch {
 fn shown_work(work: Reply, list: Str) -> List<WorkPatch> {
   List.filled_by(work.int_at("{list}.size"), i => {
     patch = "{list}.{i}"
-    [from, to, left, right] = arrays.map(["from_m", "to_m", "left_m", "right_m"], name => {
-      units.to_thousandths(json.decode<F64>(work.json_at("{patch}.{name}")))
-    })
-
     WorkPatch {
       state: if list == "open" { "open" } else { work.text_at("{patch}.reason") },
       cells: cells_at(work, "{patch}.area_m2"),
-      along: (from, to),
-      across: (left, right),
+      along: (length_at(work, "{patch}.from_m"), length_at(work, "{patch}.to_m")),
+      across: (length_at(work, "{patch}.left_m"), length_at(work, "{patch}.right_m")),
       passes_needed: work.int_at("{patch}.passes_needed"),
       deadlines: if list == "open" {
         (time_at(work, "{patch}.roll_by"), time_at(work, "{patch}.lost_by"))
@@ -978,6 +973,10 @@ fn shown_work(work: Reply, list: Str) -> List<WorkPatch> {
       },
     }
   })
+}
+
+fn length_at(reply: Reply, path: Str) -> Int {
+  units.to_thousandths(json.decode<F64>(reply.json_at(path)))
 }
 
 fn time_at(reply: Reply, path: Str) -> Int {
