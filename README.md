@@ -170,7 +170,7 @@ tested.
 | Sweeps | A swept point is within half of the narrower width of the straight line between the two reports that it's credited to, and neither has a poor fix. Every point level with a leg is crossed, if it's that near to the leg's first step past it. Each crossing is a sweep, unless it continues the same roller's last one by NOTES.md's rule, given the travel and gaps that were worked out. | Working those out, that a jump out and back costs no sweep, that every leg near a cell is tried, and that one real sweep is exactly one sweep here |
 | Passes | A point's count is exactly its sweeps that have both readings in range, come after the layer was last laid there and within its cooling time, and can't have been on another layer. Rolling the top layer again, hot and in time, adds exactly one. No sweep is a pass on two layers. | Which cells are on the road, their distances along it, and that a much-swept spot is counted quickly |
 | Totals | Given a grid, the compacted area is just the cells that have enough passes, the three areas add up to the whole, and the patches' areas add up to the under-rolled area. | `m2_by_passes`, the percentage, and which cells make up each patch |
-| Work | Given a point's sweeps, its state and deadline follow NOTES.md's rule, and the window is never over the cooling time. If it's open and only rollers come after that, a sweep that's in range and between `at` and the deadline is a pass. Given a grid, the open and lost patches' areas add up to the under-rolled area. | That a patch has its cells' state and deadlines, the lists' order, and `best_percent` |
+| Work | Given a point's sweeps up to `at`, its state and deadline follow the rules above and in NOTES.md, and the window is never over the cooling time. If it's open and only rollers' sweeps are added to those, one that's in range and between `at` and the deadline is a pass. Given a grid, the open and lost patches' areas add up to the under-rolled area. | That a patch has its cells' state and deadlines, the lists' order, and `best_percent` |
 | Records | No route changes a road, a layer's requirements or a finished section's totals, or finishes a section that overlaps a finished one of its layer. | That a section is saved with its own stretch's totals; roles; and the JSON that's read and sent |
 
 What no route may do is also checked on every change to the data. Those proofs assume that the
