@@ -55,8 +55,8 @@ fn main() {
   }
 
   // The paver had laid 4,800 m two hours before this.
-  when = "at=1970-01-01T02:20:00Z&window_minutes=120"
-  work = foreman.get_json<Work>("/roads/{id}/layers/1/work?{when}")
+  at = "1970-01-01T02:20:00Z"
+  work = foreman.get_json<Work>("/roads/{id}/layers/1/work?at={at}&window_minutes=120")
   if work.lost != [Patch { from_m: 0.05, to_m: 4799.95, area_m2: 24_000.0 }]
       or work.open != [Patch { from_m: 4800.05, to_m: 9998.95, area_m2: 25_995.0 }] {
     panic("the right lane isn't cut at its deadline")
