@@ -1,9 +1,10 @@
 # Notes
 
 ## Open questions
-- **Is a cell covered once an upper layer's paver has crept over it, but hasn't yet moved 0.5 m?** Only
-  later reports can tell that from a standing paver's wandering fix, so rules 8 and 10 clash there.
-  The program keeps rule 10, and the cell stays open until the paver has set off.
+- **Should a hot sweep's extra time run past the layer's `cooling_minutes`?** As the ticket words it, it
+  would. But no sweep is a pass after that, and the extra time may change no count, so a roller would be
+  sent where it can't help. The program keeps rule 8, and ends the extra time at the cooling time. So if
+  `window_minutes` is missing, or is `cooling_minutes` or more, a hot sweep gives no extra time.
 
 ## Rules that must always hold
 1. One sweep over a spot is one pass, however often the roller reports and however long it stands. A
@@ -20,6 +21,9 @@
 9. Every paved cell that's short of passes at `at` is in exactly one of the work's patches, open or
    lost, so `open_m2` and `lost_m2` add up to `under_rolled_m2`.
 10. A report dated after `at` changes nothing in the answer.
+11. No cell's deadline is before the end of its window, and it's just that unless the cell's latest sweep
+    read at least 10 °C over the layer's minimum.
+12. Neither the window nor the extra time changes a count of passes.
 
 ## Other rules
 The owner has decided these, and README.md gives the limits that follow from them.
@@ -35,12 +39,18 @@ The owner has decided these, and README.md gives the limits that follow from the
     top speed, is on the roller's real path. The next run is a second pass, even if that invents one.
   - Wild fixes that carry straight on, or are stuck on the roller's way, are one run with a jump
     backward, even if that loses a second pass.
-- A cell's deadline is the later of the paver's two reports around its last laying, plus the window.
-  The window changes no count of passes, and finished sections make no difference to the work.
+- A cell's window starts at the later of the paver's two reports around its last laying, and its
+  deadline is when that ends. Finished sections make no difference to the work.
 - A cell that's short of passes is `covered`, `cold`, `late` or `open`, whichever fits first. It's
   cold if the latest sweep that certainly followed its last laying had both readings under the
   minimum. Sweeps are timed by their later report, and if several tie, all must be cold. A step that
   rolls nothing says nothing about temperature, and a cell that last read too hot is open.
+- If that same latest sweep, and any that tie with it, had both readings at least 10 °C over the minimum,
+  the window is stretched to end 5 minutes after it, unless it already ends later. A reading over the
+  maximum is hot enough. A cooler sweep takes the extra time away again, and a hot one can make a `late`
+  cell `open`, but not a `covered` one.
+- A cell that an upper layer's paver has crept over stays open until that paver has moved 0.5 m. Only
+  later reports could tell it from a standing paver's wandering fix, so rule 10 comes before rule 8.
 
 The rest are the program's own.
 - A cell has the passes of its center. A patch's distances and offsets are those of its cells'

@@ -720,7 +720,6 @@ test "what's under another layer is lost, once the paver has reported it" {
   })
 }
 
-// This is the open question in NOTES.md.
 test "a paver that has only begun to creep covers nothing, until it has set off" {
   with_server(() => {
     road = half_rolled_road()
