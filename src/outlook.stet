@@ -2,7 +2,11 @@
 import ./layer { Layer, LayerNumber }
 import ./leg { Crossing }
 import ./passes { earns_pass, is_hot, is_on_top, precedes }
-import ./report { Report }
+import ./units { Millidegrees }
+
+// As a rule of thumb, asphalt that reads this far over its minimum stays workable for this long.
+const hot_margin: Millidegrees = 10_000
+const extra_time = 5m
 
 // The moment that's asked about, and how long the mix stays workable once it's laid.
 pub data Timing { at: Moment, window: Duration }
@@ -35,15 +39,16 @@ pub fn of_point(sweeps: [Crossing], number: LayerNumber, layer: Layer, timing: T
   claim if result is some(found) {
     passes.last_laying(sweeps, number) is some(laying)
       and found.condition == first_that_fits(sweeps, laying, layer, timing)
-      and found.roll_by == laying.after.time + timing.window
+      and found.roll_by == due_by(sweeps, laying, layer, timing)
       and found.lost_by == found.roll_by
   }
 
   laying = try passes.last_laying(sweeps, number)
-  deadline = laying.after.time + timing.window
+  latest = latest_sweeps(sweeps, laying)
+  deadline = deadline_after(latest, laying, layer, timing)
   condition: Condition = if passes.burial_time(sweeps, laying) is not none {
     :covered
-  } else if last_read_cold(sweeps, laying, layer) {
+  } else if not latest.is_empty() and latest.all(sweep => read_cold(sweep, layer)) {
     :cold
   } else if timing.at >= deadline {
     :late
@@ -54,19 +59,38 @@ pub fn of_point(sweeps: [Crossing], number: LayerNumber, layer: Layer, timing: T
   Outlook { condition, roll_by: deadline, lost_by: deadline }
 }
 
-fn last_read_cold(sweeps: [Crossing], laying: Crossing, layer: Layer) -> Bool {
-  claim result == has_gone_cold(sweeps, laying, layer)
+// The last of the rollers' sweeps that certainly came after the laying, and any that tie with it.
+fn latest_sweeps(sweeps: [Crossing], laying: Crossing) -> List<Crossing> {
+  claim result.is_empty() == not any sweep in sweeps { rolls_after(sweep, laying) }
+  claim every sweep in result { sweeps.has(sweep) and is_latest(sweep, laying, sweeps) }
+  claim every sweep in sweeps {
+    if is_latest(sweep, laying, sweeps) { result.has(sweep) }
+  }
 
   since = sweeps.filter(sweep => sweep.before.work is :rolling(_) and precedes(laying, sweep))
-  latest = since.max_by(sweep => sweep.after.time) else return false
-  since.all(sweep => {
-    sweep.after.time < latest.after.time
-      or (is_too_cold(sweep.before, layer) and is_too_cold(sweep.after, layer))
-  })
+  last = since.max_by(sweep => sweep.after.time) else return []
+  since.filter(sweep => sweep.after.time == last.after.time)
 }
 
-fn is_too_cold(report: Report, layer: Layer) -> Bool {
-  report.work is :rolling(temperature) and temperature < layer.min_temperature
+fn deadline_after(latest: [Crossing], laying: Crossing, layer: Layer, timing: Timing) -> Moment {
+  window_end = laying.after.time + timing.window
+  last = latest.first() else return window_end
+  if not latest.all(sweep => read_well_over(sweep, layer)) { return window_end }
+
+  // No sweep is a pass after the cooling time, so there's no use in sending a roller then.
+  max(window_end, min(last.after.time + extra_time, laying.after.time + layer.cooling_time))
+}
+
+fn read_cold(sweep: Crossing, layer: Layer) -> Bool {
+  sweep.before.work is :rolling(first)
+    and sweep.after.work is :rolling(second)
+    and max(first, second) < layer.min_temperature
+}
+
+fn read_well_over(sweep: Crossing, layer: Layer) -> Bool {
+  sweep.before.work is :rolling(first)
+    and sweep.after.work is :rolling(second)
+    and min(first, second) >= layer.min_temperature + hot_margin
 }
 
 // This is the rule as NOTES.md gives it.
@@ -78,7 +102,29 @@ spec fn first_that_fits(
 ) -> Condition {
   if not is_on_top(laying, sweeps) { return :covered }
   if has_gone_cold(sweeps, laying, layer) { return :cold }
-  if timing.at < laying.after.time + timing.window { :open } else { :late }
+  if timing.at < due_by(sweeps, laying, layer, timing) { :open } else { :late }
+}
+
+// The window ends, unless it's stretched to 5 minutes after a hot sweep, within the cooling time.
+spec fn due_by(sweeps: [Crossing], laying: Crossing, layer: Layer, timing: Timing) -> Moment {
+  window_end = laying.after.time + timing.window
+  if not has_just_read_hot(sweeps, laying, layer) { return window_end }
+
+  last = sweeps.first_where(sweep => is_latest(sweep, laying, sweeps)) else return window_end
+  (stretched, cooled) = (last.after.time + 5m, laying.after.time + layer.cooling_time)
+  if stretched <= window_end or cooled <= window_end { window_end } else { min(stretched, cooled) }
+}
+
+// Some sweep came after the laying, and each that no other outlasted was 10 °C over at both ends.
+spec fn has_just_read_hot(sweeps: [Crossing], laying: Crossing, layer: Layer) -> Bool {
+  (any sweep in sweeps { rolls_after(sweep, laying) }) and every sweep in sweeps {
+    if is_latest(sweep, laying, sweeps) {
+      sweep.before.work is :rolling(first)
+        and sweep.after.work is :rolling(second)
+        and first - layer.min_temperature >= 10_000
+        and second - layer.min_temperature >= 10_000
+    }
+  }
 }
 
 // Some sweep came after the laying, and each that no other outlasted was cold at both ends.

@@ -1,4 +1,5 @@
 import ./samples { laid, rolled, usual_layer }
+import ./report { Report }
 
 // Layer 1's, with a window of 100 s.
 fn outlook_at(second: Int, sweeps: [Crossing]) -> Outlook? {
@@ -63,8 +64,61 @@ test "sweeps are timed by their later report, and all that tie have to be cold" 
   expect condition_at(50, sweeps) == :open
 }
 
+// In seconds. It doesn't depend on the moment that's asked about.
+fn deadline_of(sweeps: [Crossing]) -> Int? { outlook_at(0, sweeps)?.roll_by.seconds() }
+
+// It's a pass, but is too cool for any extra time.
+fn warm(second: Int) -> Crossing { rolled(second, 89_999, 89_999) }
+
+test "a sweep gives 5 more minutes only if both readings are 10 degrees over the minimum" {
+  for (before, after) in [(90_000, 90_000), (90_000, 150_001), (150_001, 150_001)] {
+    sweeps = [laid(0, 1), rolled(9, before, after)]
+    expect deadline_of(sweeps) == 310
+    expect condition_at(309, sweeps) == :open and condition_at(310, sweeps) == :late
+  }
+
+  for (before, after) in [(89_999, 90_000), (90_000, 89_999), (79_999, 150_001)] {
+    expect deadline_of([laid(0, 1), rolled(9, before, after)]) == 101
+  }
+}
+
+test "only the latest sweep since the last laying gives extra time, or takes it away" {
+  expect deadline_of([rolled(20), laid(0, 1), rolled(5), chilled(9)]) == 321
+  expect deadline_of([warm(20), laid(0, 1), rolled(5)]) == 101
+  expect deadline_of([laid(0, 1), laid(10, 1), rolled(each(5, 10))]) == 111
+  expect deadline_of([laid(10, 1), rolled(11), begun_at(10, warm(15))]) == 312
+}
+
+test "extra time runs from a sweep's later report, and all that tie have to be hot" {
+  expect deadline_of([laid(0, 1), begun_at(2, rolled(9)), warm(5)]) == 310
+  expect deadline_of([laid(0, 1), rolled(9), begun_at(2, rolled(9))]) == 310
+
+  var sweeps = [laid(0, 1), rolled(9), begun_at(2, warm(9))]
+  if each(false, true) { sweeps.reverse() }
+  expect deadline_of(sweeps) == 101
+}
+
+test "a hot sweep doesn't shorten a window, or open what's covered" {
+  timing = Timing(Moment.from_seconds(50), 20m, usual_layer)
+  expect of_point([laid(0, 1), rolled(9)], 1, usual_layer, timing)?.roll_by.seconds() == 1201
+  expect condition_at(50, [laid(0, 1), laid(5, 2), rolled(9)]) == :covered
+}
+
+test "extra time ends with the cooling time, since no later sweep is a pass" {
+  expect deadline_of([laid(0, 1), rolled(3299)]) == 3600
+
+  sweeps = [laid(0, 1), rolled(each(3300, 3301, 3600))]
+  expect deadline_of(sweeps) == 3601 and condition_at(3601, sweeps) == :late
+  expect condition_at(86_410, [laid(0, 1), rolled(86_400)]) == :late
+}
+
 // Comparing each sweep with every other would be over the test's limit.
 test "a spot that's swept a great many times is judged quickly" {
   sweeps = List.filled_by(200_000, i => if i == 0 { laid(0, 1) } else { chilled(1 + i % 3000) })
   expect condition_at(4000, sweeps) == :cold
+}
+
+test "so is one where a great many hot sweeps tie" {
+  sweeps = List.filled_by(200_000, i => if i == 0 { laid(0, 1) } else { rolled(9) })
+  expect deadline_of(sweeps) == 310
 }

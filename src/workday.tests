@@ -253,8 +253,14 @@ pub fn prospect_at(
   last_time = sweeps.map(sweep => sweep.to.time).max()
   latest = sweeps.filter(sweep => sweep.to.time == last_time)
   hottest = latest.map(sweep => max(sweep.from.reading, sweep.to.reading)).max()
+  coolest = latest.map(sweep => min(sweep.from.reading, sweep.to.reading)).min()
 
-  deadline = laid.to.time + window
+  var deadline = laid.to.time + window
+  if last_time is some(time) and coolest is some(degrees) and degrees >= mix.coldest + 10 {
+    deadline = max(deadline, time + 300_000)
+  }
+
+  deadline = min(deadline, laid.to.time + 60_000 * mix.cooling_minutes)
   var state = "open"
   if at >= deadline { state = "late" }
   if hottest is some(degrees) and degrees < mix.coldest { state = "cold" }
