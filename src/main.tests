@@ -729,6 +729,137 @@ test "a paver that has only begun to creep covers nothing, until it has set off"
   })
 }
 
+// This goes down the right half at 08:18, shortly before a window of 20 minutes ends.
+const last_run = Run { minute: 18, from_x: 0, to_x: 20, y: -1, shift: june_shift }
+const stretched_half = "40 at 0.05-19.95 08:23:01-08:23:20"
+
+fn road_after(run: Run, celsius: Int) -> Text {
+  road = half_rolled_road()
+  expect roll(road, run, celsius).status() == 204
+  road
+}
+
+test "what has just read hot stays open past the window" {
+  with_server(() => {
+    road = road_after(last_run, 100)
+    work = work_at(road, "08:21:00")
+    expect lists(work) == [stretched_half] and work.int_at("open.0.passes_needed") == 1
+    expect work.int_at("open_m2") == 40 and work.int_at("lost_m2") == 0
+    expect work.int_at("best_percent") == 100 and work.int_at("window_minutes") == 20
+    expect work.json_at("coverage") == foreman().get("{road}/layers/1/coverage").body
+    expect lists(work_at(road, "08:21:00", "&window_minutes=30"))
+      == ["40 at 0.05-19.95 08:30:05-08:30:10"]
+  })
+}
+
+test "a cell is late 5 minutes after its own hot sweep" {
+  with_server(() => {
+    road = road_after(last_run, 100)
+    work = work_at(road, "08:23:10")
+    expect lists(work) == ["20 at 10.05-19.95 08:23:11-08:23:20", "20 at 0.05-9.95 late"]
+    expect work.int_at("best_percent") == 75
+    expect lists(work_at(road, "08:23:20")) == ["40 at 0.05-19.95 late"]
+  })
+}
+
+test "extra time takes two readings of 10 degrees over the minimum" {
+  with_server(() => {
+    road = road_after(Run { ..last_run, second: 7, from_x: 7 }, 90)
+    just_under = Run { ..last_run, to_x: 6 }.batch(2, "temperature_c", 89).replace(":89", ":89.9")
+    expect client("roller0").post("{road}/roller-reports", just_under).status() == 204
+
+    work = work_at(road, "08:21:00")
+    expect lists(work) == ["26 at 7.05-19.95 08:23:08-08:23:20", "14 at 0.05-6.95 late"]
+    expect work.json_at("best_percent") == "82.5"
+  })
+}
+
+test "a sweep that's too hot for a pass gives extra time, unless a cooler one ties with it" {
+  with_server(() => {
+    road = road_after(last_run, 155)
+    work = work_at(road, "08:21:00")
+    expect lists(work) == [stretched_half] and work.int_at("open.0.passes_needed") == 2
+
+    expect roll(road, last_run, 85, "roller1").status() == 204
+    tied = work_at(road, "08:21:00")
+    expect lists(tied) == ["40 at 0.05-19.95 late"] and tied.int_at("lost.0.passes_needed") == 1
+  })
+}
+
+test "a cooler sweep takes the extra time away again" {
+  with_server(() => {
+    road = road_after(last_run, 155)
+    expect roll(road, Run { ..last_run, minute: 19, from_x: 20, to_x: 0 }, 85).status() == 204
+    expect lists(work_at(road, "08:18:59")) == [stretched_half]
+
+    work = work_at(road, "08:20:00")
+    expect lists(work) == [right_half] and work.int_at("open.0.passes_needed") == 1
+  })
+}
+
+test "what was late is open again after a hot sweep" {
+  with_server(() => {
+    road = road_after(Run { ..last_run, minute: 25 }, 100)
+    expect lists(work_at(road, "08:24:00")) == ["40 at 0.05-19.95 late"]
+    expect lists(work_at(road, "08:26:00")) == ["40 at 0.05-19.95 08:30:01-08:30:20"]
+  })
+}
+
+fn roll_on_poor_fixes(road: Str, run: Run, celsius: Int) {
+  batch = run.batch(2, "temperature_c", celsius).replace(`"x"`, `"accuracy_m":0.3,"x"`)
+  expect client("roller0").post("{road}/roller-reports", batch).status() == 204
+}
+
+test "poor fixes neither give extra time nor take it" {
+  with_server(() => {
+    road = half_rolled_road()
+    roll_on_poor_fixes(road, last_run, 100)
+    work = work_at(road, "08:21:00")
+    expect lists(work) == ["40 at 0.05-19.95 late"] and work.int_at("lost.0.passes_needed") == 2
+
+    hot_road = road_after(last_run, 100)
+    roll_on_poor_fixes(hot_road, Run { ..last_run, minute: 19, from_x: 20, to_x: 0 }, 85)
+    expect lists(work_at(hot_road, "08:21:00")) == [stretched_half]
+  })
+}
+
+test "what's covered gets no extra time" {
+  with_server(() => {
+    road = road_after(last_run, 100)
+    lay(road, 2, [("08:19:00", 0.0), ("08:19:05", 5.0)])
+    work = work_at(road, "08:21:00")
+    expect lists(work) == ["30 at 5.05-19.95 08:23:06-08:23:20", "10 at 0.05-4.95 covered"]
+    expect work.json_at("best_percent") == "87.5"
+  })
+}
+
+test "a patch that has extra time is less urgent than one that hasn't" {
+  with_server(() => {
+    road = road_after(Run { ..last_run, to_x: 10 }, 100)
+    for (minute, from_x, to_x) in [(8, 10, 12), (10, 12, 10)] {
+      expect roll(road, Run { ..last_run, minute, from_x, to_x }).status() == 204
+    }
+
+    expect lists(work_at(road, "08:19:00"))
+      == ["16 at 12.05-19.95 08:20:10-08:20:10", "20 at 0.05-9.95 08:23:01-08:23:10"]
+  })
+}
+
+// This is the open question in NOTES.md.
+test "extra time doesn't send a roller after the cooling time, when it would make no pass" {
+  with_server(() => {
+    road = road_after(Run { ..last_run, minute: 58 }, 100)
+    for options in ["&window_minutes=20", ""] {
+      expect lists(work_at(road, "08:59:00", options)) == ["40 at 0.05-19.95 09:00:05-09:00:10"]
+      expect lists(work_at(road, "09:00:10", options)) == ["40 at 0.05-19.95 late"]
+    }
+
+    expect roll(road, Run { ..last_run, minute: 61, from_x: 20, to_x: 0 }, 100).status() == 204
+    expect by_passes(road) == "[0,40,40]"
+    expect lists(work_at(road, "09:02:00")) == ["40 at 0.05-19.95 late"]
+  })
+}
+
 test "repairs have their own deadlines, and the most urgent comes first" {
   with_server(() => {
     road = half_rolled_road()
