@@ -962,9 +962,9 @@ test "whatever fails, an acknowledged batch is kept and a retry isn't counted tw
 // It's 6 m by 3 m, and is around the origin, where four of the logbook's zones meet.
 const small_road = `{"name":"B1","width_m":3,"centerline":[{"x":-3,"y":0},{"x":3,"y":0}]}`
 
-fn set_out_small_road() -> Text {
+fn set_out_small_road(mixes: [Mix] = workday.mixes) -> Text {
   road = "/roads/{foreman().post("/roads", small_road).text_at("id")}"
-  for mix in workday.mixes {
+  for mix in mixes {
     body = json.object()
       .put("required_passes", mix.passes)
       .put("min_temperature_c", mix.coldest)
@@ -1156,21 +1156,19 @@ fn modeled_work(crew: [Machine], mix: Mix, at: Int, window: Int) -> List<WorkPat
   found.sorted_by(patch => (patch.along.0, patch.across.0))
 }
 
-test "a whole crew's work at any moment agrees with a plain model, and ignores later reports" (
-  seed: u64,
-) {
-  set_time_limit(2m)
+// The work is asked for after a random report, by one of the `delays`, which are in milliseconds.
+fn expect_modeled_work(seed: u64, mixes: [Mix], delays: [Int]) {
   var dice = random.new(seed)
   crew = workday.crew(edit dice)
   fixes = crew.flat_map(machine => machine.fixes)
-  at = fixes[dice.below(fixes.size)].time + [0, 100, 60_000][dice.below(3)]
+  at = fixes[dice.below(fixes.size)].time + delays[dice.below(delays.size)]
   so_far = crew.map(machine => machine.until(at))
   with_server(() => {
-    (road, unfinished) = (set_out_small_road(), set_out_small_road())
+    (road, unfinished) = (set_out_small_road(mixes), set_out_small_road(mixes))
     post_in_disorder(road, crew, seed)
     for machine in so_far { post_fixes(unfinished, machine, machine.fixes) }
 
-    for mix in workday.mixes {
+    for mix in mixes {
       for minutes in [1, 3] {
         path = "/layers/{mix.layer}/work?at={shift_start + 1ms * at}&window_minutes={minutes}"
         work = foreman().get("{road}{path}")
@@ -1192,6 +1190,18 @@ test "a whole crew's work at any moment agrees with a plain model, and ignores l
       }
     }
   })
+}
+
+test "a whole crew's work at any moment agrees with a plain model, and ignores later reports" (
+  seed: u64,
+) {
+  set_time_limit(2m)
+  expect_modeled_work(seed, workday.mixes, [0, 100, 60_000])
+}
+
+test "so does its work on mixes that outlast their window" (seed: u64) {
+  set_time_limit(2m)
+  expect_modeled_work(seed, workday.lasting_mixes, [0, 60_000, 280_000, 300_000])
 }
 
 // All of the crew share every road, so each of the library's "customers" is the same crew.

@@ -182,6 +182,13 @@ pub const mixes = [
   Mix { layer: 2, passes: 3, coldest: 100, hottest: 151, cooling_minutes: 2 },
 ]
 
+// These last long enough for all of a hot sweep's extra time. 100 degrees is just hot enough on the
+// first, and just too cool on the second.
+pub const lasting_mixes = [
+  Mix { layer: 1, passes: 4, coldest: 90, hottest: 150, cooling_minutes: 6 },
+  Mix { layer: 2, passes: 5, coldest: 91, hottest: 150, cooling_minutes: 7 },
+]
+
 type Verdict = pass | same_sweep | too_early | buried | cooled | too_cold | too_hot
 
 // The move that last laid the layer at the point, and those that may have covered it.
@@ -278,6 +285,25 @@ test "the made-up work has cells in each state" {
   }
 
   expect seen.keys().sorted() == ["cold", "covered", "late", "open"]
+}
+
+test "the made-up work has cells with no extra time, all of it, and some of it" {
+  var dice = random.new(1), seen = Set<Text>()
+  mix = lasting_mixes[0]
+  for _ in 0..10 {
+    machines = crew(edit dice)
+    for x in -2950..3000 by 100 {
+      (laid, _) = laying(machines, mix, x, 50) else continue
+      prospect = prospect_at(machines, mix, x, 50, 0, 60_000) else continue
+      seen.add(match prospect.deadline - laid.to.time {
+        60_000 => "none"
+        360_000 => "some"
+        else => "all"
+      })
+    }
+  }
+
+  expect seen.keys().sorted() == ["all", "none", "some"]
 }
 
 test "the made-up work has passes, and visits that fail for each reason" {
