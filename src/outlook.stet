@@ -43,6 +43,13 @@ pub fn of_point(sweeps: [Crossing], number: LayerNumber, layer: Layer, timing: T
       and found.lost_by == found.roll_by
   }
 
+  // No point gets less than its window, and only one that has just read hot gets more.
+  claim if result is some(found) and passes.last_laying(sweeps, number) is some(laying) {
+    found.roll_by == laying.after.time + timing.window
+      or (found.roll_by > laying.after.time + timing.window
+        and has_just_read_hot(sweeps, laying, layer))
+  }
+
   laying = try passes.last_laying(sweeps, number)
   latest = latest_sweeps(sweeps, laying)
   deadline = deadline_after(latest, laying, layer, timing)
