@@ -98,7 +98,20 @@ fit in 1 GB, it gets 507, and a shorter stretch has to be asked for.
 The work is for `at`, which defaults to now and may be in the future. `window_minutes`, from 1 to 1440,
 is how long the mix stays workable in today's weather. If it's missing or over the layer's
 `cooling_minutes`, that's used. A cell's deadline is when the layer was last laid there, plus the
-window. Each paved cell that's short of passes has the first of these states that fits:
+window.
+
+A cell that has just read hot gets extra time. Of the sweeps that certainly came after it was laid, take
+the latest, timed by its later report. If both of its readings were at least 10 °C over the layer's
+minimum, the window is stretched to end 5 minutes after that sweep, unless it already ends later.
+- If several sweeps tie for latest, all must have read that hot. A reading over the layer's maximum is
+  hot enough, though it's no pass.
+- A cooler sweep takes the extra time away again. A step that rolls nothing neither gives nor takes it.
+- A `late` cell can be `open` again, but a `covered` one stays covered.
+- The extra time ends with the layer's `cooling_minutes`, since no later sweep is a pass. So it only
+  helps if the window is shorter than that.
+- It changes no count of passes, nor the answer's own `window_minutes`.
+
+Each paved cell that's short of passes has the first of these states that fits:
 
 | State | Why |
 |-|-|
@@ -147,6 +160,7 @@ one that jumps backward during a run makes no second pass. Reports can't always 
 - Where an upper layer's paver didn't report, that layer is unpaved. Hot passes there go to the layer
   below, if it was laid within its `cooling_minutes`.
 - The window is the foreman's own estimate, so an open patch may have cooled since it was last read.
+- The extra time's 10 °C and 5 minutes are a rule of thumb, and a thin layer in wind can cool faster.
 - The work knows only what was reported by `at`. A cell that an upper layer's paver has just gone over
   stays open until that paver's next report, or if it's setting off, until it has moved 0.5 m.
 - A tandem roller makes one pass. A road has one width, so a lay-by needs a road of its own.
@@ -170,7 +184,7 @@ tested.
 | Sweeps | A swept point is within half of the narrower width of the straight line between the two reports that it's credited to, and neither has a poor fix. Every point level with a leg is crossed, if it's that near to the leg's first step past it. Each crossing is a sweep, unless it continues the same roller's last one by NOTES.md's rule, given the travel and gaps that were worked out. | Working those out, that a jump out and back costs no sweep, that every leg near a cell is tried, and that one real sweep is exactly one sweep here |
 | Passes | A point's count is exactly its sweeps that have both readings in range, come after the layer was last laid there and within its cooling time, and can't have been on another layer. Rolling the top layer again, hot and in time, adds exactly one. No sweep is a pass on two layers. | Which cells are on the road, their distances along it, and that a much-swept spot is counted quickly |
 | Totals | Given a grid, the compacted area is just the cells that have enough passes, the three areas add up to the whole, and the patches' areas add up to the under-rolled area. | `m2_by_passes`, the percentage, and which cells make up each patch |
-| Work | Given a point's sweeps up to `at`, its state and deadline follow the rules above and in NOTES.md, and the window is never over the cooling time. If it's open and only rollers' sweeps are added to those, one that's in range and between `at` and the deadline is a pass. Given a grid, the open and lost patches' areas add up to the under-rolled area. | That a patch has its cells' state and deadlines, the lists' order, and `best_percent` |
+| Work | Given a point's sweeps up to `at`, its state and deadline follow the rules above and in NOTES.md, and the window is never over the cooling time. Its deadline is never before the window's end, and is later only if its latest sweep read at least 10 °C over the minimum. If it's open and only rollers' sweeps are added to those, one that's in range and between `at` and the deadline is a pass, even in extra time. Given a grid, the open and lost patches' areas add up to the under-rolled area. | That a patch has its cells' state and deadlines, the lists' order, `best_percent`, and that the window and extra time change no count |
 | Records | No route changes a road, a layer's requirements or a finished section's totals, or finishes a section that overlaps a finished one of its layer. | That a section is saved with its own stretch's totals; roles; and the JSON that's read and sent |
 
 What no route may do is also checked on every change to the data. Those proofs assume that the
@@ -192,5 +206,6 @@ These tests cover most of what's between the proofs:
   changing widths and temperatures, and cooling. They post their reports shuffled and repeated, and
   after a power loss the routes' grid and totals have to match a plain model (src/workday.tests). Its
   machines move along straight lines, and their good fixes are exact.
-- At a random moment in that crew's day, the work's patches and areas have to match the model's too.
-  The whole answer has to be that of a road that was never sent the later reports.
+- At a random moment in that crew's day, the work's patches and areas have to match the model's too,
+  on mixes that cool too soon for all of the extra time and on mixes that don't. The whole answer has to
+  be that of a road that was never sent the later reports.
