@@ -170,21 +170,26 @@ one that jumps backward during a run makes no second pass. Reports can't always 
 
 ## What's proved, and what's tested
 
-A machine's reports are cut into *runs* at each gap, jump or poor fix, and runs into nearly straight
-*legs*. A *step* is the way from one report to the next. Each stage below is proved by itself, for
-every input on which it returns. That none panics, and that they add up to the right grid, is only
-tested.
+A *step* is the way from one of a machine's reports to the next. Its reports are cut into *runs* at each
+gap, jump or poor fix, and runs into nearly straight *legs*. A leg's drum or screed *crosses* a point,
+and one or more crossings make a *sweep*.
+
+Each stage below is proved by itself, for every input on which it returns. That none panics, and that
+they add up to the right grid, is only tested. So **it isn't proved that each real trip over a spot is
+counted exactly once**, and with bad fixes it sometimes isn't. REVIEWS.md has cases of both lost and
+invented passes.
 
 | Stage | Proved | Only tested |
 |-|-|-|
 | Saving | Recording a batch keeps each of its reports under that road and machine, and adds nothing else. No route alters or removes a saved report. | That a valid batch is accepted and outlasts crashes, and that order and repeats make no difference |
 | Reading | Each leg is made of reports that one machine has saved for that road, and none is dated after `at`. | That all of the reports that matter to a stretch are read, in order and in limited memory, and that a later one changes nothing else |
-| Runs | No step in a leg has a poor fix, spans a long gap or a change of layer, or is over the top speed, except by up to 20 cm in a step of under a second. A run's two ends are within the top speed exactly. A run is never cut at a step that has good fixes and is within the limits. | That noise is let through, that a jump made in many small steps isn't, and that where a poor fix was changes nothing |
-| Legs | A leg has consecutive ones of the reports that were read, and no step is in two legs. Every step that has good fixes and is within the limits is in a leg, unless the machine stays within 0.5 m of one spot from there to a gap, a jump, a poor fix or its last report. | Where a machine turns or reverses, and how far it has traveled |
-| Sweeps | A swept point is within half of the narrower width of the straight line between the two reports that it's credited to, and neither has a poor fix. Every point level with a leg is crossed, if it's that near to the leg's first step past it. Each crossing is a sweep, unless it continues the same roller's last one by NOTES.md's rule, given the travel and gaps that were worked out. | Working those out, that a jump out and back costs no sweep, that every leg near a cell is tried, and that one real sweep is exactly one sweep here |
-| Passes | A point's count is exactly its sweeps that have both readings in range, come after the layer was last laid there and within its cooling time, and can't have been on another layer. Rolling the top layer again, hot and in time, adds exactly one. No sweep is a pass on two layers. | Which cells are on the road, their distances along it, and that a much-swept spot is counted quickly |
-| Totals | Given a grid, the compacted area is just the cells that have enough passes, the three areas add up to the whole, and the patches' areas add up to the under-rolled area. | `m2_by_passes`, the percentage, and which cells make up each patch |
-| Work | Given a point's sweeps up to `at`, its state and deadline follow the rules above and in NOTES.md, and the window is never over the cooling time. Its deadline is never before the window's end, and is later only if its latest sweep read at least 10 °C over the minimum. If it's open and only rollers' sweeps are added to those, one that's in range and between `at` and the deadline is a pass, even in extra time. Given a grid, the open and lost patches' areas add up to the under-rolled area. | That a patch has its cells' state and deadlines, the lists' order, `best_percent`, and that the window and extra time change no count |
+| Runs | No step in a leg has a poor fix, or spans a long gap or a change of layer. None is over the top speed, except by up to 20 cm in a step of under a second, and a run as a whole gets no such allowance. A run is never cut at a step that has good fixes and is within the limits. | That noise is let through, that a jump made in many small steps isn't, and that where a poor fix was changes nothing |
+| Legs | A leg's reports follow one another, and no step is in two legs. Every step that has good fixes and is within the limits is in a leg, unless the machine then stays within 0.5 m of one spot until its run may end, as at a gap, a poor fix or a step over the top speed. So bad fixes that are under 0.5 m apart can leave nothing rolled. | Where a machine turns or reverses, and how far it has traveled |
+| Sweeps | A point is swept only if it's under the drum or screed on a step with good fixes, going by the narrower of the step's two widths. A leg crosses every point beside it that's under its first step past that point. Each crossing is a new sweep, unless NOTES.md's rule joins it to the same roller's last one. | The travel and the gaps that this rule goes by, and so that a jump neither adds a sweep nor costs one. That every leg near a cell is tried |
+| Passes | Given a point's sweeps, its count is exactly those that have both readings in range, come after the layer was last laid there and within its cooling time, and can't have been on another layer. One more such sweep on the top layer adds exactly one. No sweep is a pass on two layers. | Which cells are on the road, their distances along it, and that a much-swept spot is counted quickly |
+| Totals | Given a grid, the compacted area is just the cells that have enough passes, and the three areas add up to the whole. The patches add up to the under-rolled area, before `min_area_m2` hides any. | `m2_by_passes`, the percentage, and which cells make up each patch |
+| Deadlines | Given a point's sweeps up to `at` and a window, its state and deadline follow the rules above and in NOTES.md. The window is never over the cooling time. The deadline is never before the window's end, and is later only if the latest sweep read at least 10 °C over the minimum. | That the window is the one that was asked for, and that neither it nor the extra time changes a count |
+| Work | If a point is open and nothing more is laid there, a sweep is a pass if both of its reports are in range and between `at` and the deadline, even in extra time. Given a grid, the open and lost patches add up to the under-rolled area. | That a patch has its cells' state and deadlines, the lists' order, and `best_percent` |
 | Records | No route changes a road, a layer's requirements or a finished section's totals, or finishes a section that overlaps a finished one of its layer. | That a section is saved with its own stretch's totals; roles; and the JSON that's read and sent |
 
 What no route may do is also checked on every change to the data. Those proofs assume that the
