@@ -59,3 +59,54 @@ These follow from what README.md or NOTES.md says, but could hurt a user. Each w
   And if an upper layer's paver doesn't report, its rolling goes to a layer that was laid 30 minutes before.
 - **The extra time stops at `cooling_minutes`**, which is NOTES.md's open question. With 60 of those, asphalt
   that read 100 °C at 08:58 was `late` at 09:01. The ticket's words would keep it open until 09:03.
+
+## 2027-01-08, at 43c60aa
+
+This looked where the review above didn't, mostly with good fixes, and didn't try its bugs again. All of it was
+on the built server. These went right:
+- 60 random roads with sharp bends, hairpins, crossings and rings, out to the largest coordinates. Their cells
+  matched a brute-force model to within 2 mm, their patches matched a flood fill, and stretches shared no cell.
+- 40 rollers that sped up, stopped and changed lanes, at 0.5 to 20 reports a second, with and without noise. Every
+  cell over 12 cm from a drum's edge had its true count. Noisy screeds of 4 to 16 m left no holes
+  over 30 cm from theirs.
+- Reports from the years 0, 1, 1969 and 1980, a leap second, `at` in 9999, and unknown fields in a report.
+- A 10,000-point road, a batch spread over 10,000 minutes, 360,000 reports in shuffled batches, the grid of a
+  39 km road (9 s), and paging through 254 roads.
+- Data from the build at 1dec256, before accuracies. Five data files cut short in turn, which either lost nothing
+  or stopped the start. A second server on the same folder, and two rollers that used one `Idempotency-Key`.
+
+### Bugs
+
+**1. After a month of a roller that never stops reporting, no stretch that it went near can be surveyed.**
+- Input: a road from (0, 0) to (8000, 0), 4 m wide, with the default limits. Layer 1 needs 2 passes at 80 to
+  150 °C, and its first 20 m are paved from 08:00:00 to 08:00:10. From 08:05:00 one roller, 2 m wide on y = 1 at
+  120 °C, reports once a second for 33 days, which is 2,851,200 reports. It works 200 m of new road for 10 hours a
+  day at 1 m/s, and then parks with its tracker on. At second `s` of day `d`, both from 0, x is `200 * d` plus:
+  - `abs((s + 200) % 400 - 200)` while `s` < 36,000,
+  - then 0 while `s` < 86,200,
+  - and then `s - 86200`.
+
+  Ask for layer 1's `coverage?to_m=20`.
+- Right: 200, with 40 m² compacted, as it is after 32 days. Only about 54,000 reports were made on that stretch, all
+  on the first day. README.md says that a survey "keeps the reports that were made on its stretch", and gets 507
+  only "if those don't fit in 1 GB". If the tracker is silent for two minutes each night, the answer is right.
+- Seen: 507 `over_memory`, "ask for less at a time". Asking for less doesn't help: `to_m=1` gets 507 from coverage,
+  patches, grid and work, as does the work for a meter that's 5 km along. Finishing the 20 m gets 500 `unsure`, and
+  saves no section. It was the same after 50 days. Reports can't be removed, so only an early `at` still gets an
+  answer, and a section can't take one.
+
+### For the owner to decide
+
+Each was seen, and none breaks a written rule. A road is 4 m wide unless the case says otherwise.
+- **A tiny kink at the end of a centerline adds road that nobody will pave.** With (0, 0), (20, 0), (20, 0.002), a
+  fully rolled road had 3.16 m² unpaved and stood at 96.2%. With a last point of (19.998, 0), it stood at 92.67%.
+  A drawing's doubled end point could do that. Only an exact repeat is refused, and a road can't be changed.
+- **A misspelled option is ignored.** `work?window=20` answered for 240 minutes, so a foreman who doesn't check the
+  answer's `window_minutes` gets deadlines that are hours late. A misspelled field in a report is refused.
+- **Two rollers that are given one name lose their passes, with no warning.** README.md asks for a name each, but
+  the server starts with `ROLLER_TOKENS=r:…,r:…`. Two runs in opposite directions got 204, and rolled 4 m² of 80.
+- **A patch across a ring's start isn't located by its distances.** On a 125.6 m ring, one that was under 2 m long
+  ran from 0 to 125.642. Only `worst_spot` says where it is.
+- **Some surveys are slow for their size.** 20 m of road took 21 s once a roller had parked on it for 55 hours, with
+  a fix that wandered by about a meter and had no accuracy. An empty road of 200 by 50 m, with a centerline point
+  every 2 cm, took 27 s.
