@@ -1,10 +1,7 @@
 # Notes
 
 ## Open questions
-- **Should a hot sweep's extra time run past the layer's `cooling_minutes`?** As the ticket words it, it
-  would. But no sweep is a pass after that, and the extra time may change no count, so a roller would be
-  sent where it can't help. The program keeps rule 8, and ends the extra time at the cooling time. So if
-  `window_minutes` is missing, or is `cooling_minutes` or more, a hot sweep gives no extra time.
+None.
 
 ## Rules that must always hold
 1. One sweep over a spot is one pass, however often the roller reports and however long it stands. A
@@ -49,6 +46,8 @@ The owner has decided these, and README.md gives the limits that follow from the
   the window is stretched to end 5 minutes after it, unless it already ends later. A reading over the
   maximum is hot enough. A cooler sweep takes the extra time away again, and a hot one can make a `late`
   cell `open`, but not a `covered` one.
+- The extra time ends with the layer's `cooling_minutes`. So if `window_minutes` is missing, or is that
+  or more, a hot sweep gives none.
 - A cell that an upper layer's paver has crept over stays open until that paver has moved 0.5 m. Only
   later reports could tell it from a standing paver's wandering fix, so rule 10 comes before rule 8.
 

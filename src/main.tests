@@ -845,7 +845,6 @@ test "a patch that has extra time is less urgent than one that hasn't" {
   })
 }
 
-// This is the open question in NOTES.md.
 test "extra time doesn't send a roller after the cooling time, when it would make no pass" {
   with_server(() => {
     road = road_after(Run { ..last_run, minute: 58 }, 100)
