@@ -933,6 +933,36 @@ test "the work has the patches' roles and errors, and refuses a bad window" {
   })
 }
 
+// Layer 1 is laid at 08:00, and has the default cooling time.
+fn fresh_road() -> Text {
+  road = "/roads/{foreman().post("/roads", new_road.replace(":100", ":0")).text_at("id")}"
+  expect foreman().put("{road}/layers/1", new_layer).status() == 201
+  lay(road, 1, [("08:00:00", 0.0), ("08:00:10", 20.0)])
+  road
+}
+
+test "a misspelled option is refused, but a caller who isn't allowed in is told that first" {
+  with_server(() => {
+    road = fresh_road()
+    expect lists(work_at(road, "08:10:00")) == ["80 at 0.05-19.95 08:20:10-08:20:10"]
+
+    misspelled = "work?at={june("08:10:00")}&window=20"
+    for (query, option) in [
+      (misspelled, "window"),
+      ("patches?min_area=1", "min_area"),
+      ("coverage?to=10", "to"),
+      ("grid?min_area_m2=1", "min_area_m2"),
+    ] {
+      refused = foreman().get("{road}/layers/1/{query}")
+      expect refused.status() == 400 and refused.text_at("field") == option
+    }
+
+    expect refusal(client("roller0").get("{road}/layers/1/{misspelled}")) == "403 wrong_role"
+    expect anonymous().get("{road}/layers/1/{misspelled}").status() == 401
+    expect foreman().get("{road}/sections?window=20").status() == 200
+  })
+}
+
 // Two rollers each go 4 m, and each sends that in two batches that share a minute.
 fn send_part(road: Str, part: Int) -> Reply {
   from_x = part % 2 * 2
