@@ -963,6 +963,45 @@ test "a misspelled option is refused, but a caller who isn't allowed in is told 
   })
 }
 
+test "a survey takes just the options that README.md lists for it" (seed: u64) {
+  options: List<(Text, Text)> = [
+    ("from_m", "1"),
+    ("to_m", "2"),
+    ("at", june("08:10:00")),
+    ("min_area_m2", "1"),
+    ("window_minutes", "20"),
+  ]
+
+  var dice = random.new(seed)
+  with_server(() => {
+    road = fresh_road()
+    for (route, listed) in [("coverage", 3), ("grid", 3), ("patches", 4), ("work", 5)] {
+      var sent = List<Text>(), unknown = List<Text>()
+      for at, (name, value) in options {
+        if dice.chance(0.4) { continue }
+
+        slips: List<Text> = [name[..name.size - 1], name.upper_ascii(), "{name}s", "limit"]
+        spelling: Text = if dice.chance(0.2) { slips[dice.below(slips.size)] } else { name }
+        is_known = spelling == name and at < listed
+        if not is_known { unknown.push(spelling) }
+
+        // Any name may be escaped, and an unknown one is refused even with no value.
+        encoded = if dice.chance(0.2) { spelling.replace("_", "%5F") } else { spelling }
+        sent.push(if is_known or dice.chance(0.7) { "{encoded}={value}" } else { encoded })
+      }
+
+      if dice.chance(0.2) { sent.push("") }
+      dice.shuffle(edit sent)
+      reply = foreman().get("{road}/layers/1/{route}?{sent.join("&")}")
+      if unknown.is_empty() {
+        expect reply.status() == 200
+      } else {
+        expect refusal(reply) == "400 unknown_name" and unknown.has(reply.text_at("field"))
+      }
+    }
+  })
+}
+
 // Two rollers each go 4 m, and each sends that in two batches that share a minute.
 fn send_part(road: Str, part: Int) -> Reply {
   from_x = part % 2 * 2
