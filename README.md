@@ -84,7 +84,8 @@ from it, positive to the right.
 
 Coverage, patches, grid and work take `?from_m=…&to_m=…`, which default to the road's ends. They also
 take `at`, a time as in a report, and then answer as if no report dated after it had been saved. In a
-URL, an offset's `+` is written `%2B`. Lists take `limit`, and a `cursor` from the last page's `next`.
+URL, an offset's `+` is written `%2B`. Those four routes refuse an option that isn't listed for them,
+with 400 and its name in `field`. Lists take `limit`, and a `cursor` from the last page's `next`.
 An error has an `error` code and a `message`.
 
 A batch may have 10,000 reports, and a machine 6,000 for any minute. A road may have 10,000 points

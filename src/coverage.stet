@@ -3,6 +3,7 @@
 import error
 import format
 import json { Json }
+import url
 import server/http { Request }
 import server/verbs { Verbs }
 import ./access { Person }
@@ -113,6 +114,19 @@ fn percent(part: Int, whole: Int) -> F64? {
 
 expect percent(999_999, 1_000_000) == 99.99 and percent(0, 0) is none
 
+// A query's record skips the names that it lacks, so a misspelled option would get its default.
+// Every survey takes a stretch and a time, and `extra` has the route's other options.
+fn refuse_unknown_options(request: Request, extra: [Str] = []) {
+  (_, query) = request.target().cut('?')
+  for option in url.parse_query(query else "") {
+    if option.name is "from_m" | "to_m" | "at" or extra.has(option.name) { continue }
+    fail error.with_field(
+      error.bad_request("isn't a known option", code: "unknown_name"),
+      option.name,
+    )
+  }
+}
+
 data StretchQuery is http.Query { from_m: Distance?, to_m: Distance? }
 
 // This is a record of its own, since an empty `at` is refused and an empty `from_m` isn't.
@@ -127,6 +141,7 @@ fn show_coverage(
   query: StretchQuery,
   when: TimeQuery,
 ) -> CoverageJson {
+  refuse_unknown_options(request)
   database.read(request, state => {
     found = survey(state, road_id, number, query.from_m, query.to_m, when.at)
     CoverageJson(found.stretch, found.required_passes, found.totals())
@@ -172,6 +187,7 @@ fn show_patches(
   query: PatchQuery,
   when: TimeQuery,
 ) -> PatchesJson {
+  refuse_unknown_options(request, ["min_area_m2"])
   database.read(request, state => {
     found = survey(state, road_id, number, query.from_m, query.to_m, when.at)
     PatchesJson {
@@ -210,6 +226,7 @@ fn show_grid(
   query: StretchQuery,
   when: TimeQuery,
 ) -> GridJson {
+  refuse_unknown_options(request)
   database.read(request, state => {
     GridJson(survey(state, road_id, number, query.from_m, query.to_m, when.at).strips)
   })
@@ -278,6 +295,7 @@ fn show_work(
   query: PatchQuery,
   when: WorkQuery,
 ) -> WorkJson {
+  refuse_unknown_options(request, ["min_area_m2", "window_minutes"])
   at = when.at else Clock.now().round_down(1ms)  // A section's times are whole milliseconds too.
   database.read(request, state => {
     layer = error.found(state.layers.get((road_id, number)))
