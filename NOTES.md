@@ -75,8 +75,6 @@ The rest are the program's own.
 - To allow for noise, a machine may seem to get up to 20 cm ahead of the top speed, for less than a
   second. The two ends of a run between gaps or jumps get no such allowance, so a machine that's
   always too fast sweeps nothing. Noise can still cost coverage at very nearly the top speed.
-- A machine that sends 4 million reports without a silent minute is taken to stop and set off again
-  there, and after each 4 million more. That can cost up to 0.5 m of its work.
 - A pass goes to the layer that the pavers' reports put on top at its time. If a sweep may have been
   either before or after a paver, it counts toward neither layer.
 - Where a layer is laid again, as in a repair or an overlap at a joint, its count starts over.

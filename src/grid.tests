@@ -1,9 +1,8 @@
 import random
 import ./alignment { Alignment, Stretch }
 import ./report { Report, Work }
-import ./samples { along_x, usual_layer, usual_limits }
+import ./samples { along_x, legs_of, usual_layer, usual_limits }
 import ./totals { Totals }
-import ./track
 
 // It's 3 m wide, and runs from 3 m west of the origin to 3 m east.
 const road = Alignment {
@@ -13,7 +12,7 @@ const road = Alignment {
 }
 
 fn surveyed(paver: [Report], roller: [Report], number: LayerNumber) -> List<Strip> {
-  legs = track.legs(0, paver, usual_limits) + track.legs(1, roller, usual_limits)
+  legs = legs_of(0, paver, usual_limits) + legs_of(1, roller, usual_limits)
   survey(Surface(road, Stretch { from: 0, to: 6000 }), legs, number, usual_layer)
 }
 
@@ -25,8 +24,7 @@ test "the totals share out a road's cells by their passes" {
 
 test "with a timing, a row is cut where its condition changes, and not at each deadline" {
   paver = along_x([-3.0, -2.0, -1.0, 0.0, 1.0, 2.0], work: :paving(1))
-  legs =
-    track.legs(0, paver, usual_limits) + track.legs(1, along_x([1.0, 3.0, 1.0], 10), usual_limits)
+  legs = legs_of(0, paver, usual_limits) + legs_of(1, along_x([1.0, 3.0, 1.0], 10), usual_limits)
   timing = Timing(Moment.from_seconds(62), 1m, usual_layer)
   strips = survey(Surface(road, Stretch { from: 0, to: 6000 }), legs, 1, usual_layer, timing)
 
@@ -60,8 +58,8 @@ fn stagger(edit dice: random.Rng, start: Int, work: Work) -> List<Report> {
 
 test "no leg that crosses a cell is missed by its bounds or its tiles" (seed: u64) {
   var dice = random.new(seed)
-  legs = track.legs(0, stagger(edit dice, 0, :paving(1)), usual_limits)
-    + track.legs(1, stagger(edit dice, 60, samples.hot), usual_limits)
+  legs = legs_of(0, stagger(edit dice, 0, :paving(1)), usual_limits)
+    + legs_of(1, stagger(edit dice, 60, samples.hot), usual_limits)
 
   var all = List<read Leg>()
   for leg in legs { all.push(leg) }

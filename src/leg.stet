@@ -4,7 +4,9 @@
 // as it turns from the leg before. A point on the line between two legs belongs to the later one.
 import ./geometry { Bounds, Point, Segment, Vector }
 import ./odometer { Odometer }
+import ./outline { Outline }
 import ./report { Report }
+import ./runs { Fix }
 import ./units { Millimeters, nearest_int }
 
 // A machine has to move this far to show which way it's going. Anything less may be the wandering
@@ -14,11 +16,10 @@ pub const min_leg: Millimeters = 500
 pub data Leg {
   machine: Int,  // Tells one machine's legs from another's.
   odometer: Odometer = Odometer {},  // The reading at its start.
-  first: Int,  // Where its first report is, in the list that the machine's legs were made from.
-  reports: List<Report>,  // All that were made along it, in order.
+  fixes: List<Fix>,  // Those along it, in order.
   heading: Vector,  // The drum or screed is square to this.
   entry: Vector,  // The heading that it turned from, or its own after a stop or a reversal.
-} where reports.size >= 2
+} where fixes.size >= 2
 
 // A drum or a screed going over a point, between two consecutive reports.
 pub data Crossing {
@@ -29,11 +30,11 @@ pub data Crossing {
   after: Report,
 }
 
-pub fn Leg.last(self) -> Int { @first + @reports.size - 1 }
+pub fn Leg.last_report(self) -> Report { @fixes[@fixes.size - 1].report }
 
-pub fn Leg.start(self) -> Point { @reports[0].position }
+pub fn Leg.start(self) -> Point { @fixes[0].report.position }
 
-pub fn Leg.end(self) -> Point { @reports[@reports.size - 1].position }
+pub fn Leg.end(self) -> Point { @last_report().position }
 
 pub fn Leg.final_odometer(self) -> Odometer { @odometer.plus(@axis().length()) }
 
@@ -42,9 +43,9 @@ pub fn Leg.axis(self) -> Segment { Segment { from: @start(), to: @end() } }
 
 pub fn Leg.reach(self) -> Millimeters {
   var widest = 0, furthest = 0.0
-  for report in @reports {
-    widest = max(widest, report.width)
-    furthest = max(furthest, @axis().project(report.position).distance)
+  for fix in @fixes {
+    widest = max(widest, fix.report.width)
+    furthest = max(furthest, @axis().project(fix.report.position).distance)
   }
 
   widest / 2 + nearest_int(furthest.ceil())
@@ -61,11 +62,12 @@ pub fn Leg.crossing(self, point: Point) -> Crossing? {
   if along < 0 and @entry.dot(offset) < 0 { return none }
   if not @is_past(@end(), point) { return none }
 
-  for at in 1..@reports.size {
-    (before, after) = (@reports[at - 1], @reports[at])
+  for at in 1..@fixes.size {
+    (before, after) = (@fixes[at - 1].report, @fixes[at].report)
     if not @is_past(after.position, point) { continue }
 
     step = Segment { from: before.position, to: after.position }
+    if @fixes[at].link is not :step { return none }
     if not step.is_near(point, min(before.width, after.width) / 2) { return none }
 
     odometer = @odometer.plus(F64(along) / @heading.length())
@@ -75,17 +77,37 @@ pub fn Leg.crossing(self, point: Point) -> Crossing? {
   none
 }
 
+// A leg crosses a point on its first step past it. So a step that ends within the outline of the
+// earlier ones' ends crosses nothing, whichever way the leg heads, and is left out unless it's
+// last.
+pub fn without_wandering(fixes: [Fix]) -> List<Fix> {
+  require not fixes.is_empty()
+
+  var kept: List<Fix> = [fixes[0]], latest = 0, outline = Outline()
+  for at in 1..fixes.size {
+    if at < fixes.size - 1 and not outline.add(fixes[at].report.position) { continue }
+    if latest < at - 1 { kept.push(Fix { ..fixes[at - 1], link: :hop }) }
+    kept.push(fixes[at])
+    latest = at
+  }
+
+  kept.shrink_to_fit()
+  kept
+}
+
 fn Leg.is_past(self, position: Point, point: Point) -> Bool { @heading.dot(position.to(point)) < 0 }
 
 // The point is level with the leg or its opening wedge, and under the first step that gets past it.
 pub spec fn Leg.goes_over(self, point: Point) -> Bool {
-  (start, end) = (@reports[0].position, @reports[@reports.size - 1].position)
+  (start, end) = (@fixes[0].report.position, @fixes[@fixes.size - 1].report.position)
   is_behind = @heading.progress(point) < @heading.progress(start)
     and @entry.progress(point) < @entry.progress(start)
   is_level = not is_behind and @heading.progress(point) < @heading.progress(end)
 
-  is_level and any i in 1..@reports.size {
-    @first_gets_past(point, i) and is_under(point, @reports[i - 1], @reports[i])
+  is_level and any i in 1..@fixes.size {
+    @first_gets_past(point, i)
+      and @fixes[i].link is :step
+      and is_under(point, @fixes[i - 1].report, @fixes[i].report)
   }
 }
 
@@ -96,16 +118,19 @@ pub spec fn Leg.supports(self, crossing: Crossing, point: Point) -> Bool {
   machine == @machine
     and heading == @heading
     and is_under(point, before, after)
-    and any i in 1..@reports.size {
-      before == @reports[i - 1] and after == @reports[i] and @first_gets_past(point, i)
+    and any i in 1..@fixes.size {
+      before == @fixes[i - 1].report
+        and after == @fixes[i].report
+        and @fixes[i].link is :step
+        and @first_gets_past(point, i)
     }
 }
 
 spec fn Leg.first_gets_past(self, point: Point, at: Int) -> Bool {
-  0 < at < @reports.size
-    and @heading.progress(point) < @heading.progress(@reports[at].position)
+  0 < at < @fixes.size
+    and @heading.progress(point) < @heading.progress(@fixes[at].report.position)
     and every i in 1..at {
-      @heading.progress(@reports[i].position) <= @heading.progress(point)
+      @heading.progress(@fixes[i].report.position) <= @heading.progress(point)
     }
 }
 

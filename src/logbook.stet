@@ -3,10 +3,10 @@
 import ./geometry { Bounds }
 import ./leg { Leg }
 import ./minute { Minute }
-import ./pause { Pause }
-import ./report { Limits, Report, is_unbroken }
+import ./report { Limits, Report }
+import ./runs { Fix, is_unbroken }
 import ./state { State, zone_of }
-import ./track
+import ./track { Track }
 
 pub fn record(edit state: State, road_id: Str, machine: Str, reports: [Report]) {
   claim if succeeds {
@@ -72,9 +72,6 @@ spec fn is_saved(state: State, road_id: Str, machine: Str, report: Report) -> Bo
   saved_in(state, (road_id, machine, minute.number_at(report.time))).has(report)
 }
 
-// A shift that has more reports is read in parts. This is 11 hours at the highest rate.
-const max_part_size = 4_000_000
-
 // Returns the legs that may reach into `bounds`, with each machine's together and in order. It's
 // as if no report that's dated after `until` had been saved.
 pub fn legs_near(
@@ -82,57 +79,38 @@ pub fn legs_near(
   road_id: Str,
   limits: Limits,
   bounds: Bounds,
-  part_size: Int = max_part_size,
   until: Moment? = none,
 ) -> List<Leg> {
-  require part_size > 0
   claim if succeeds {
-    every leg in result { is_unbroken(leg.reports, limits) }
+    every leg in result { is_unbroken(leg.fixes, limits) }
   }
 
   // Each leg is made of reports that one machine has sent for this road, and none is too late.
   claim if succeeds {
     every leg in result {
-      any name: Text { were_sent(state, road_id, name, leg.reports, until) }
+      any name: Text { were_sent(state, road_id, name, leg.fixes, until) }
     }
   }
 
   area = bounds.widened(limits.reach_in(limits.max_gap) + report.max_width)
   shifts = shifts_near(state, road_id, area, until)
 
-  // One shift is read at a time, since together they may not fit in memory.
   var found = List<Leg>()
   for machine, its_shifts in shifts.chunks_by(shift => shift.machine[..]) {
-    invariant every leg in found { is_unbroken(leg.reports, limits) }
-    invariant every leg in found {
-      any name: Text { were_sent(state, road_id, name, leg.reports, until) }
-    }
-
-    var pause: Pause? = none
-    var shift = its_shifts[0]
+    var track = Track(machine, limits), shift = its_shifts[0]
     loop {
-      invariant every leg in found { is_unbroken(leg.reports, limits) }
-      invariant every leg in found {
-        any name: Text { were_sent(state, road_id, name, leg.reports, until) }
-      }
-
-      (reports, rest) = first_part(state, road_id, shift, part_size, until)
-      var legs = track.legs(machine, reports, limits, pause)
-      prove every leg in legs { were_sent(state, road_id, shift.machine, leg.reports, until) }
-      pause = track.last_pause(legs, reports, pause)
-      legs.retain(leg => leg.bounds().overlap(bounds) is not none)
-      found.append(legs)
-      if rest is some(unread) {
-        shift = unread
-        continue
-      }
+      read_shift(edit track, state, road_id, shift, until, leg => {
+        leg.bounds().overlap(bounds) is not none
+      })
 
       // Whether a sweep that stopped here goes on later depends on where the machine drives next.
       next_near =
         its_shifts.get(its_shifts.partition_point(each => each.first <= shift.last)) else break
-      has_stopped_here = pause is some(stop) and area.has(stop.start)
+      has_stopped_here = track.pause is some(stop) and area.has(stop.start)
       shift = if has_stopped_here { shift_after(state, road_id, shift) } else { next_near }
     }
+
+    found.append(track.into_legs())
   }
 
   found
@@ -155,43 +133,28 @@ fn shift_after(state: State, road_id: Str, shift: Shift) -> Shift {
   shift_at(state, road_id, shift.machine, first)
 }
 
-// Reads minutes until it has `size` reports, and also returns any that are left. A part ends with
-// the report that the next begins with, so that no step falls between them.
-fn first_part(
+fn read_shift(
+  edit track: Track,
   state: State,
   road_id: Str,
   shift: Shift,
-  size: Int,
   until: Moment?,
-) -> (List<Report>, Shift?) {
-  claim if succeeds { were_sent(state, road_id, shift.machine, result.0, until) }
-
-  var reports = List<Report>()
+  is_wanted: fn(Leg) -> Bool,
+) {
   for number in shift.first..=shift.last {
     saved = state.minutes.get((road_id, shift.machine, number)) else panic("a shift has no holes")
     sent = saved.reports_until(until)
     if sent.is_empty() { break }
-    if reports.size >= size {
-      reports.push(sent[0])
-      return (reports, Shift { ..shift, first: number })
-    }
-
-    reports.extend(sent)
+    track.add(sent, is_wanted)
   }
 
-  (reports, none)
+  track.end_shift(is_wanted)
 }
 
-spec fn were_sent(
-  state: State,
-  road_id: Str,
-  machine: Str,
-  reports: [Report],
-  until: Moment?,
-) -> Bool {
-  every report in reports {
-    report.is_dated_by(until)
-      and any number: Int { saved_in(state, (road_id, machine, number)).has(report) }
+spec fn were_sent(state: State, road_id: Str, machine: Str, fixes: [Fix], until: Moment?) -> Bool {
+  every fix in fixes {
+    fix.report.is_dated_by(until)
+      and any number: Int { saved_in(state, (road_id, machine, number)).has(fix.report) }
   }
 }
 

@@ -1,7 +1,7 @@
 import random
 import tasks
 import ./geometry { Point }
-import ./samples { along_x, poor, report_at, usual_limits }
+import ./samples { along_x, legs_of, poor, report_at, usual_limits }
 import ./sweeps
 
 const loosest = Limits { max_gap: 1m, max_speed: 10_000 }
@@ -23,8 +23,7 @@ type Meters = Int where -300 <= it <= 300
 test "a spot's legs are those of the whole track" (x: Meters) {
   reports = List.filled_by(2100, i => report_at(F64(i), F64(i) * 0.3 - 310.0, 0.0))
   bounds = spot(F64(x))
-  whole =
-    track.legs(0, reports, usual_limits).filter(leg => leg.bounds().overlap(bounds) is not none)
+  whole = legs_of(0, reports, usual_limits).filter(leg => leg.bounds().overlap(bounds) is not none)
   expect not whole.is_empty()
   expect legs_near(recorded(reports.reversed()), "a7", usual_limits, bounds) == whole
 }
@@ -67,10 +66,9 @@ test "leaving out the shifts that were elsewhere changes no leg near a spot" (se
   bounds = Bounds { low: center, high: center }.widened(500)
 
   near = legs_near(recorded(reports), "a7", usual_limits, bounds)
-  whole =
-    track.legs(0, reports, usual_limits).filter(leg => leg.bounds().overlap(bounds) is not none)
-  expect near.map(leg => (leg.reports, leg.heading, leg.entry))
-    == whole.map(leg => (leg.reports, leg.heading, leg.entry))
+  whole = legs_of(0, reports, usual_limits).filter(leg => leg.bounds().overlap(bounds) is not none)
+  expect near.map(leg => (leg.fixes, leg.heading, leg.entry))
+    == whole.map(leg => (leg.fixes, leg.heading, leg.entry))
 }
 
 test "a spot's legs are found in the memory of one shift, however many shifts came near" {
@@ -90,7 +88,7 @@ test "a trip carries over from shift to shift, as it does within one" {
   restart: List<F64> = each([1.5], [1.7], [1.2, -4.0])
   reports = along_x([0.0, 1.0]) + along_x([1.1], 600) + along_x(restart + [-1.0], 1200)
   odometers = legs_near(recorded(reports), "a7", usual_limits, spot(0.0)).map(leg => leg.odometer)
-  expect odometers == track.legs(0, reports, usual_limits).map(leg => leg.odometer)
+  expect odometers == legs_of(0, reports, usual_limits).map(leg => leg.odometer)
 }
 
 fn count(legs: [Leg], x: F64) -> Int {
@@ -113,29 +111,47 @@ test "a spot has the same sweeps, however much of the road is surveyed with it" 
   }
 
   near = legs_near(recorded(reports), "a7", usual_limits, spot(0.5))
-  whole = track.legs(0, reports, usual_limits)
+  whole = legs_of(0, reports, usual_limits)
   for step in 0..10 {
     expect count(near, F64(step) / 10.0) == count(whole, F64(step) / 10.0)
   }
 }
 
-type PartSize = Int where 1 <= it <= 300
-
-test "a shift that's read in parts is still one unbroken sweep" (part_size: PartSize, seed: u64) {
+test "a shift that's read a minute at a time is still one unbroken sweep" (seed: u64) {
   var dice = random.new(seed), x = 0.0
   reports = List.filled_by(600, i => {
     x += 0.2 * dice.float()
     report_at(F64(i), x, 0.0)
   })
 
-  legs = legs_near(recorded(reports), "a7", usual_limits, spot(0.0).widened(100_000), part_size)
+  legs = legs_near(recorded(reports), "a7", usual_limits, spot(0.0).widened(100_000))
   for step in 2..500 { expect count(legs, F64(step) / 10.0) == 1 }
 }
 
-test "where poor fixes say that a roller was changes none of its legs" (
-  part_size: PartSize,
-  seed: u64,
-) {
+// The roller creeps, reverses and jumps between long stops, in which its fix wanders.
+fn dawdle(edit dice: random.Rng) -> List<Report> {
+  var reports = List<Report>(), x = 0.0
+  for _ in 0..30 {
+    step = [0.0, 0.03, -0.03, 0.3, -0.3, 5.0][dice.below(6)]
+    wander = [0.0, 0.02, 0.1][dice.below(3)]
+    for _ in 0..dice.between(1, if step.abs() < 0.1 { 200 } else { 3 }) {
+      x += step
+      (east, north) = (x + wander * dice.normal(), wander * dice.normal())
+      reports.push(report_at(F64(reports.size), east, north))
+    }
+  }
+
+  reports
+}
+
+test "reading a shift a minute at a time changes none of its legs" (seed: u64) {
+  var dice = random.new(seed)
+  reports = dawdle(edit dice)
+  legs = legs_near(recorded(reports), "a7", usual_limits, spot(0.0).widened(1_000_000))
+  expect legs == legs_of(0, reports, usual_limits)
+}
+
+test "where poor fixes say that a roller was changes none of its legs" (seed: u64) {
   var dice = random.new(seed), reports = List<Report>(), moved = List<Report>()
   for shift in 0..12 {
     // It works at one of two sites, and its poor fixes come in spells.
@@ -153,14 +169,11 @@ test "where poor fixes say that a roller was changes none of its legs" (
   }
 
   bounds = spot(0.0).widened(10_000)
-  legs = legs_near(recorded(reports), "a7", usual_limits, bounds, part_size)
-  expect legs_near(recorded(moved), "a7", usual_limits, bounds, part_size) == legs
+  legs = legs_near(recorded(reports), "a7", usual_limits, bounds)
+  expect legs_near(recorded(moved), "a7", usual_limits, bounds) == legs
 }
 
-test "the legs up to a time are those of a logbook that has no later report" (
-  part_size: PartSize,
-  seed: u64,
-) {
+test "the legs up to a time are those of a logbook that has no later report" (seed: u64) {
   var dice = random.new(seed), reports = List<Report>()
   for shift in 0..6 {
     // It works at one of two sites, and now and then jumps to the other.
@@ -176,13 +189,13 @@ test "the legs up to a time are those of a logbook that has no later report" (
   for _ in 0..10 {
     until = reports[dice.below(reports.size)].time + [-1m, -1us, 0s, 500ms, 2m][dice.below(5)]
     earlier = recorded(reports.filter(report => report.time <= until))
-    expect legs_near(state, "a7", usual_limits, bounds, part_size, until)
-      == legs_near(earlier, "a7", usual_limits, bounds, part_size)
+    expect legs_near(state, "a7", usual_limits, bounds, until)
+      == legs_near(earlier, "a7", usual_limits, bounds)
   }
 }
 
-test "a part doesn't end with a later report from the next minute" {
+test "a leg doesn't end with a later report from the next minute" {
   state = recorded([report_at(58.0, 0.0, 0.0), report_at(61.0, 1.0, 0.0)])
-  expect legs_near(state, "a7", usual_limits, spot(0.0), 1, Moment.from_seconds(60)).is_empty()
-  expect legs_near(state, "a7", usual_limits, spot(0.0), 1, Moment.from_seconds(61)).size == 1
+  expect legs_near(state, "a7", usual_limits, spot(0.0), Moment.from_seconds(60)).is_empty()
+  expect legs_near(state, "a7", usual_limits, spot(0.0), Moment.from_seconds(61)).size == 1
 }

@@ -10,6 +10,7 @@ pub type Pause {
   pub readonly start: Point,
   odometer: Odometer,  // The reading at its start.
   latest: Report,
+  since: Report,          // The one that its next move is measured from.
   unseen: Duration = 0s,  // How long the machine has been on the move, in gaps and jumps.
   last_at_start: Moment,
   landing: Point? = none,    // Where the fix last jumped to.
@@ -21,26 +22,26 @@ pub type Pause {
 data Rebound { from: Point, away: Duration }
 
 pub fn Pause.after(leg: Leg) -> Pause {
-  latest = leg.reports[leg.reports.size - 1]
-  Pause { start: leg.end(), odometer: leg.final_odometer(), latest, last_at_start: latest.time }
+  latest = leg.last_report()
+  Pause {
+    start: leg.end(),
+    odometer: leg.final_odometer(),
+    latest,
+    since: latest,
+    last_at_start: latest.time,
+  }
 }
 
-// Whether the machine is moving is judged a second at a time, or a step at a time if that's longer.
-// A spell of poor fixes is one step, between the good ones on either side.
-pub fn Pause.extended(self, reports: [Report]) -> Pause {
-  var pause = self, since = @latest
-  for report in reports {
-    if report.is_poor() { continue }
-    if report.time - since.time >= 1s { since = pause.latest }
-    if not since.position.to(report.position).is_within(min_leg) {
-      pause.unseen += report.time - since.time
-      since = report
-    }
-
-    pause.move_to(report)
+// It's given the two ends of each run, so a spell of poor fixes is one step. Whether the machine is
+// moving is judged a second at a time, or a step at a time if that's longer.
+pub fn Pause.add(edit self, report: Report) {
+  if report.time - @since.time >= 1s { @since = @latest }
+  if not @since.position.to(report.position).is_within(min_leg) {
+    @unseen += report.time - @since.time
+    @since = report
   }
 
-  pause
+  @move_to(report)
 }
 
 fn Pause.move_to(edit self, report: Report) {

@@ -91,10 +91,6 @@ pub spec fn is_believable_step(before: Report, after: Report, limits: Limits) ->
     or (is_quick and is_possible_step(before, after, limits, 200))
 }
 
-pub spec fn is_unbroken(reports: [Report], limits: Limits) -> Bool {
-  every i in 1..reports.size { is_believable_step(reports[i - 1], reports[i], limits) }
-}
-
 // What the top speed can do in two steps, it can do in one.
 pub proof fn reaches_add_up(first: Report, second: Report, third: Report, limits: Limits) {
   claim if is_in_reach(first, second, limits, 0) and is_in_reach(second, third, limits, 0) {

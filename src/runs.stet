@@ -2,7 +2,7 @@
 //
 // Between quick reports, the noise in two fixes can be more than the top speed would cover. So a
 // quick step may look a little too fast, as long as that doesn't add up to a higher speed.
-import ./report { Limits, Report, is_in_reach, is_possible_step, is_unbroken }
+import ./report { Limits, Report, is_believable_step, is_in_reach, is_possible_step }
 import ./units { Millimeters }
 
 // Two fixes may be this much further apart than the machine really moved.
@@ -11,45 +11,82 @@ pub const max_noise: Millimeters = 200
 // A machine that looks too fast for this long has jumped.
 const settling_time = 1s
 
-// Returns how many reports come before the first gap, jump or poor fix. A poor fix is a run of its
-// own.
-pub fn unbroken_size(reports: [Report], limits: Limits) -> Int {
-  require not reports.is_empty()
-  claim 1 <= result <= reports.size and is_unbroken(reports[..result], limits)
+// How a machine got to a fix from the one before it. Only a step, which is between two consecutive
+// reports, sweeps anything. A hop passes over reports that have been left out.
+pub type Link = start | step | hop
 
-  // Over the whole run, the machine kept to the top speed with no allowance at all.
-  claim is_in_reach(reports[0], reports[result - 1], limits, 0)
-  claim may_end_run(reports, result, limits)
+pub data Fix { report: Report, link: Link }
 
-  // `settled` is the latest report that was reached with no allowance for noise.
-  var size = 1, settled = reports[0]
-  for at in 1..reports.size {
-    invariant 1 <= size <= at and is_unbroken(reports[..at], limits)
+// `settled` is the latest report that was reached with no allowance for noise.
+pub type Run { first: Report, settled: Report }
 
-    // A step within the limits always lengthens the run, since reaches add up.
-    invariant size == at or may_end_run(reports, size, limits)
+fn Run.new(first: Report) -> Run { Run { first, settled: first } }
 
-    (before, after) = (reports[at - 1], reports[at])
-    proof report.reaches_add_up(reports[0], before, after, limits)
-    is_believed = limits.connects(before, after, 0)
-      or (may_be_noise(before, after, limits) and may_be_noise(settled, after, limits))
-    if not is_believed { break }
+// Adds the next few fixes of the run, which has got to `reports[from]`, and returns where the last
+// of them is. If the run ends there, it adds none.
+fn Run.extend(
+  edit self,
+  edit fixes: List<Fix>,
+  reports: [Report],
+  from: Int,
+  limits: Limits,
+) -> Int? {
+  require 0 <= from < reports.size
 
-    if limits.reaches(settled, after, 0) { settled = after }
+  size = fixes.size
+  for at in from + 1..reports.size {
+    if not @believes(reports[at - 1], reports[at], limits) { break }
+
+    fixes.push(Fix { report: reports[at], link: :step })
+    if limits.reaches(@settled, reports[at], 0) { @settled = reports[at] }
 
     // Without this test, a machine that's always too fast would make a chain of short runs.
-    if limits.reaches(reports[0], after, 0) { size = at + 1 }
+    if limits.reaches(@first, reports[at], 0) { return at }
   }
 
-  size
+  fixes.truncate(size)
+  none
+}
+
+fn Run.believes(self, before: Report, after: Report, limits: Limits) -> Bool {
+  limits.connects(before, after, 0)
+    or (may_be_noise(before, after, limits) and may_be_noise(@settled, after, limits))
 }
 
 fn may_be_noise(earlier: Report, later: Report, limits: Limits) -> Bool {
   later.time - earlier.time < settling_time and limits.connects(earlier, later, max_noise)
 }
 
-// There's no report at `end`, or the step to it is over a limit or has a poor fix.
-pub spec fn may_end_run(reports: [Report], end: Int, limits: Limits) -> Bool {
-  end == reports.size
-    or (0 < end < reports.size and not is_possible_step(reports[end - 1], reports[end], limits, 0))
+// Adds the fixes of `reports[from..stop]`, and maybe a few more, and returns where it got to. `run`
+// is the one that has got to the report before those.
+pub fn follow(
+  edit run: Run?,
+  edit fixes: List<Fix>,
+  reports: [Report],
+  from: Int,
+  stop: Int,
+  limits: Limits,
+) -> Int {
+  var at = from
+  while at < stop {
+    if edit run is some(open) and open.extend(edit fixes, reports, at - 1, limits) is some(last) {
+      at = last + 1
+      continue
+    }
+
+    run = if reports[at].is_poor() { none } else { Run(reports[at]) }
+    if run is not none { fixes.push(Fix { report: reports[at], link: :start }) }
+    at += 1
+  }
+
+  at
+}
+
+// Each step is believable.
+pub spec fn is_unbroken(fixes: [Fix], limits: Limits) -> Bool {
+  every i in 1..fixes.size {
+    if fixes[i].link is :step {
+      is_believable_step(fixes[i - 1].report, fixes[i].report, limits)
+    }
+  }
 }

@@ -3,7 +3,13 @@ import ./samples { report_at, usual_limits }
 // The size of the first run, of reports at these places on the x axis. The top speed is 4 m/s.
 fn first_run(per_second: Int, places: [F64]) -> Int {
   reports = List.filled_by(places.size, i => report_at(F64(i) / F64(per_second), places[i], 0.0))
-  unbroken_size(reports, usual_limits)
+  first_run_size(reports, usual_limits)
+}
+
+fn first_run_size(reports: [Report], limits: Limits) -> Int {
+  var run: Run? = none, fixes = List<Fix>()
+  _ = follow(edit run, edit fixes, reports, 0, reports.size, limits)
+  1 + (fixes[1..].find_where(fix => fix.link is not :step) else fixes.size - 1)
 }
 
 test "a quick step may look 20 cm too long, and no more" {
@@ -26,7 +32,7 @@ test "noise excuses less than a second of looking too fast" {
 
 test "a machine may report for a week without a gap" {
   reports = List.filled_by(7 * 24 * 60, i => report_at(F64(i * 60), 0.0, 0.0))
-  expect unbroken_size(reports, Limits { max_gap: 1m, max_speed: 10_000 }) == reports.size
+  expect first_run_size(reports, Limits { max_gap: 1m, max_speed: 10_000 }) == reports.size
 }
 
 test "a jump can't be made in small steps, even after a long stop" {

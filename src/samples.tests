@@ -1,9 +1,10 @@
 // Reports, sweeps and limits for tests, which are written in seconds and meters.
 import ./geometry { Point, Vector }
 import ./layer { Layer, LayerNumber }
-import ./leg { Crossing }
+import ./leg { Crossing, Leg }
 import ./odometer { Odometer }
 import ./report { Limits, Report, Work }
+import ./track { Track }
 import ./units
 
 pub const usual_limits = Limits { max_gap: 10s, max_speed: 4000 }
@@ -31,6 +32,14 @@ pub fn poor(report: Report) -> Report { Report { ..report, accuracy: units.to_na
 // A report each second, at these places on the x axis.
 pub fn along_x(places: [F64], from: Int = 0, work: Work = hot) -> List<Report> {
   List.filled_by(places.size, i => report_at(F64(from + i), places[i], 0.0, work))
+}
+
+// All of a machine's legs, when its reports are handed over at once.
+pub fn legs_of(machine: Int, reports: [Report], limits: Limits) -> List<Leg> {
+  var track = Track(machine, limits)
+  track.add(reports, _ => true)
+  track.end_shift(_ => true)
+  track.into_legs()
 }
 
 // This takes the second that begins at `second`.

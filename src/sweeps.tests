@@ -2,8 +2,7 @@ import math { tau }
 import random
 import ./geometry { Segment }
 import ./report { Report }
-import ./samples { along_x, hot, poor, report_at, usual_limits }
-import ./track
+import ./samples { along_x, legs_of, hot, poor, report_at, usual_limits }
 import ./units { nearest_int }
 
 fn count(legs: [Leg], x: F64, y: F64) -> Int {
@@ -12,7 +11,7 @@ fn count(legs: [Leg], x: F64, y: F64) -> Int {
   sweeps_over(Point.from_meters(x, y), borrowed).size
 }
 
-fn driven(reports: [Report]) -> List<Leg> { track.legs(0, reports, usual_limits) }
+fn driven(reports: [Report]) -> List<Leg> { legs_of(0, reports, usual_limits) }
 
 test "a drum sweeps its own width, from the first report to the last" {
   legs = driven(along_x([0.0, 1.0, 2.0]))
@@ -45,7 +44,7 @@ test "each short run forward is a sweep, though the way back misses the spot" {
 
 test "two rollers in a row make a sweep each" {
   run = along_x([0.0, 1.0])
-  expect count(driven(run) + track.legs(1, run, usual_limits), 0.5, 0.0) == 2
+  expect count(driven(run) + legs_of(1, run, usual_limits), 0.5, 0.0) == 2
 }
 
 test "a slow corner is swept once, inside and out" {
@@ -122,7 +121,7 @@ test "so is a run that starts nearby, once the roller has moved during a gap" {
 
 test "a gap of a few seconds is too short to have gone back in, even where it's a long one" {
   reports = along_x([0.0, 3.0]) + along_x([0.0, 3.0], from: 4)
-  expect count(track.legs(0, reports, Limits { ..usual_limits, max_gap: 1s }), 1.5, 0.0) == 1
+  expect count(legs_of(0, reports, Limits { ..usual_limits, max_gap: 1s }), 1.5, 0.0) == 1
 }
 
 test "a spell of poor fixes is a jump, unless it's longer than the longest gap" {

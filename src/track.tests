@@ -1,8 +1,8 @@
-import ./samples { along_x, report_at, usual_limits }
+import ./samples { along_x, legs_of, report_at, usual_limits }
 
 // Where each leg starts and ends on the x axis, in millimeters.
 fn spans(reports: [Report]) -> List<(Int, Int)> {
-  legs(0, reports, usual_limits).map(leg => (leg.start().x, leg.end().x))
+  legs_of(0, reports, usual_limits).map(leg => (leg.start().x, leg.end().x))
 }
 
 test "a machine that hasn't gone anywhere has no legs" {
@@ -54,6 +54,6 @@ test "backing up for half a meter is a reversal, wherever the last leg ended" {
 test "a trip goes on across a gap, unless the machine has moved over half a meter" {
   (restart, trip, traveled) = each((1.5, 0, 500), (1.501, 1, 0))
   reports = along_x([0.0, 1.0]) + along_x([restart, 3.0], from: 60)
-  reading = legs(0, reports, usual_limits)[1].odometer
+  reading = legs_of(0, reports, usual_limits)[1].odometer
   expect reading.trip == trip and reading.traveled == traveled
 }

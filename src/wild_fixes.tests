@@ -3,9 +3,8 @@ import random { Rng }
 import ./geometry { Point }
 import ./leg { Leg }
 import ./report { Report }
-import ./samples { along_x, report_at, usual_limits }
+import ./samples { along_x, legs_of, report_at, usual_limits }
 import ./sweeps { sweeps_over }
-import ./track
 import ./units
 
 fn count(legs: [Leg], x: F64, y: F64) -> Int {
@@ -89,7 +88,7 @@ test "wild fixes between two runs take no sweep from either" (
     }
   }
 
-  legs = track.legs(0, reports, usual_limits)
+  legs = legs_of(0, reports, usual_limits)
   for step in 11..10 * length - 10 { expect count(legs, F64(step) / 10.0, 0.5) == 3 }
 }
 
@@ -110,7 +109,7 @@ test "wild fixes add no sweep to one run, though it stops, or the fix comes back
   drive.report(edit reports, 60.0 - behind, 0.0)
   drive.go_to(edit reports, 70.0, 0.0)
 
-  legs = track.legs(0, reports, usual_limits)
+  legs = legs_of(0, reports, usual_limits)
   for step in 0..1400 { expect count(legs, F64(step) / 20.0, 0.5) == 1 }
 }
 
@@ -121,7 +120,7 @@ test "a fix that runs ahead or behind for a while sweeps no spot twice" (drive: 
   error = dice.between(8000, 40_000) * if dice.chance(0.5) { 1 } else { -1 }
   for at in first..dice.between(first + 1, reports.size - 1) { reports[at].position.x += error }
 
-  legs = track.legs(0, reports, usual_limits)
+  legs = legs_of(0, reports, usual_limits)
   for step in 0..800 { expect count(legs, F64(step) / 10.0, 0.5) <= 1 }
 }
 
@@ -134,19 +133,19 @@ test "a stuck fix hides a drive back only if it was off the way, and the roller 
   reports = [report_at(0.0, 0.0, 0.0), report_at(10.0, 12.0, 0.0)]
     + stuck
     + [report_at(restart, 0.0, 0.0), report_at(restart + 10.0, 12.0, 0.0)]
-  expect count(track.legs(0, reports, usual_limits), 6.0, 0.0) == sweeps
+  expect count(legs_of(0, reports, usual_limits), 6.0, 0.0) == sweeps
 }
 
 test "a wild fix while the roller stands doesn't excuse a later jump backward" {
   stop = List.filled(20, 8.0)
   var reports = along_x([0.0, 4.0, 8.0] + stop + [-0.1, 3.0, 6.0])
   reports[each(3, 12, 22)].position.y = 24_000
-  expect count(track.legs(0, reports, usual_limits), 5.0, 0.0) == 1
+  expect count(legs_of(0, reports, usual_limits), 5.0, 0.0) == 1
 }
 
 // This could also be a roller that went back while its fix was away. Nothing tells them apart.
 test "wild fixes that carry straight on, and come back behind, are taken for one run" {
   var reports = along_x([0.0, 3.0, 4.0, 5.0, 6.0, 0.0, 3.0])
   for at in 2..5 { reports[at].position.y = 24_000 }
-  expect count(track.legs(0, reports, usual_limits), 1.5, 0.0) == 1
+  expect count(legs_of(0, reports, usual_limits), 1.5, 0.0) == 1
 }
