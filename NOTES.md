@@ -21,6 +21,7 @@ None.
 11. No cell's deadline is before the end of its window, and it's just that unless the cell's latest sweep
     read at least 10 °C over the layer's minimum.
 12. Neither the window nor the extra time changes a count of passes.
+13. Whether a stretch's survey fits in memory doesn't depend on how much a machine reported elsewhere.
 
 ## Other rules
 The owner has decided these, and README.md gives the limits that follow from them.

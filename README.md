@@ -91,8 +91,9 @@ An error has an `error` code and a `message`.
 A batch may have 10,000 reports, and a machine 6,000 for any minute. A road may have 10,000 points
 and be 50 m wide. One request can survey 100,000 m², such as 10 km of a 10 m road. With 660,000
 reports, that took about 10 s and 280 MB. A survey reads the whole of each shift that came near, at
-some 5 million reports a second, and keeps the reports that were made on its stretch. If those don't
-fit in 1 GB, it gets 507, and a shorter stretch has to be asked for.
+some 4 million reports a second, and keeps only the reports that were made on its stretch, however long
+a machine goes without a silence. If those don't fit in 1 GB, it gets 507, and a shorter stretch has to
+be asked for.
 
 ## What can still be rolled
 

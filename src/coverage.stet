@@ -55,7 +55,8 @@ pub fn survey(
   layer = error.found(state.layers.get((road_id, number)))
   stretch = stretch_of(road.alignment, from_m, to_m)
   surface = Surface(road.alignment, stretch)
-  legs = logbook.legs_near(state, road_id, road.limits, surface.bounds, until: until)
+  road_tiles = Set.of(surface.tiles.map(each => each.tile))
+  legs = logbook.legs_near(state, road_id, road.limits, surface.bounds, until, road_tiles)
   strips = grid.survey(surface, legs, number, layer, timing)
   Survey { stretch, required_passes: layer.required_passes, strips }
 }

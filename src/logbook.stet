@@ -5,8 +5,10 @@ import ./leg { Leg }
 import ./minute { Minute }
 import ./report { Limits, Report }
 import ./runs { Fix, is_unbroken }
-import ./state { State, zone_of }
+import ./state { State }
+import ./tiles { Tile }
 import ./track { Track }
+import ./visits { Visits }
 
 pub fn record(edit state: State, road_id: Str, machine: Str, reports: [Report]) {
   claim if succeeds {
@@ -72,14 +74,15 @@ spec fn is_saved(state: State, road_id: Str, machine: Str, report: Report) -> Bo
   saved_in(state, (road_id, machine, minute.number_at(report.time))).has(report)
 }
 
-// Returns the legs that may reach into `bounds`, with each machine's together and in order. It's
-// as if no report that's dated after `until` had been saved.
+// Returns the legs that may reach into `bounds`, or `only` some of its tiles, with each machine's
+// together and in order. It's as if no report that's dated after `until` had been saved.
 pub fn legs_near(
   state: State,
   road_id: Str,
   limits: Limits,
   bounds: Bounds,
   until: Moment? = none,
+  only: Set<Tile>? = none,
 ) -> List<Leg> {
   claim if succeeds {
     every leg in result { is_unbroken(leg.fixes, limits) }
@@ -93,27 +96,44 @@ pub fn legs_near(
   }
 
   area = bounds.widened(limits.reach_in(limits.max_gap) + report.max_width)
-  shifts = shifts_near(state, road_id, area, until)
+  var found = List<Leg>(), visits = Visits(state, road_id, area), machine = 0
+  while visits.first() is some((name, number)) {
+    if not is_due(number, until) {
+      visits.skip_through(state, road_id, name, Int.max_value())
+      continue
+    }
 
-  var found = List<Leg>()
-  for machine, its_shifts in shifts.chunks_by(shift => shift.machine[..]) {
-    var track = Track(machine, limits), shift = its_shifts[0]
+    var track = Track(machine, limits), shift = shift_at(state, road_id, name, number)
     loop {
-      read_shift(edit track, state, road_id, shift, until, leg => {
-        leg.bounds().overlap(bounds) is not none
-      })
+      read_shift(edit track, state, road_id, shift, until, leg => reaches(leg, bounds, only))
+      visits.skip_through(state, road_id, name, shift.last)
+      (next_name, next_number) = visits.first() else break
+      if next_name != name or not is_due(next_number, until) { break }
 
       // Whether a sweep that stopped here goes on later depends on where the machine drives next.
-      next_near =
-        its_shifts.get(its_shifts.partition_point(each => each.first <= shift.last)) else break
-      has_stopped_here = track.pause is some(stop) and area.has(stop.start)
-      shift = if has_stopped_here { shift_after(state, road_id, shift) } else { next_near }
+      shift = if track.pause is some(stop) and area.has(stop.start) {
+        shift_after(state, road_id, shift)
+      } else {
+        shift_at(state, road_id, name, next_number)
+      }
     }
 
     found.append(track.into_legs())
+    machine += 1
   }
 
   found
+}
+
+fn reaches(leg: Leg, bounds: Bounds, only: Set<Tile>?) -> Bool {
+  if leg.bounds().overlap(bounds) is none { return false }
+  wanted = only else return true
+  tiles.near(leg.axis(), leg.reach(), bounds).any(tile => wanted.has(tile))
+}
+
+// A visit may be later in the minute of `until`, and then its shift is read but has no leg nearby.
+fn is_due(number: Int, until: Moment?) -> Bool {
+  not (until is some(time) and number > minute.number_at(time))
 }
 
 // A machine's minutes from `first` to `last`, which have a silent one on either side. Where a leg
@@ -156,32 +176,4 @@ spec fn were_sent(state: State, road_id: Str, machine: Str, fixes: [Fix], until:
     fix.report.is_dated_by(until)
       and any number: Int { saved_in(state, (road_id, machine, number)).has(fix.report) }
   }
-}
-
-// Finds the shifts that have a good fix near `bounds`, by machine and then by time. That fix may be
-// later in the minute of `until`, and then its shift is read but has no leg nearby.
-fn shifts_near(state: State, road_id: Str, bounds: Bounds, until: Moment? = none) -> List<Shift> {
-  ((west, south), (east, north)) = (zone_of(bounds.low), zone_of(bounds.high))
-  var minutes = Set<(Text, Int)>()
-  for column in west..=east {
-    rows = state.minutes
-      .all_by(it => it.zone)
-      .from((road_id, column, south))
-      .through((road_id, column, north))
-    for (_, machine, number) in rows.keys() {
-      if until is some(time) and number > minute.number_at(time) { continue }
-      minutes.add((machine, number))
-    }
-  }
-
-  var shifts = List<Shift>()
-  for (machine, number) in minutes.keys().sorted() {
-    if shifts.last() is some(shift) and shift.machine == machine and number <= shift.last {
-      continue
-    }
-
-    shifts.push(shift_at(state, road_id, machine, number))
-  }
-
-  shifts
 }

@@ -36,8 +36,10 @@ test "a leg is found though both of its reports are far away" {
 
 test "a shift that never came near isn't read" {
   state = recorded([report_at(0.0, 0.0, 0.0), report_at(600.0, 5000.0, 0.0)])
-  expect shifts_near(state, "a7", spot(5000.0))
-    == [Shift { machine: "roller", first: 10, last: 10 }]
+  var visits = Visits(state, "a7", spot(5000.0))
+  expect visits.first() == ("roller", 10)
+  visits.skip_through(state, "a7", "roller", 10)
+  expect visits.first() is none
 }
 
 test "a wide screed is found from the next zone, however strict the road's limits" {
