@@ -398,16 +398,27 @@ fn lane(from: Int, to: Int, y: F64 = 1.0, accuracy: Str? = none) -> List<Sent> {
   })
 }
 
+// A roller's report, with its milliseconds since 08:05.
+data Timed { ms: Int, sent: Sent }
+
+fn timed(path: [Sent], every_ms: Int = 1000, from_ms: Int = 0) -> List<Timed> {
+  List.filled_by(path.size, i => Timed { ms: from_ms + every_ms * i, sent: path[i] })
+}
+
 // The reports are a second apart, and start `second` seconds after the road's first minute.
 fn send(road: Str, path: [Sent], second: Int = 0) -> Reply {
-  reports = List.filled_by(path.size, i => {
+  post_timed(road, shift_start + 1m + 1s * second, timed(path))
+}
+
+fn post_timed(road: Str, origin: Moment, path: [Timed]) -> Reply {
+  reports = path.map(each => {
     var report = json.object()
-      .put("time", shift_start + 1m + 1s * (second + i))
-      .put("x", path[i].x)
-      .put("y", path[i].y)
+      .put("time", origin + 1ms * each.ms)
+      .put("x", each.sent.x)
+      .put("y", each.sent.y)
       .put("width_m", 2)
       .put("temperature_c", 120)
-    if path[i].accuracy is some(text) {
+    if each.sent.accuracy is some(text) {
       report = report.put("accuracy_m", json.try_decode<json.RawJson>(text) else panic("not JSON"))
     }
 
@@ -998,6 +1009,22 @@ test "a survey takes just the options that README.md lists for it" (seed: u64) {
       } else {
         expect refusal(reply) == "400 unknown_name" and unknown.has(reply.text_at("field"))
       }
+    }
+  })
+}
+
+fn on_fresh_road(path: [Timed], query: Str = "") -> Text {
+  road = fresh_road()
+  expect post_timed(road, june_shift + 5m, path).status() == 204
+  inspector().get("{road}/layers/1/coverage{query}").json_at("m2_by_passes")
+}
+
+test "wild fixes during a long stop don't make a later jump backward a second pass" {
+  with_server(() => {
+    for period in [1000, 60, 20] {
+      var stop = List.filled(400, Sent { x: 10.0 })
+      for nth in period..=300 by period { stop[nth - 1].y = 100.0 }
+      expect on_fresh_road(timed(lane(0, 10) + stop + lane(5, 20))) == "[40,40]"
     }
   })
 }
