@@ -113,6 +113,32 @@ test "wild fixes add no sweep to one run, though it stops, or the fix comes back
   for step in 0..1400 { expect count(legs, F64(step) / 20.0, 0.5) == 1 }
 }
 
+// The roller stands at x, and its fix keeps going away and coming back.
+fn Drive.stand_fitfully(self, edit reports: List<Report>, x: F64, edit dice: Rng) {
+  for _ in 0..2 { @report(edit reports, x, 0.0) }
+  for _ in 0..dice.below(30) {
+    first = reports.size
+    for _ in 0..[1, 2, 15 * @rate][dice.below(3)] { @report(edit reports, x, 0.0) }
+    spoil(edit reports[first..], if dice.chance(0.5) { :sticks } else { :scatters }, edit dice)
+    for _ in 0..dice.between(1, 20) { @report(edit reports, x, 0.0) }
+  }
+}
+
+test "however often a standing roller's fix goes away and back, a jump backward adds no sweep" (
+  drive: Drive,
+  behind: Meters,
+  seed: u64,
+) {
+  var dice = random.new(seed), reports = List<Report>()
+  drive.go_to(edit reports, 50.0, 0.0)
+  drive.stand_fitfully(edit reports, 50.0, edit dice)
+  drive.stand_fitfully(edit reports, F64(48 - behind), edit dice)
+  drive.go_to(edit reports, 60.0, 0.0)
+
+  legs = legs_of(0, reports, usual_limits)
+  for step in 0..600 { expect count(legs, F64(step) / 10.0, 0.5) == 1 }
+}
+
 test "a fix that runs ahead or behind for a while sweeps no spot twice" (drive: Drive, seed: u64) {
   var dice = random.new(seed), reports = List<Report>()
   drive.go_to(edit reports, 80.0, 0.0)
