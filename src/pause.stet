@@ -15,7 +15,14 @@ pub type Pause {
   last_at_start: Moment,
   landing: Point? = none,    // Where the fix last jumped to.
   rebound: Rebound? = none,  // That jump, if it was one.
+  stands: List<Stand>,       // The first is its start.
 }
+
+// Somewhere that the machine has stood, with the pause as it was then.
+data Stand { position: Point, unseen: Duration = 0s, rebound: Rebound? = none }
+
+// A pause may last for months, so it remembers only so many.
+const max_stands = 10
 
 // A jump from a spot that the fix had jumped to and stuck at, `away` after it left the pause's
 // start.
@@ -29,11 +36,12 @@ pub fn Pause.after(leg: Leg) -> Pause {
     latest,
     since: latest,
     last_at_start: latest.time,
+    stands: [Stand { position: leg.end() }],
   }
 }
 
-// It's given the two ends of each run, so a spell of poor fixes is one step. Whether the machine is
-// moving is judged a second at a time, or a step at a time if that's longer.
+// The first fix of a run, so a spell of poor fixes is one step. Whether the machine is moving is
+// judged a second at a time, or a step at a time if that's longer.
 pub fn Pause.add(edit self, report: Report) {
   if report.time - @since.time >= 1s { @since = @latest }
   if not @since.position.to(report.position).is_within(min_leg) {
@@ -42,6 +50,21 @@ pub fn Pause.add(edit self, report: Report) {
   }
 
   @move_to(report)
+
+  // If the fix is back where the machine stood, its jumps since then have led nowhere.
+  at = @stands.find_where(stand => stand.position.to(report.position).is_within(min_leg))
+    else return
+  (@unseen, @rebound) = (@stands[at].unseen, @stands[at].rebound)
+  @stands.truncate(at + 1)
+}
+
+// The last fix of a run in which the machine went nowhere.
+pub fn Pause.add_stand(edit self, report: Report) {
+  @add(report)
+  is_new = not @stands[@stands.size - 1].position.to(report.position).is_within(min_leg)
+  if is_new and @stands.size < max_stands {
+    @stands.push(Stand { position: report.position, unseen: @unseen, rebound: @rebound })
+  }
 }
 
 fn Pause.move_to(edit self, report: Report) {

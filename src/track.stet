@@ -70,7 +70,10 @@ fn Track.end_run(edit self, is_wanted: fn(Leg) -> Bool) {
   if @fixes.is_empty() { return }
 
   @make_legs(true, is_wanted)
-  if edit @pause is some(pause) and @fixes.size > 1 { pause.add(@fixes[@fixes.size - 1].report) }
+  if edit @pause is some(pause) and @fixes.size > 1 {
+    pause.add_stand(@fixes[@fixes.size - 1].report)
+  }
+
   if (@run_start, @run_end) is (some(start), some(end)) {
     ends = RunEnds { start, end, max_speed: @limits.max_speed }
     for edit leg in @legs[@earlier_legs..] { leg.odometer.run = ends }
