@@ -1029,6 +1029,43 @@ test "wild fixes during a long stop don't make a later jump backward a second pa
   })
 }
 
+test "one bad fix in ten costs a slow roller only the steps that it spoils" {
+  with_server(() => {
+    for bad in [Sent { x: 0.0, y: 100.0 }, Sent { x: 0.0, accuracy: "0.06" }] {
+      path = List.filled_by(401, i => {
+        if i % 10 == 9 { Sent { ..bad, x: F64(i) / 20.0 } } else { Sent { x: F64(i) / 20.0 } }
+      })
+
+      expect on_fresh_road(timed(path, 100)) == "[48,32]"
+    }
+  })
+}
+
+test "a slow way back with one poor fix in ten is a pass, and so is the next run" {
+  way_back = List.filled_by(400, i => Sent {
+    x: F64(399 - i) / 20.0,
+    accuracy: if i % 10 == 8 { "0.06" } else { "0.04" },
+  })
+
+  path = timed(lane(0, 20)) + timed(way_back, 100, 20_100) + timed(lane(1, 20), from_ms: 61_000)
+  with_server(() => {
+    expect on_fresh_road(path, "?from_m=1&to_m=19") == "[36,0,7.2,28.8]"
+  })
+}
+
+test "a standing roller's wandering doesn't add up between its bad fixes" {
+  with_server(() => {
+    for bad in [Sent { x: 0.0, accuracy: "0.06" }, Sent { x: 0.0, y: -1.0 }] {
+      path = List.filled_by(600, i => {
+        x = if i % 2 == 0 { 9.9 } else { 10.1 }
+        if i % 10 >= 8 { Sent { ..bad, x } } else { Sent { x } }
+      })
+
+      expect on_fresh_road(timed(path, 100)) == "[80]"
+    }
+  })
+}
+
 // Two rollers each go 4 m, and each sends that in two batches that share a minute.
 fn send_part(road: Str, part: Int) -> Reply {
   from_x = part % 2 * 2
