@@ -3,7 +3,7 @@ import random { Rng }
 import ./geometry { Point }
 import ./leg { Leg }
 import ./report { Report }
-import ./samples { along_x, legs_of, report_at, usual_limits }
+import ./samples { along_x, legs_of, poor, report_at, usual_limits }
 import ./sweeps { sweeps_over }
 import ./units
 
@@ -174,4 +174,78 @@ test "wild fixes that carry straight on, and come back behind, are taken for one
   var reports = along_x([0.0, 3.0, 4.0, 5.0, 6.0, 0.0, 3.0])
   for at in 2..5 { reports[at].position.y = 24_000 }
   expect count(legs_of(0, reports, usual_limits), 1.5, 0.0) == 1
+}
+
+type Millimeters = Int where 100 <= it <= 3000
+
+test "single bad fixes cost a roller just the steps that they spoil, at any speed" (
+  rate: ReportsPerSecond,
+  per_second: Millimeters,
+  wildness: Wildness,
+  seed: u64,
+) {
+  // It goes back and forth with stops. Each run is 0.5 m long, even if its ends are spoiled.
+  var dice = random.new(seed), places: List<Int> = [0]
+  stride = per_second / rate
+  for run in 0..6 {
+    for _ in 0..max(5, 500.ceil_div(stride) + 2) + dice.below([2, 40][dice.below(2)]) {
+      places.push(places[places.size - 1] + if run % 2 == 0 { stride } else { -stride })
+    }
+
+    if dice.chance(0.3) { places.grow_by(dice.below(30), places[places.size - 1]) }
+  }
+
+  // If the first fix and every second one were wild, they might as well be the good ones.
+  var reports = List<Report>(), is_bad = List<Bool>()
+  (share, share_poor) = (dice.float(), F64(dice.below(3)) / 2.0)
+  for at, x in places {
+    is_bad.push(at != 2 and is_bad.last() != true and dice.chance(share))
+    reports.push(report_at(F64(at) / F64(rate), F64(x) / 1000.0, 0.0))
+    if not is_bad[at] { continue }
+
+    if dice.chance(share_poor) {
+      reports[at] = poor(reports[at])
+    } else {
+      var same_dice = random.new(seed)
+      spoil(edit reports[at..], wildness, edit same_dice)
+    }
+  }
+
+  legs = legs_of(0, reports, usual_limits)
+  for x in dice.sample(places, min(places.size, 100)) {
+    crossings = List.filled_by(places.size - 1, i => {
+      (places[i] <= x) != (places[i + 1] <= x) and not (is_bad[i] or is_bad[i + 1])
+    })
+
+    expect count(legs, F64(x + 2) / 1000.0, 0.5) == crossings.count(it => it)
+  }
+}
+
+test "a roller that stands rolls nothing, however often its fix is poor, or jumps away and back" (
+  rate: ReportsPerSecond,
+  seed: u64,
+) {
+  var dice = random.new(seed), reports = List<Report>()
+  spots = List.filled_by(dice.between(1, 8), _ => {
+    // It's only just too far to have been driven to, or further.
+    away = 4.0 / F64(rate) + 0.4 + F64(dice.below(4))
+    [(away, 0.0), (-away, 0.0), (0.0, away)][dice.below(3)]
+  })
+
+  // Lone good fixes, between wild ones that move on, would look like the wild ones of a drive.
+  fewest_good = min(spots.size, 2)
+  for _ in 0..100 {
+    spot = spots[dice.below(spots.size)]
+    for kind in ["good", "poor", "wild"] {
+      (x, y) = if kind == "wild" { spot } else { (0.0, 0.0) }
+      fewest = if kind == "good" { fewest_good } else { 0 }
+      for _ in 0..fewest + dice.below([2, 4, 15][dice.below(3)]) {
+        seconds = F64(reports.size) / F64(rate)
+        report = report_at(seconds, x + 0.14 * dice.float(), y + 0.14 * dice.float())
+        reports.push(if kind == "poor" { poor(report) } else { report })
+      }
+    }
+  }
+
+  expect legs_of(0, reports, usual_limits).is_empty()
 }
