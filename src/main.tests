@@ -1066,6 +1066,22 @@ test "a standing roller's wandering doesn't add up between its bad fixes" {
   })
 }
 
+test "an accuracy that flickers on the way back takes nothing from the next run" {
+  with_server(() => {
+    for better in ["0.04", "0.06"] {
+      way_back = List.filled_by(79, i => Sent {
+        x: F64(79 - i) / 4.0,
+        y: -1.0,
+        accuracy: if i % 2 == 0 { "0.06" } else { better },
+      })
+
+      run = lane(0, 20)
+      path = timed(run) + timed(way_back, 250, 20_250) + timed(run, from_ms: 40_000)
+      expect on_fresh_road(path) == "[40,0,40]"
+    }
+  })
+}
+
 // Two rollers each go 4 m, and each sends that in two batches that share a minute.
 fn send_part(road: Str, part: Int) -> Reply {
   from_x = part % 2 * 2
