@@ -1,16 +1,18 @@
 // Spoils the reports of a roller whose real work is known, and checks the sweeps that are left.
 import random { Rng }
 import ./geometry { Point }
-import ./leg { Leg }
+import ./leg { Crossing, Leg }
 import ./report { Report }
 import ./samples { along_x, legs_of, poor, report_at, usual_limits }
 import ./sweeps { sweeps_over }
 import ./units
 
-fn count(legs: [Leg], x: F64, y: F64) -> Int {
+fn count(legs: [Leg], x: F64, y: F64) -> Int { sweeps_at(legs, x, y).size }
+
+fn sweeps_at(legs: [Leg], x: F64, y: F64) -> List<Crossing> {
   var borrowed = List<read Leg>()
   for leg in legs { borrowed.push(leg) }
-  sweeps_over(Point.from_meters(x, y), borrowed).size
+  sweeps_over(Point.from_meters(x, y), borrowed)
 }
 
 type ReportsPerSecond = Int where 1 <= it <= 20
@@ -248,4 +250,34 @@ test "a roller that stands rolls nothing, however often its fix is poor, or jump
   }
 
   expect legs_of(0, reports, usual_limits).is_empty()
+}
+
+test "however the accuracy comes and goes on a long way back, the next run is a sweep" (
+  drive: Drive,
+  seed: u64,
+) {
+  var dice = random.new(seed), reports = List<Report>()
+  (length, lane) = (F64(drive.speed) * 0.11 + 10.0 * dice.float(), -2.5 * dice.float())
+  drive.go_to(edit reports, length, 0.0)
+  first = reports.size
+  for (x, y) in [(length, lane), (0.0, lane), (0.0, 0.0)] { drive.go_to(edit reports, x, y) }
+
+  // Spells of poor fixes and of good ones take turns.
+  longest = List.filled_by(2, _ => [1, 3, 2 * drive.rate, 12 * drive.rate][dice.below(4)])
+  var at = first
+  while at < reports.size - 1 {
+    end = min(at + dice.between(1, longest[0]), reports.size - 1)
+    for edit report in reports[at..end] { report = poor(report) }
+    at = end + dice.between(1, longest[1])
+  }
+
+  // It may pause before it sets off again.
+  for _ in 0..dice.below(2) * 30 { drive.report(edit reports, 0.0, 0.0) }
+  restart = reports[reports.size - 1].time
+  drive.go_to(edit reports, length, 0.0)
+
+  legs = legs_of(0, reports, usual_limits)
+  for step in 11..units.nearest_int(10.0 * length) - 11 {
+    expect sweeps_at(legs, F64(step) / 10.0, 0.5).count(sweep => sweep.before.time >= restart) == 1
+  }
 }
