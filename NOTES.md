@@ -22,6 +22,9 @@ None.
     read at least 10 °C over the layer's minimum.
 12. Neither the window nor the extra time changes a count of passes.
 13. Whether a stretch's survey fits in memory doesn't depend on how much a machine reported elsewhere.
+14. Within README.md's limits, single fixes that are poor or that jump add no pass, and cost a moving
+    roller only the steps that they spoil.
+15. A roller that stands rolls nothing, however often its fix is poor, or jumps away and back.
 
 ## Other rules
 The owner has decided these, and README.md gives the limits that follow from them.
@@ -60,6 +63,8 @@ The rest are the program's own.
 - A machine has to move 0.5 m before it's taken to have set off, or 0.5 m back from its farthest
   point to have reversed, so the wandering fix of one that's standing sweeps nothing. A wrong fix
   that's further off than that, but within the top speed, can't be told from driving.
+- A bad fix isn't a stop, so that 0.5 m is measured across it, within README.md's limits. The steps to
+  and from it sweep nothing, but count as travel, and keep apart the sweeps before and after them.
 - A turn of more than a right angle is a reversal. Crossing a spot again in the same direction is a
   new sweep only after more than a drum's width of travel, or else at least 10 s later with a move
   of over 0.5 m across a long gap.

@@ -13,6 +13,8 @@ import ./units { Millimeters, nearest_int }
 // fix of a machine that's standing still.
 pub const min_leg: Millimeters = 500
 
+pub fn is_whole_leg(way: Vector) -> Bool { way.dot(way) >= min_leg * min_leg }
+
 pub data Leg {
   machine: Int,  // Tells one machine's legs from another's.
   odometer: Odometer = Odometer {},  // The reading at its start.
@@ -21,13 +23,14 @@ pub data Leg {
   entry: Vector,  // The heading that it turned from, or its own after a stop or a reversal.
 } where fixes.size >= 2
 
-// A drum or a screed going over a point, between two consecutive reports.
+// A drum or a screed going over a point, between two of a leg's fixes.
 pub data Crossing {
   machine: Int,
   odometer: Odometer,
   heading: Vector,
   before: Report,
   after: Report,
+  is_spoiled: Bool = false,  // There were bad fixes between those.
 }
 
 pub fn Leg.last_report(self) -> Report { @fixes[@fixes.size - 1].report }
@@ -54,8 +57,8 @@ pub fn Leg.reach(self) -> Millimeters {
 pub fn Leg.bounds(self) -> Bounds { @axis().bounds().widened(@reach()) }
 
 pub fn Leg.crossing(self, point: Point) -> Crossing? {
-  claim (result is not none) == @goes_over(point)
-  claim if result is some(crossing) { @supports(crossing, point) }
+  claim (result is some(crossing) and not crossing.is_spoiled) == @goes_over(point)
+  claim if result is some(crossing) and not crossing.is_spoiled { @supports(crossing, point) }
 
   offset = @start().to(point)
   along = @heading.dot(offset)
@@ -67,11 +70,11 @@ pub fn Leg.crossing(self, point: Point) -> Crossing? {
     if not @is_past(after.position, point) { continue }
 
     step = Segment { from: before.position, to: after.position }
-    if @fixes[at].link is not :step { return none }
     if not step.is_near(point, min(before.width, after.width) / 2) { return none }
 
     odometer = @odometer.plus(F64(along) / @heading.length())
-    return Crossing { machine: @machine, odometer, heading: @heading, before, after }
+    is_spoiled = @fixes[at].link is not :step
+    return Crossing { machine: @machine, odometer, heading: @heading, before, after, is_spoiled }
   }
 
   none

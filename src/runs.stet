@@ -1,7 +1,9 @@
-// Cuts a machine's reports into runs, at each long gap, impossible jump or poor fix.
+// Cuts a machine's reports into runs, at each long gap or impossible jump. A run leaves out bad
+// fixes and carries on, if the fix comes back to the machine's path.
 //
 // Between quick reports, the noise in two fixes can be more than the top speed would cover. So a
 // quick step may look a little too fast, as long as that doesn't add up to a higher speed.
+import ./leg { is_whole_leg }
 import ./report { Limits, Report, is_believable_step, is_in_reach, is_possible_step }
 import ./units { Millimeters }
 
@@ -11,14 +13,23 @@ pub const max_noise: Millimeters = 200
 // A machine that looks too fast for this long has jumped.
 const settling_time = 1s
 
+// A run leaves out no more wild fixes in a row than this.
+const max_wild = 10
+
 // How a machine got to a fix from the one before it. Only a step, which is between two consecutive
 // reports, sweeps anything. A hop passes over reports that have been left out.
 pub type Link = start | step | hop
 
 pub data Fix { report: Report, link: Link }
 
-// `settled` is the latest report that was reached with no allowance for noise.
-pub type Run { first: Report, settled: Report }
+pub type Run {
+  first: Report,
+  settled: Report,  // The latest that was reached with no allowance for noise.
+
+  // By how many its fixes have lately outnumbered the wild ones. It can't leave out more, so a run
+  // that began on a wild fix doesn't take the good ones for wild.
+  lead: Int = 1,
+}
 
 fn Run.new(first: Report) -> Run { Run { first, settled: first } }
 
@@ -34,18 +45,77 @@ fn Run.extend(
   require 0 <= from < reports.size
 
   size = fixes.size
-  for at in from + 1..reports.size {
-    if not @believes(reports[at - 1], reports[at], limits) { break }
-
-    fixes.push(Fix { report: reports[at], link: :step })
-    if limits.reaches(@settled, reports[at], 0) { @settled = reports[at] }
+  var at = from
+  while @next(reports, at, limits) is some(next) {
+    at = next.at
+    report = reports[at]
+    fixes.push(Fix { report, link: next.link })
+    @lead = min(@lead - next.wild + 1, max_wild)
+    if limits.reaches(@settled, report, 0) { @settled = report }
 
     // Without this test, a machine that's always too fast would make a chain of short runs.
-    if limits.reaches(@first, reports[at], 0) { return at }
+    if limits.reaches(@first, report, 0) { return at }
   }
 
   fixes.truncate(size)
   none
+}
+
+// Where a run's next fix is among the reports, and how many wild ones come before it.
+data Next { at: Int, link: Link, wild: Int = 0 }
+
+fn Run.next(self, reports: [Report], from: Int, limits: Limits) -> Next? {
+  left = reports[from]
+  if @believes(left, try reports.get(from + 1), limits) {
+    return Next { at: from + 1, link: :step }
+  }
+
+  var wild = 0, landing = left
+  for at in from + 1..reports.size {
+    (before, here) = (reports[at - 1], reports[at])
+    if here.time - left.time > limits.max_gap { break }
+    if here.is_poor() { continue }
+
+    if limits.connects(before, here, 0) or may_be_noise(before, here, limits) {
+      // Fixes that make a drive of their own aren't left out, since they may be the right ones.
+      if is_whole_leg(landing.position.to(here.position)) { break }
+    } else {
+      landing = here
+      if @believes(left, here, limits) and bridge(left, reports[at..], limits) is some(link) {
+        return Next { at, link, wild }
+      }
+    }
+
+    wild += 1
+    if wild > @lead { break }
+  }
+
+  none
+}
+
+// Returns how the machine got from `left` to the first of `later`, unless that looks like a jump.
+fn bridge(left: Report, later: [Report], limits: Limits) -> Link? {
+  way = left.position.to(later[0].position)
+  if way.is_within(max_noise) { return :hop }
+  if is_whole_leg(way) or jumps_back(left, later, limits) { none } else { :hop }
+}
+
+// Returns whether the fix jumps back to `left`, before it has moved from the first of `later`.
+fn jumps_back(left: Report, later: [Report], limits: Limits) -> Bool {
+  var latest = later[0]
+  for report in later[1..] {
+    if report.time - later[0].time > limits.max_gap { break }
+    if report.is_poor() { continue }
+
+    if limits.connects(latest, report, max_noise) {
+      if not later[0].position.to(report.position).is_within(max_noise) { break }
+      latest = report
+    } else if left.position.to(report.position).is_within(max_noise) {
+      return true
+    }
+  }
+
+  false
 }
 
 fn Run.believes(self, before: Report, after: Report, limits: Limits) -> Bool {

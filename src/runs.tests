@@ -1,4 +1,4 @@
-import ./samples { report_at, usual_limits }
+import ./samples { poor, report_at, usual_limits }
 
 // The size of the first run, of reports at these places on the x axis. The top speed is 4 m/s.
 fn first_run(per_second: Int, places: [F64]) -> Int {
@@ -50,4 +50,35 @@ test "quick reports don't raise the top speed" {
   rate = each(1, 2, 20, 100)
   expect first_run(rate, List.filled_by(300, i => F64(i) * 4.0 / F64(rate))) == 300
   expect first_run(rate, List.filled_by(300, i => F64(i) * 4.1 / F64(rate))) == 1
+}
+
+// Which of these reports are kept, ten to a second. Those at 100 are wild, and at -1 poor.
+fn kept(places: [F64]) -> Text {
+  reports = List.filled_by(places.size, i => {
+    report = report_at(F64(i) / 10.0, places[i], 0.0)
+    if places[i] == -1.0 { poor(report) } else { report }
+  })
+
+  var run: Run? = none, fixes = List<Fix>()
+  _ = follow(edit run, edit fixes, reports, 0, reports.size, usual_limits)
+  fixes.map(fix => "{fix.link} {fix.report.position.x}").join(", ")
+}
+
+test "a run carries on past bad fixes, if the fix comes back to it" {
+  expect kept([0.0, 0.1, each(100.0, -1.0), each(100.0, -1.0), 0.4]) == "start 0, step 100, hop 400"
+}
+
+test "a run that begins on a wild fix doesn't leave out the good ones" {
+  expect kept([100.0, 0.0, 0.1, 100.0, 0.3]) == "start 100000, start 0, step 100, hop 300"
+}
+
+test "a run leaves out ten wild fixes in a row, and no more" {
+  stop = List.filled(20, 0.0)
+  expect kept(stop + List.filled(10, 100.0) + [0.1]).ends_with("step 0, hop 100")
+  expect kept(stop + List.filled(11, 100.0) + [0.1]).ends_with("step 100000, start 100")
+}
+
+test "nor does it leave out wild fixes that drive half a meter" {
+  expect kept([0.0, 0.0, 0.0, 100.0, 100.2, 100.499, 0.0]).ends_with("step 0, hop 0")
+  expect kept([0.0, 0.0, 0.0, 100.0, 100.2, 100.5, 0.0]).ends_with("step 100500, start 0")
 }

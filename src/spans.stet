@@ -1,6 +1,6 @@
 // Cuts a run into the nearly straight pieces that become its legs.
 import ./geometry { Vector }
-import ./leg { min_leg }
+import ./leg { is_whole_leg }
 import ./report { Report }
 import ./runs { Fix }
 
@@ -72,8 +72,6 @@ fn next_waypoint(run: [Fix], heading: Vector?) -> (Int, Vector)? {
 
   none
 }
-
-fn is_whole_leg(way: Vector) -> Bool { way.dot(way) >= min_leg * min_leg }
 
 pub fn farthest_ahead(run: [Fix], heading: Vector) -> Int {
   claim 0 <= result < run.size

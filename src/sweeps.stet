@@ -7,7 +7,8 @@ import ./runs { is_unbroken }
 // A machine that was out of sight isn't taken to have got back to the same spot this quickly.
 const quickest_loop = 10s
 
-// Returns the first crossing of each sweep. Each machine's legs are together, in the order driven.
+// Returns the first crossing of each sweep that isn't spoiled. A spoiled one still shows that the
+// machine came by. Each machine's legs are together, in the order driven.
 pub fn sweeps_over(point: Point, legs: [read Leg]) -> List<Crossing> {
   claim every sweep in result {
     any leg in legs { leg.supports(sweep, point) }
@@ -30,7 +31,7 @@ pub fn sweeps_over(point: Point, legs: [read Leg]) -> List<Crossing> {
   // However many reports a leg has, it's at most one sweep.
   claim result.size <= legs.size
 
-  // A crossing is left out just when it continues the one before it.
+  // A crossing is left out just when it's spoiled, or continues a sweep that has been counted.
   claim result == sweep_starts(legs.filter_map(leg => leg.crossing(point)))
 
   // No machine's work is lost to another's.
@@ -42,17 +43,23 @@ pub fn sweeps_over(point: Point, legs: [read Leg]) -> List<Crossing> {
 
   var found = List<Crossing>()
   found.reserve(legs.size)
-  var latest: Crossing? = none
+  var latest: Crossing? = none, is_counted = false
   for at, leg in legs {
     spec crossings = legs[..at].filter_map(each => each.crossing(point))
 
     invariant found == sweep_starts(crossings) and latest == crossings.last()
-    invariant if latest is some(last) {
+    invariant is_counted == ends_counted(crossings)
+    invariant if is_counted and latest is some(last) {
       any sweep in found { sweep.machine == last.machine }
     }
 
     crossing = leg.crossing(point) else continue
-    if not (latest is some(earlier) and is_same_sweep(earlier, crossing)) { found.push(crossing) }
+    if not (latest is some(earlier) and is_same_sweep(earlier, crossing)) { is_counted = false }
+    if not (is_counted or crossing.is_spoiled) {
+      found.push(crossing)
+      is_counted = true
+    }
+
     latest = crossing
   }
 
@@ -82,7 +89,16 @@ spec fn sweep_starts(crossings: [Crossing]) -> [Crossing] {
   last = crossings.last() else return []
   rest = crossings[..crossings.size - 1]
   is_repeat = rest.last() is some(previous) and continues(previous, last)
-  sweep_starts(rest) + if is_repeat { [] } else { [last] }
+  sweep_starts(rest)
+    + if last.is_spoiled or (is_repeat and ends_counted(rest)) { [] } else { [last] }
+}
+
+// The last sweep has a crossing that isn't spoiled.
+spec fn ends_counted(crossings: [Crossing]) -> Bool {
+  last = crossings.last() else return false
+  rest = crossings[..crossings.size - 1]
+  is_repeat = rest.last() is some(previous) and continues(previous, last)
+  not last.is_spoiled or (is_repeat and ends_counted(rest))
 }
 
 // This is the rule as NOTES.md gives it.

@@ -8,8 +8,8 @@ import ./report { Limits, Report }
 import ./runs { Fix, Run }
 import ./spans
 
-// Whether a run goes on from a report depends on those within this time of it.
-const context_time = 3m
+// Whether a run goes on from a report depends on those up to this long after it.
+const lookahead = 3m
 
 pub type Track {
   pub readonly pause: Pause? = none,  // The one since its last leg, if it has driven.
@@ -33,13 +33,12 @@ pub fn Track.new(machine: Int, limits: Limits) -> Track { Track { machine, limit
 pub fn Track.add(edit self, reports: [Report], is_wanted: fn(Leg) -> Bool) {
   now = (reports.last() else return).time
   @reports.extend(reports)
-  @judge(@reports.partition_point(each => each.time < now - context_time), is_wanted)
+  @judge(@reports.partition_point(each => each.time < now - lookahead), is_wanted)
 
   // Waiting for twice as many means that a long stop isn't gone over again every minute.
   if @fixes.size > 2 * @left_over { @make_legs(false, is_wanted) }
 
-  stale = @reports.partition_point(each => each.time < now - context_time * 2)
-  forgotten = min(stale, max(@judged - 1, 0))
+  forgotten = max(@judged - 1, 0)
   @reports.remove_range(0, forgotten)
   @judged -= forgotten
 }
