@@ -133,15 +133,26 @@ the open area were compacted.
 A roller's report may have `accuracy_m`, from 0 to 10,000, and its fix is *poor* if that's over 0.05.
 A report with no accuracy is trusted, and a paver's has none. A poor report is kept like any other,
 so sending it again with another accuracy is a conflict. But where it says that the roller was counts
-for nothing. Nothing is rolled on a step to or from it, and the good fixes on either side aren't
-joined up. If more than the road's longest gap passes between those, that's a long gap, and otherwise
-it's a jump from one to the other.
+for nothing, and nothing is rolled on a step to or from it. A fix is *wild* if it jumps away from the
+machine's path, and those steps roll nothing either.
+
+A bad fix isn't a stop. The machine is taken to have driven straight from the good fix before it to the
+one after, so it sets off, reverses and travels as it would have. That holds within these limits:
+- The two good fixes have to be within the road's longest gap and top speed of each other.
+- There may be any number of poor fixes between them, and up to ten wild ones that don't drive 0.5 m
+  themselves. Wild fixes have to be the fewer, or they may be taken for the machine and it for them.
+- If the two are 0.5 m or more apart, there may be only one wild fix. The machine's 20 cm before or
+  after has to be within 45° of the same way, and within the longest gap too.
+- If the two are over 20 cm apart, and the fix then jumps straight back, the second was wild as well.
+
+Otherwise it's a jump from one to the other, or a long gap if more than the longest gap has passed, and
+the machine has to move 0.5 m to set off again. Only good fixes count toward that 0.5 m, or a reversal's.
 
 **A bad fix that's sent as good, or with no accuracy, can still invent passes.** Within the top speed
 it looks like driving: one that's 3 m out, at a report a second, adds two passes to 4 m².
 
-A fix that jumps away and comes back to the roller's path costs only the steps that it spoils, and
-one that jumps backward during a run makes no second pass. Reports can't always tell which happened:
+A fix that jumps away and comes back to the roller's path costs only the steps that it spoils, however
+often that happens, and one that jumps backward during a run makes no second pass. Reports can't always tell which happened:
 - If wild fixes hide all but about a meter of the way back, and themselves carry straight on or are
   stuck on the roller's way, the runs on either side are one pass.
 - If a fix goes wild and comes back too far behind, but within the top speed, that can be a second
@@ -158,7 +169,7 @@ one that jumps backward during a run makes no second pass. Reports can't always 
 - Good fixes are taken to have about 2 cm of noise on each axis, so that two are at most 20 cm out.
 - Driving at over the top speed is a jump. If a roller races back in less than the longest gap and
   rolls the same way again, both runs are one pass, so set the top speed generously. The same goes
-  for a way back that's all in one short spell of poor fixes.
+  for a way back that's all in one short spell of poor fixes, even a single one.
 - Where an upper layer's paver didn't report, that layer is unpaved. Hot passes there go to the layer
   below, if it was laid within its `cooling_minutes`.
 - The window is the foreman's own estimate, so an open patch may have cooled since it was last read.

@@ -20,7 +20,7 @@ pub data Leg {
   odometer: Odometer = Odometer {},  // The reading at its start.
   fixes: List<Fix>,  // Those along it, in order.
   heading: Vector,  // The drum or screed is square to this.
-  entry: Vector,  // The heading that it turned from, or its own after a stop or a reversal.
+  entry: Vector,  // The heading that it turned from, or its own after a stop, a reversal or a leap.
 } where fixes.size >= 2
 
 // A drum or a screed going over a point, between two of a leg's fixes.

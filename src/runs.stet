@@ -3,6 +3,7 @@
 //
 // Between quick reports, the noise in two fixes can be more than the top speed would cover. So a
 // quick step may look a little too fast, as long as that doesn't add up to a higher speed.
+import ./geometry { Vector }
 import ./leg { is_whole_leg }
 import ./report { Limits, Report, is_believable_step, is_in_reach, is_possible_step }
 import ./units { Millimeters }
@@ -17,8 +18,9 @@ const settling_time = 1s
 const max_wild = 10
 
 // How a machine got to a fix from the one before it. Only a step, which is between two consecutive
-// reports, sweeps anything. A hop passes over reports that have been left out.
-pub type Link = start | step | hop
+// reports, sweeps anything. A hop passes over reports that have been left out, and a leap is a
+// hop of a whole leg or more.
+pub type Link = start | step | hop | leap
 
 pub data Fix { report: Report, link: Link }
 
@@ -29,9 +31,13 @@ pub type Run {
   // By how many its fixes have lately outnumbered the wild ones. It can't leave out more, so a run
   // that began on a wild fix doesn't take the good ones for wild.
   lead: Int = 1,
+
+  // The machine's latest move that was more than noise, and where that ended.
+  move: Vector? = none,
+  moved_to: Report,
 }
 
-fn Run.new(first: Report) -> Run { Run { first, settled: first } }
+fn Run.new(first: Report) -> Run { Run { first, settled: first, moved_to: first } }
 
 // Adds the next few fixes of the run, which has got to `reports[from]`, and returns where the last
 // of them is. If the run ends there, it adds none.
@@ -50,8 +56,7 @@ fn Run.extend(
     at = next.at
     report = reports[at]
     fixes.push(Fix { report, link: next.link })
-    @lead = min(@lead - next.wild + 1, max_wild)
-    if limits.reaches(@settled, report, 0) { @settled = report }
+    @arrive(report, next.wild, limits)
 
     // Without this test, a machine that's always too fast would make a chain of short runs.
     if limits.reaches(@first, report, 0) { return at }
@@ -59,6 +64,14 @@ fn Run.extend(
 
   fixes.truncate(size)
   none
+}
+
+fn Run.arrive(edit self, report: Report, wild: Int, limits: Limits) {
+  @lead = min(@lead - wild + 1, max_wild)
+  if limits.reaches(@settled, report, 0) { @settled = report }
+
+  way = @moved_to.position.to(report.position)
+  if not way.is_within(max_noise) { (@move, @moved_to) = (way, report) }
 }
 
 // Where a run's next fix is among the reports, and how many wild ones come before it.
@@ -81,7 +94,8 @@ fn Run.next(self, reports: [Report], from: Int, limits: Limits) -> Next? {
       if is_whole_leg(landing.position.to(here.position)) { break }
     } else {
       landing = here
-      if @believes(left, here, limits) and bridge(left, reports[at..], limits) is some(link) {
+      if @believes(left, here, limits)
+          and @bridge(left, reports[at..], wild, limits) is some(link) {
         return Next { at, link, wild }
       }
     }
@@ -94,28 +108,48 @@ fn Run.next(self, reports: [Report], from: Int, limits: Limits) -> Next? {
 }
 
 // Returns how the machine got from `left` to the first of `later`, unless that looks like a jump.
-fn bridge(left: Report, later: [Report], limits: Limits) -> Link? {
+fn Run.bridge(self, left: Report, later: [Report], wild: Int, limits: Limits) -> Link? {
+  // Scattered wild fixes may line up by chance, but they don't make steps.
+  has_steps = @lead > 1 or (later.get(1) is some(next) and limits.connects(later[0], next, 0))
+  if wild > 0 and not has_steps { return none }
+
   way = left.position.to(later[0].position)
   if way.is_within(max_noise) { return :hop }
-  if is_whole_leg(way) or jumps_back(left, later, limits) { none } else { :hop }
+  if is_whole_leg(way) and wild > 1 { return none }
+
+  sequel = sequel_to(left, later, limits)
+  if sequel is :jumps_back { return none }
+  if not is_whole_leg(way) { return :hop }
+
+  // A leap by itself would pass for a drive, so the machine has to be seen going that way.
+  was_going =
+    left.time - @moved_to.time <= limits.max_gap and @move is some(move) and is_in_line(move, way)
+  goes_on = sequel is :moves(move) and is_in_line(move, way)
+  if was_going or goes_on { :leap } else { none }
 }
 
-// Returns whether the fix jumps back to `left`, before it has moved from the first of `later`.
-fn jumps_back(left: Report, later: [Report], limits: Limits) -> Bool {
+// They're at most 45 degrees apart.
+fn is_in_line(one: Vector, other: Vector) -> Bool { one.dot(other) >= one.cross(other).abs() }
+
+// What a fix does first, within the longest gap after a hop.
+type Sequel = moves(Vector) | jumps_back | stays
+
+fn sequel_to(left: Report, later: [Report], limits: Limits) -> Sequel {
   var latest = later[0]
   for report in later[1..] {
     if report.time - later[0].time > limits.max_gap { break }
     if report.is_poor() { continue }
 
     if limits.connects(latest, report, max_noise) {
-      if not later[0].position.to(report.position).is_within(max_noise) { break }
+      way = later[0].position.to(report.position)
+      if not way.is_within(max_noise) { return :moves(way) }
       latest = report
     } else if left.position.to(report.position).is_within(max_noise) {
-      return true
+      return :jumps_back
     }
   }
 
-  false
+  :stays
 }
 
 fn Run.believes(self, before: Report, after: Report, limits: Limits) -> Bool {

@@ -82,3 +82,14 @@ test "nor does it leave out wild fixes that drive half a meter" {
   expect kept([0.0, 0.0, 0.0, 100.0, 100.2, 100.499, 0.0]).ends_with("step 0, hop 0")
   expect kept([0.0, 0.0, 0.0, 100.0, 100.2, 100.5, 0.0]).ends_with("step 100500, start 0")
 }
+
+test "a leap is driving if the machine was going that way, or goes on that way" {
+  expect kept([0.0, 0.201, -1.0, 0.701]).ends_with("leap 701")
+  expect kept([0.0, -1.0, 0.5, 0.701]).ends_with("leap 500, step 701")
+  expect kept([0.0, 0.2, -1.0, 0.7, 0.9]).ends_with("start 700, step 900")
+  expect kept([0.7, 1.0, -1.0, 0.5, 0.8]).ends_with("start 500, step 800")
+}
+
+test "a fix that jumps straight back hadn't been driven away" {
+  expect kept([0.0, 0.3, -1.0, 1.0, 0.3]) == "start 0, step 300, hop 300"
+}

@@ -25,14 +25,15 @@ pub fn of_run(run: [Fix], earlier: Vector?, is_over: Bool) -> (List<Span>, Vecto
     rest = run[first..]
     next = next_waypoint(rest, heading)
     if next is none and not is_over { return (found, heading) }
-    if next is some((at, way)) and (heading else way).dot(way) >= 0 {
-      found.push(Span { first, last: first + at, heading: way, entry: heading else way })
+    if next is some((at, way)) and carries_on(heading, way, rest[at]) {
+      entry = if rest[0].link is :leap { way } else { heading else way }
+      found.push(Span { first, last: first + at, heading: way, entry })
       first += at
       heading = way
       continue
     }
 
-    // The machine stops or reverses, but may first creep on for less than a whole leg.
+    // The machine stops, reverses or leaps, but may first creep on for less than a whole leg.
     forward = heading else return (found, none)
     tip = farthest_ahead(rest[..next?.0 else rest.size], forward)
     if tip > 0 {
@@ -42,6 +43,12 @@ pub fn of_run(run: [Fix], earlier: Vector?, is_over: Bool) -> (List<Span>, Vecto
     first += tip
     heading = none
   }
+}
+
+// Nobody saw how the machine turned during a leap, so the legs on either side don't turn into it.
+fn carries_on(heading: Vector?, way: Vector, waypoint: Fix) -> Bool {
+  forward = heading else return true
+  forward.dot(way) >= 0 and waypoint.link is not :leap
 }
 
 // Finds the first fix that's a whole leg from the start, or a whole leg back from the farthest

@@ -33,7 +33,9 @@ test "a step is believed up to the top speed, and no faster" {
 }
 
 test "the way to a wild fix and back is left out" {
-  expect spans(along_x([0.0, 1.0, each(9.0, -1e8), 3.0, 4.0])) == [(0, 1000), (3000, 4000)]
+  legs = legs_of(0, along_x([0.0, 1.0, each(9.0, -1e8), 3.0, 4.0]), usual_limits)
+  expect legs.map(leg => (leg.start().x, leg.end().x, leg.fixes[1].link))
+    == [(0, 1000, :step), (1000, 3000, :leap), (3000, 4000, :step)]
 }
 
 test "nothing joins reports that are tied or out of order" {

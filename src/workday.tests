@@ -10,8 +10,19 @@ pub data Fix { time: Int, x: Int, y: Int, width: Int, reading: Int, accuracy: In
 // Each is 5 long, so that the model's arithmetic is exact.
 const bearings = [(5, 0), (-5, 0), (0, 5), (4, 3), (-4, -3), (-4, 3), (3, -4)]
 
-// A straight move between two fixes, on one of the machine's trips.
-data Move { from: Fix, to: Fix, east: Int, north: Int, length: Int, trip: Int }
+// A straight move between two good fixes, on one of the machine's trips. The drum is square to
+// `east` and `north`, and its travel counts from `origin`.
+data Move {
+  from: Fix,
+  to: Fix,
+  east: Int,
+  north: Int,
+  length: Int,
+  trip: Int,
+  origin: Fix,
+  known_at: Int,             // When the reports show that it was made.
+  is_spoiled: Bool = false,  // There were bad fixes on the way.
+}
 
 pub type Machine {
   pub readonly name: Text,
@@ -19,6 +30,7 @@ pub type Machine {
   pub readonly fixes: List<Fix> = [],
   moves: List<Move> = [],
   trip: Int = 0,
+  milestone: Fix? = none,  // Where it last got over 20 cm from the one before.
 }
 
 // Two pavers and two rollers, which all work at once.
@@ -33,12 +45,20 @@ pub fn crew(edit dice: Rng) -> List<Machine> {
 
 // What the machine had done by this time.
 pub fn Machine.until(self, time: Int) -> Machine {
-  var moves = @moves.filter(move => move.to.time <= time)
+  var moves = @moves.filter(move => move.known_at <= time)
 
   // It isn't yet known to have set off or reversed, if it has gone under 0.5 m since.
   var first = max(moves.size - 1, 0)
   while first > 0 and moves[first].carries_on(moves[first - 1]) { first -= 1 }
-  if moves[first..].sum(move => move.length) < 500 { moves.truncate(first) }
+  if moves[first..].sum(move => move.length) < 500 {
+    // But after a leap, it's taken to creep on the same way.
+    if moves[..first].last() is some(leap) and leap.leads_into(moves[first]) {
+      (east, north, origin) = (leap.east, leap.north, leap.to)
+      for edit move in moves[first..] { move = Move { ..move, east, north, origin, length: 0 } }
+    } else {
+      moves.truncate(first)
+    }
+  }
 
   Machine { ..self, fixes: @fixes.filter(fix => fix.time <= time), moves }
 }
@@ -48,6 +68,10 @@ fn Move.carries_on(self, last: Move) -> Bool {
     and @from.time - last.to.time <= 10_000
 }
 
+fn Move.leads_into(self, next: Move) -> Bool {
+  @is_spoiled and @to == next.from and @east * next.east + @north * next.north > 0
+}
+
 fn pick<T: Copy>(edit dice: Rng, items: [T]) -> T { items[dice.below(items.size)] }
 
 fn Machine.here(self) -> Fix { @fixes[@fixes.size - 1] }
@@ -55,17 +79,52 @@ fn Machine.here(self) -> Fix { @fixes[@fixes.size - 1] }
 // It turns up somewhere new, and goes back and forth on one line.
 fn Machine.make_trip(edit self, edit dice: Rng) {
   (east, north) = pick(edit dice, bearings)
+  (first, milestone) = (@moves.size, @milestone)
   @turn_up(edit dice, -400 * east, -400 * north)
-  @drive(edit dice, east, north, 3000)
+  @drive(edit dice, east, north, 3000, 0.0)
+  if first > 0 and leap_between(@moves[first - 1], milestone, @moves[first..]) is some(leap) {
+    @moves.insert(first, leap)
+  }
+
   for _ in 0..dice.below(6) {
     // It may stand still first, for just the longest gap or for more.
     if dice.chance(0.2) {
-      @fixes.push(Fix { ..@here(), time: @here().time + pick(edit dice, [500, 10_000, 10_250]) })
+      wait = pick(edit dice, [500, 10_000, 10_250])
+      @fixes.push(Fix { ..@here(), time: @here().time + wait })
+      if wait > 10_000 { @milestone = @here() }
     }
 
     sign = pick(edit dice, [1, -1])
-    @drive(edit dice, sign * east, sign * north, pick(edit dice, [500, 700, 900, 2000]))
+    @drive(edit dice, sign * east, sign * north, pick(edit dice, [500, 700, 900, 2000]), 0.1)
   }
+}
+
+// The way from one trip to the next was driven, if there was time, and if it's in line with the
+// 20 cm before it or after it.
+fn leap_between(last: Move, milestone: Fix?, next: [Move]) -> Move? {
+  (from, to) = (last.to, next[0].from)
+  (east, north, time) = (to.x - from.x, to.y - from.y, to.time - from.time)
+  if time > 10_000 or east * east + north * north > 16 * time * time { return none }
+
+  under_way = try next.first_where(move => is_past_noise(to, move.to))
+  known_at = if is_in_line(last, east, north) and from.time - (try milestone).time <= 10_000 {
+    to.time
+  } else if is_in_line(under_way, east, north) and under_way.to.time - to.time <= 10_000 {
+    under_way.to.time
+  } else {
+    return none
+  }
+
+  length = distance(east, north)
+  Move { from, to, east, north, length, trip: last.trip, origin: from, known_at, is_spoiled: true }
+}
+
+fn is_past_noise(from: Fix, to: Fix) -> Bool {
+  (to.x - from.x).pow(2) + (to.y - from.y).pow(2) > 40_000
+}
+
+fn is_in_line(move: Move, east: Int, north: Int) -> Bool {
+  move.east * east + move.north * north >= (move.east * north - move.north * east).abs()
 }
 
 // It gets to somewhere near (x, y) unseen, across a long gap, an impossible jump or poor fixes.
@@ -92,6 +151,7 @@ fn Machine.turn_up(edit self, edit dice: Rng, x: Int, y: Int) {
   }
 
   @fixes.push(fix)
+  @milestone = fix
 }
 
 // It sends a poor fix each second, from anywhere on the road.
@@ -102,10 +162,11 @@ fn Machine.wander_until(edit self, edit dice: Rng, end: Int) {
   }
 }
 
-fn Machine.drive(edit self, edit dice: Rng, east: Int, north: Int, distance: Int) {
+// `bad_share` of its short steps have a bad fix in the middle.
+fn Machine.drive(edit self, edit dice: Rng, east: Int, north: Int, distance: Int, bad_share: F64) {
   steps = pick(edit dice, [1, 2, 4, 5, 10, 20])
   length = distance / steps
-  for _ in 0..steps {
+  for step in 0..steps {
     from = @here()
     var to = Fix { ..from, x: from.x + east * length / 5, y: from.y + north * length / 5 }
     to.time += if dice.chance(0.03) { 10_000 } else { 250 * length.ceil_div(1000) }
@@ -115,8 +176,26 @@ fn Machine.drive(edit self, edit dice: Rng, east: Int, north: Int, distance: Int
       to.accuracy = pick(edit dice, [0, 20, 50])
     }
 
+    is_spoiled = step > 0 and length < 500 and dice.chance(bad_share)
+    if is_spoiled {
+      bad = Fix { ..from, time: from.time + 100 }
+      is_wild = @is_paver or dice.chance(0.5)
+      @fixes.push(if is_wild { Fix { ..bad, y: 100_000 } } else { Fix { ..bad, accuracy: 51 } })
+    }
+
     @fixes.push(to)
-    @moves.push(Move { from, to, east, north, length, trip: @trip })
+    if @milestone is some(last) and is_past_noise(last, to) { @milestone = to }
+    @moves.push(Move {
+      from,
+      to,
+      east,
+      north,
+      length,
+      trip: @trip,
+      origin: from,
+      known_at: to.time,
+      is_spoiled,
+    })
   }
 }
 
@@ -126,14 +205,34 @@ data Visit { move: Move, at: Int, along: Int }
 fn Machine.visits(self, x: Int, y: Int) -> List<Visit> {
   var found = List<Visit>()
   for at, move in @moves {
-    along = (x - move.from.x) * move.east + (y - move.from.y) * move.north
-    across = (y - move.from.y) * move.east - (x - move.from.x) * move.north
-    width = min(move.from.width, move.to.width)
-    if not (0 <= along < 5 * move.length and 2 * across.abs() <= 5 * width) { continue }
-    found.push(Visit { move, at, along: (along + 2) / 5 })
+    if not (move.progress(move.from.x, move.from.y)
+          <= move.progress(x, y)
+          < move.progress(move.to.x, move.to.y))
+        or not move.reaches(x, y) {
+      continue
+    }
+
+    along = F64(move.progress(x, y)) / F64(move.east).hypot(F64(move.north))
+    found.push(Visit {
+      move,
+      at,
+      along: along.round().to_int() else panic("a move is a few meters"),
+    })
   }
 
   found
+}
+
+fn Move.progress(self, x: Int, y: Int) -> Int { (x - @origin.x) * @east + (y - @origin.y) * @north }
+
+// The point is within half of the narrower width of the move.
+fn Move.reaches(self, x: Int, y: Int) -> Bool {
+  (east, north, half) = (@to.x - @from.x, @to.y - @from.y, min(@from.width, @to.width) / 2)
+  whole = east * east + north * north
+  part = ((x - @from.x) * east + (y - @from.y) * north).clamp(0, whole)
+  (off_x, off_y) =
+    (i128(whole * (x - @from.x) - part * east), i128(whole * (y - @from.y) - part * north))
+  off_x * off_x + off_y * off_y <= i128(whole * half) * (whole * half)
 }
 
 fn distance(x: Int, y: Int) -> Int {
@@ -174,6 +273,13 @@ fn Machine.continues(self, earlier: Visit, later: Visit) -> Bool {
   @travel(earlier, later) <= now.from.width
 }
 
+// An earlier visit in the same sweep had good fixes.
+fn Machine.repeats(self, earlier: [Visit], visit: Visit) -> Bool {
+  last = earlier.last() else return false
+  @continues(last, visit)
+    and (not last.move.is_spoiled or @repeats(earlier[..earlier.size - 1], last))
+}
+
 // A layer's requirements.
 pub data Mix { layer: Int, passes: Int, coldest: Int, hottest: Int, cooling_minutes: Int }
 
@@ -189,7 +295,7 @@ pub const lasting_mixes = [
   Mix { layer: 2, passes: 5, coldest: 91, hottest: 150, cooling_minutes: 7 },
 ]
 
-type Verdict = pass | same_sweep | too_early | buried | cooled | too_cold | too_hot
+type Verdict = pass | spoiled | same_sweep | too_early | buried | cooled | too_cold | too_hot
 
 // The move that last laid the layer at the point, and those that may have covered it.
 fn laying(machines: [Machine], mix: Mix, x: Int, y: Int) -> (Move, List<Move>)? {
@@ -198,6 +304,7 @@ fn laying(machines: [Machine], mix: Mix, x: Int, y: Int) -> (Move, List<Move>)? 
     if machine.is_paver { loads.append(machine.visits(x, y).map(visit => visit.move)) }
   }
 
+  loads.retain(load => not load.is_spoiled)
   laid = try loads.filter(load => load.to.reading == mix.layer).max_by(load => load.to.time)
   (laid, loads.filter(load => load.to.reading != mix.layer and load.to.time > laid.from.time))
 }
@@ -218,7 +325,8 @@ fn verdicts(machines: [Machine], mix: Mix, x: Int, y: Int) -> List<Verdict>? {
       if to.time > laid.to.time + 60_000 * mix.cooling_minutes { verdict = :cooled }
       if covers.any(cover => cover.from.time < to.time) { verdict = :buried }
       if from.time < laid.to.time { verdict = :too_early }
-      if at > 0 and machine.continues(visits[at - 1], visit) { verdict = :same_sweep }
+      if machine.repeats(visits[..at], visit) { verdict = :same_sweep }
+      if visit.move.is_spoiled { verdict = :spoiled }
       found.push(verdict)
     }
   }
@@ -252,8 +360,8 @@ pub fn prospect_at(
 
     visits = machine.visits(x, y)
     for i, visit in visits {
-      is_repeat = i > 0 and machine.continues(visits[i - 1], visit)
-      if not is_repeat and visit.move.from.time >= laid.to.time { sweeps.push(visit.move) }
+      is_sweep = not (visit.move.is_spoiled or machine.repeats(visits[..i], visit))
+      if is_sweep and visit.move.from.time >= laid.to.time { sweeps.push(visit.move) }
     }
   }
 
