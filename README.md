@@ -140,7 +140,8 @@ A bad fix isn't a stop. The machine is taken to have driven straight from the go
 one after, so it sets off, reverses and travels as it would have. That holds within these limits:
 - The two good fixes have to be within the road's longest gap and top speed of each other.
 - There may be any number of poor fixes between them, and up to ten wild ones that don't drive 0.5 m
-  themselves. Wild fixes have to be the fewer, or they may be taken for the machine and it for them.
+  themselves. Wild fixes have to be the fewer, or they may be taken for the machine and it for them. A
+  run's first good fixes may take turns with wild ones ten times before they get ahead.
 - If the two are 0.5 m or more apart, there may be only one wild fix. The machine's 20 cm before or
   after has to be within 45° of the same way, and within the longest gap too.
 - If the two are over 20 cm apart, and the fix then jumps straight back, the second was wild as well.

@@ -31,6 +31,7 @@ pub type Run {
   // By how many its fixes have lately outnumbered the wild ones. It can't leave out more, so a run
   // that began on a wild fix doesn't take the good ones for wild.
   lead: Int = 1,
+  has_led: Bool = false,  // That has been more than one.
 
   // The machine's latest move that was more than noise, and where that ended.
   move: Vector? = none,
@@ -58,6 +59,12 @@ fn Run.extend(
     fixes.push(Fix { report, link: next.link })
     @arrive(report, next.wild, limits)
 
+    // Scattered wild fixes may line up by chance, but they don't get ahead of the rest.
+    if not @has_led {
+      if fixes.size - size > max_wild { break }
+      continue
+    }
+
     // Without this test, a machine that's always too fast would make a chain of short runs.
     if limits.reaches(@first, report, 0) { return at }
   }
@@ -68,6 +75,7 @@ fn Run.extend(
 
 fn Run.arrive(edit self, report: Report, wild: Int, limits: Limits) {
   @lead = min(@lead - wild + 1, max_wild)
+  if @lead > 1 { @has_led = true }
   if limits.reaches(@settled, report, 0) { @settled = report }
 
   way = @moved_to.position.to(report.position)
@@ -95,6 +103,7 @@ fn Run.next(self, reports: [Report], from: Int, limits: Limits) -> Next? {
     } else {
       landing = here
       if @believes(left, here, limits)
+          and is_back(here, left, reports[from + 1..at])
           and @bridge(left, reports[at..], wild, limits) is some(link) {
         return Next { at, link, wild }
       }
@@ -107,12 +116,14 @@ fn Run.next(self, reports: [Report], from: Int, limits: Limits) -> Next? {
   none
 }
 
+// The fix is no nearer to any of the wild ones than it is to where it left.
+fn is_back(here: Report, left: Report, between: [Report]) -> Bool {
+  hop = here.position.distance_to(left.position)
+  between.all(bad => bad.is_poor() or here.position.distance_to(bad.position) >= hop)
+}
+
 // Returns how the machine got from `left` to the first of `later`, unless that looks like a jump.
 fn Run.bridge(self, left: Report, later: [Report], wild: Int, limits: Limits) -> Link? {
-  // Scattered wild fixes may line up by chance, but they don't make steps.
-  has_steps = @lead > 1 or (later.get(1) is some(next) and limits.connects(later[0], next, 0))
-  if wild > 0 and not has_steps { return none }
-
   way = left.position.to(later[0].position)
   if way.is_within(max_noise) { return :hop }
   if is_whole_leg(way) and wild > 1 { return none }

@@ -93,3 +93,13 @@ test "a leap is driving if the machine was going that way, or goes on that way" 
 test "a fix that jumps straight back hadn't been driven away" {
   expect kept([0.0, 0.3, -1.0, 1.0, 0.3]) == "start 0, step 300, hop 300"
 }
+
+test "fixes that take turns with wild ones are a run only once they get ahead" {
+  turns: List<F64> = [0.0, 100.0, 0.1, 100.0, 0.2]
+  expect kept(turns) == "start 0, start 100000, start 100, start 100000, start 200"
+  expect kept(turns + [0.3]) == "start 0, hop 100, hop 200, step 300"
+}
+
+test "a fix that's still where it jumped to hasn't come back" {
+  expect kept([0.0, 0.0, 0.7, -1.0, 0.49]) == "start 0, step 0, start 700, hop 490"
+}

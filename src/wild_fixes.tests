@@ -197,11 +197,11 @@ test "single bad fixes cost a roller just the steps that they spoil, at any spee
     if dice.chance(0.3) { places.grow_by(dice.below(30), places[places.size - 1]) }
   }
 
-  // If the first fix and every second one were wild, they might as well be the good ones.
+  // Good fixes have to get ahead of the wild ones, as README.md says, or either might be right.
   var reports = List<Report>(), is_bad = List<Bool>()
   (share, share_poor) = (dice.float(), F64(dice.below(3)) / 2.0)
   for at, x in places {
-    is_bad.push(at != 2 and is_bad.last() != true and dice.chance(share))
+    is_bad.push(at != 19 and at != 20 and is_bad.last() != true and dice.chance(share))
     reports.push(report_at(F64(at) / F64(rate), F64(x) / 1000.0, 0.0))
     if not is_bad[at] { continue }
 
