@@ -70,7 +70,8 @@ The rest are the program's own.
   of over 0.5 m across a long gap.
 - What a fix jumps or drifts is taken off that travel, so a jump doesn't make a second sweep. Jumps
   in a row count as a long gap if together they last longer than the road's longest gap. Those that
-  bring the fix back to within 0.5 m of where the machine stood don't count toward that.
+  bring the fix back to within 0.5 m of where the machine stood don't count toward that. That goes for
+  the first ten places where it stands before it drives on.
 - Between two crossings, jumps out and back cancel, if the roller could have driven from where the
   first one left to where the last one landed, and that's over 0.5 m. Otherwise they cost no more
   than one jump between those two places.

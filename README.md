@@ -158,6 +158,8 @@ often that happens, and one that jumps backward during a run makes no second pas
   stuck on the roller's way, the runs on either side are one pass.
 - If a fix goes wild and comes back too far behind, but within the top speed, that can be a second
   pass. So can a jump backward that follows wild fixes which wandered back and forth.
+- A wild fix that comes next to a poor one, where the roller could have driven meanwhile, can pass for
+  driving. So can wild fixes that land near each other.
 - Up to 0.5 m of a lane can lose a pass, if one run's fix goes wild just after it, and the next run's
   comes back just before it.
 
@@ -185,21 +187,20 @@ often that happens, and one that jumps backward during a run makes no second pas
 ## What's proved, and what's tested
 
 A *step* is the way from one of a machine's reports to the next. Its reports are cut into *runs* at each
-gap, jump or poor fix, and runs into nearly straight *legs*. A leg's drum or screed *crosses* a point,
-and one or more crossings make a *sweep*.
+gap or jump, and a run *hops* over the bad fixes that it leaves out. Runs are cut into nearly straight
+*legs*. A leg's drum or screed *crosses* a point, and one or more crossings make a *sweep*.
 
 Each stage below is proved by itself, for every input on which it returns. That none panics, and that
 they add up to the right grid, is only tested. So **it isn't proved that each real trip over a spot is
-counted exactly once**, and with bad fixes it sometimes isn't. REVIEWS.md has cases of both lost and
-invented passes.
+counted exactly once**, and with bad fixes it sometimes isn't. "Bad fixes" above says when.
 
 | Stage | Proved | Only tested |
 |-|-|-|
 | Saving | Recording a batch keeps each of its reports under that road and machine, and adds nothing else. No route alters or removes a saved report. | That a valid batch is accepted and outlasts crashes, and that order and repeats make no difference |
-| Reading | Each leg is made of reports that one machine has saved for that road, and none is dated after `at`. | That all of the reports that matter to a stretch are read, in order and in limited memory, and that a later one changes nothing else |
-| Runs | No step in a leg has a poor fix, or spans a long gap or a change of layer. None is over the top speed, except by up to 20 cm in a step of under a second, and a run as a whole gets no such allowance. A run is never cut at a step that has good fixes and is within the limits. | That noise is let through, that a jump made in many small steps isn't, and that where a poor fix was changes nothing |
-| Legs | A leg's reports follow one another, and no step is in two legs. Every step that has good fixes and is within the limits is in a leg, unless the machine then stays within 0.5 m of one spot until its run may end, as at a gap, a poor fix or a step over the top speed. So bad fixes that are under 0.5 m apart can leave nothing rolled. | Where a machine turns or reverses, and how far it has traveled |
-| Sweeps | A point is swept only if it's under the drum or screed on a step with good fixes, going by the narrower of the step's two widths. A leg crosses every point beside it that's under its first step past that point. Each crossing is a new sweep, unless NOTES.md's rule joins it to the same roller's last one. | The travel and the gaps that this rule goes by, and so that a jump neither adds a sweep nor costs one. That every leg near a cell is tried |
+| Reading | Each leg is made of reports that one machine has saved for that road, and none is dated after `at`. | That all of the reports that matter to a stretch are read, in order, and that a later one changes nothing else. That memory doesn't grow with reports made elsewhere |
+| Runs | No step in a leg has a poor fix, or spans a long gap or a change of layer. None is over the top speed, except by up to 20 cm in a step of under a second, and a run as a whole gets no such allowance. A run's hops keep to the same limits. Every step that has good fixes and is within the limits is in a run, unless the fix stays within 0.5 m of one spot until the next step that isn't, as a wild one does. | That noise is let through, that a jump made in many small steps isn't, and that where a poor fix was changes nothing. Which fixes are taken for wild, and that a run does hop over them |
+| Legs | Given a run, each leg begins where the last one ended, so no step is in two. They leave out only its end, where the machine stays within 0.5 m of one spot. | Where a machine turns or reverses, and how far it has traveled. That every run is made into legs, and that neither reading a minute at a time nor forgetting a standing fix's wandering changes a crossing |
+| Sweeps | A point is swept only if it's under the drum or screed on a step with good fixes, going by the narrower of the step's two widths, and never on a hop. A leg crosses every point beside it that's under its first step past that point, unless a hop got past it first. Each such crossing is a new sweep, unless NOTES.md's rule joins it to a sweep of the same roller's that has been counted. | The travel and the gaps that this rule goes by, and so that a jump neither adds a sweep nor costs one. That every leg near a cell is tried |
 | Passes | Given a point's sweeps, its count is exactly those that have both readings in range, come after the layer was last laid there and within its cooling time, and can't have been on another layer. One more such sweep on the top layer adds exactly one. No sweep is a pass on two layers. | Which cells are on the road, their distances along it, and that a much-swept spot is counted quickly |
 | Totals | Given a grid, the compacted area is just the cells that have enough passes, and the three areas add up to the whole. The patches add up to the under-rolled area, before `min_area_m2` hides any. | `m2_by_passes`, the percentage, and which cells make up each patch |
 | Deadlines | Given a point's sweeps up to `at` and a window, its state and deadline follow the rules above and in NOTES.md. The window is never over the cooling time. The deadline is never before the window's end, and is later only if the latest sweep read at least 10 °C over the minimum. | That the window is the one that was asked for, and that neither it nor the extra time changes a count |
@@ -221,7 +222,14 @@ These tests cover most of what's between the proofs:
   stick, scatter or wander, from 12 m to 10,000 km away. Those that wander leave its changes of lane
   in sight. They add no sweep to one run, if the fix comes back under 0.5 m behind, or further than
   the roller could have gone (src/wild_fixes.tests). These have no other noise.
-- Two pavers and two rollers work two layers at once, with reversals, stops, gaps, jumps, poor fixes,
+- With up to every second fix poor or wild, a roller that goes back and forth at 0.1 to 3 m/s has one
+  sweep for each good step over a spot. No pattern of poor fixes on a long way back costs the next
+  run. A standing roller's fix may go away and back any number of times, without making a later jump
+  backward a second pass. These have no other noise.
+- A standing roller whose fix wanders by 20 cm rolls nothing, among spells of poor and wild fixes.
+- A short stretch is surveyed in 1 MB after 30,000 reports elsewhere, whatever the roller did there. The
+  built server surveys 20 m after 50 days without a silence (test/month.stet).
+- Two pavers and two rollers work two layers at once, with reversals, stops, gaps, jumps, bad fixes,
   changing widths and temperatures, and cooling. They post their reports shuffled and repeated, and
   after a power loss the routes' grid and totals have to match a plain model (src/workday.tests). Its
   machines move along straight lines, and their good fixes are exact.

@@ -5,8 +5,8 @@
 import ./geometry { Bounds, Point, Segment, Vector }
 import ./odometer { Odometer }
 import ./outline { Outline }
-import ./report { Report }
-import ./runs { Fix }
+import ./report { Limits, Report }
+import ./runs { Fix, is_unbroken }
 import ./units { Millimeters, nearest_int }
 
 // A machine has to move this far to show which way it's going. Anything less may be the wandering
@@ -85,9 +85,25 @@ pub fn Leg.crossing(self, point: Point) -> Crossing? {
 // last.
 pub fn without_wandering(fixes: [Fix]) -> List<Fix> {
   require not fixes.is_empty()
+  claim result.size >= min(fixes.size, 2)
+    and result.first() == fixes.first()
+    and result.last() == fixes.last()
+  claim every fix in result { runs.has(fixes, fix.report) }
+  claim every limits: Limits {
+    if is_unbroken(fixes, limits) { is_unbroken(result, limits) }
+  }
 
   var kept: List<Fix> = [fixes[0]], latest = 0, outline = Outline()
   for at in 1..fixes.size {
+    invariant 0 <= latest < at
+      and kept.size >= min(latest + 1, 2)
+      and (at < fixes.size or latest == at - 1)
+    invariant kept.first() == fixes.first() and kept.last() == fixes[latest]
+    invariant every fix in kept { runs.has(fixes, fix.report) }
+    invariant every limits: Limits {
+      if is_unbroken(fixes, limits) { is_unbroken(kept, limits) }
+    }
+
     if at < fixes.size - 1 and not outline.add(fixes[at].report.position) { continue }
     if latest < at - 1 { kept.push(Fix { ..fixes[at - 1], link: :hop }) }
     kept.push(fixes[at])

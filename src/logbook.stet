@@ -98,6 +98,11 @@ pub fn legs_near(
   area = bounds.widened(limits.reach_in(limits.max_gap) + report.max_width)
   var found = List<Leg>(), visits = Visits(state, road_id, area), machine = 0
   while visits.first() is some((name, number)) {
+    invariant every leg in found { is_unbroken(leg.fixes, limits) }
+    invariant every leg in found {
+      any sender: Text { were_sent(state, road_id, sender, leg.fixes, until) }
+    }
+
     if not is_due(number, until) {
       visits.skip_through(state, road_id, name, Int.max_value())
       continue
@@ -105,6 +110,9 @@ pub fn legs_near(
 
     var track = Track(machine, limits), shift = shift_at(state, road_id, name, number)
     loop {
+      invariant track.limits == limits and shift.machine == name
+      invariant holds_only_sent(track, state, road_id, name, until)
+
       read_shift(edit track, state, road_id, shift, until, leg => reaches(leg, bounds, only))
       visits.skip_through(state, road_id, name, shift.last)
       (next_name, next_number) = visits.first() else break
@@ -118,7 +126,9 @@ pub fn legs_near(
       }
     }
 
-    found.append(track.into_legs())
+    legs = track.into_legs()
+    prove every leg in legs { were_sent(state, road_id, name, leg.fixes, until) }
+    found.append(legs)
     machine += 1
   }
 
@@ -161,7 +171,16 @@ fn read_shift(
   until: Moment?,
   is_wanted: fn(Leg) -> Bool,
 ) {
-  for number in shift.first..=shift.last {
+  proved require holds_only_sent(track, state, road_id, shift.machine, until)
+  claim if succeeds {
+    track.limits == (old track).limits
+      and holds_only_sent(track, state, road_id, shift.machine, until)
+  }
+
+  for number in shift.first..shift.last + 1 {
+    invariant track.limits == (old track).limits
+    invariant holds_only_sent(track, state, road_id, shift.machine, until)
+
     saved = state.minutes.get((road_id, shift.machine, number)) else panic("a shift has no holes")
     sent = saved.reports_until(until)
     if sent.is_empty() { break }
@@ -172,8 +191,22 @@ fn read_shift(
 }
 
 spec fn were_sent(state: State, road_id: Str, machine: Str, fixes: [Fix], until: Moment?) -> Bool {
-  every fix in fixes {
-    fix.report.is_dated_by(until)
-      and any number: Int { saved_in(state, (road_id, machine, number)).has(fix.report) }
+  every fix in fixes { was_sent(state, road_id, machine, fix.report, until) }
+}
+
+spec fn holds_only_sent(
+  track: Track,
+  state: State,
+  road_id: Str,
+  machine: Str,
+  until: Moment?,
+) -> Bool {
+  every report: Report {
+    if track.holds(report) { was_sent(state, road_id, machine, report, until) }
   }
+}
+
+spec fn was_sent(state: State, road_id: Str, machine: Str, report: Report, until: Moment?) -> Bool {
+  report.is_dated_by(until)
+    and any number: Int { saved_in(state, (road_id, machine, number)).has(report) }
 }

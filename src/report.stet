@@ -68,6 +68,13 @@ pub spec fn is_in_reach(before: Report, after: Report, limits: Limits, slack: In
   reach >= 0 and is_no_longer(east, north, reach)
 }
 
+// They're under half a meter apart.
+pub spec fn is_close(one: Report, other: Report) -> Bool {
+  opaque
+  (east, north) = (other.position.x - one.position.x, other.position.y - one.position.y)
+  east * east + north * north < 500 * 500
+}
+
 // The report doesn't say that it may be over 5 cm out.
 pub spec fn has_good_fix(report: Report) -> Bool { (report.accuracy else 0) <= 50_000_000 }
 

@@ -7,9 +7,13 @@ fn first_run(per_second: Int, places: [F64]) -> Int {
 }
 
 fn first_run_size(reports: [Report], limits: Limits) -> Int {
-  var run: Run? = none, fixes = List<Fix>()
-  _ = follow(edit run, edit fixes, reports, 0, reports.size, limits)
-  1 + (fixes[1..].find_where(fix => fix.link is not :step) else fixes.size - 1)
+  places = places_of(reports, limits)
+  1 + (places[1..].find_where(place => place.link is not :step) else places.size - 1)
+}
+
+fn places_of(reports: [Report], limits: Limits) -> List<Place> {
+  var run: Run? = none
+  follow(edit run, reports, 0, reports.size, limits).0
 }
 
 test "a quick step may look 20 cm too long, and no more" {
@@ -59,9 +63,9 @@ fn kept(places: [F64]) -> Text {
     if places[i] == -1.0 { poor(report) } else { report }
   })
 
-  var run: Run? = none, fixes = List<Fix>()
-  _ = follow(edit run, edit fixes, reports, 0, reports.size, usual_limits)
-  fixes.map(fix => "{fix.link} {fix.report.position.x}").join(", ")
+  places_of(reports, usual_limits)
+    .map(place => "{place.link} {reports[place.at].position.x}")
+    .join(", ")
 }
 
 test "a run carries on past bad fixes, if the fix comes back to it" {

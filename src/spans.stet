@@ -1,7 +1,7 @@
 // Cuts a run into the nearly straight pieces that become its legs.
 import ./geometry { Vector }
 import ./leg { is_whole_leg }
-import ./report { Report }
+import ./report { Report, is_close }
 import ./runs { Fix }
 
 // `first` and `last` are places in the run, and the headings are those of a Leg.
@@ -117,10 +117,4 @@ spec fn is_way(way: Vector, from: Report, to: Report) -> Bool {
 spec fn stays_put(run: [Fix], from: Int, end: Int) -> Bool {
   0 <= from < end <= run.size
     and every at in from + 1..end { is_close(run[from].report, run[at].report) }
-}
-
-spec fn is_close(one: Report, other: Report) -> Bool {
-  opaque
-  (east, north) = (other.position.x - one.position.x, other.position.y - one.position.y)
-  east * east + north * north < 500 * 500
 }
