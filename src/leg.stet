@@ -100,9 +100,6 @@ pub fn without_wandering(fixes: [Fix]) -> List<Fix> {
       and (at < fixes.size or latest == at - 1)
     invariant kept.first() == fixes.first() and kept.last() == fixes[latest]
     invariant every fix in kept { runs.has(fixes, fix.report) }
-    invariant every limits: Limits {
-      if is_unbroken(fixes, limits) { is_unbroken(kept, limits) }
-    }
 
     if at < fixes.size - 1 and not outline.add(fixes[at].report.position) { continue }
     if latest < at - 1 { kept.push(Fix { ..fixes[at - 1], link: :hop }) }

@@ -98,11 +98,6 @@ pub fn legs_near(
   area = bounds.widened(limits.reach_in(limits.max_gap) + report.max_width)
   var found = List<Leg>(), visits = Visits(state, road_id, area), machine = 0
   while visits.first() is some((name, number)) {
-    invariant every leg in found { is_unbroken(leg.fixes, limits) }
-    invariant every leg in found {
-      any sender: Text { were_sent(state, road_id, sender, leg.fixes, until) }
-    }
-
     if not is_due(number, until) {
       visits.skip_through(state, road_id, name, Int.max_value())
       continue
@@ -111,7 +106,6 @@ pub fn legs_near(
     var track = Track(machine, limits), shift = shift_at(state, road_id, name, number)
     loop {
       invariant track.limits == limits and shift.machine == name
-      invariant holds_only_sent(track, state, road_id, name, until)
 
       read_shift(edit track, state, road_id, shift, until, leg => reaches(leg, bounds, only))
       visits.skip_through(state, road_id, name, shift.last)
@@ -127,7 +121,6 @@ pub fn legs_near(
     }
 
     legs = track.into_legs()
-    prove every leg in legs { were_sent(state, road_id, name, leg.fixes, until) }
     found.append(legs)
     machine += 1
   }

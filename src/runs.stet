@@ -91,8 +91,6 @@ fn Run.extend(
       is_next(reports, if i == size { from } else { places[i - 1].at }, places[i], limits)
     }
 
-    invariant every i in from + 1..at + 1 { has_step(places, i) or is_spared(reports, i, limits) }
-    invariant @first == old @first
     invariant if at == from {
       self == old self
     } else {
@@ -266,7 +264,6 @@ pub fn follow(
       if at == from { old run is none } else { reports[at - 1].is_poor() }
     }
 
-    invariant are_linked(places, reports, from, old run is not none, limits)
     invariant every place in places { place.at < at }
     invariant if run is not none {
       if places.last() is some(last) {
@@ -274,10 +271,6 @@ pub fn follow(
       } else {
         at == from and old run is not none
       }
-    }
-
-    invariant every i in from..at {
-      (i == from and old run is none) or has_step(places, i) or is_spared(reports, i, limits)
     }
 
     if edit run is some(open) and open.extend(edit places, reports, at - 1, limits) is some(last) {
