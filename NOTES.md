@@ -1,7 +1,10 @@
 # Notes
 
 ## Open questions
-None.
+- **Is it acceptable that rule 15 stops where a standing roller's reports are those of a moving one?**
+  That's so if its wild fixes outnumber the good ones and move on, or if one follows a poor fix within the
+  top speed and doesn't jump straight back. Refusing those would cost a moving roller its work, against
+  rule 14. The program believes the fixes that are in the majority, and README.md gives the limits.
 
 ## Rules that must always hold
 1. One sweep over a spot is one pass, however often the roller reports and however long it stands. A

@@ -153,7 +153,8 @@ the machine has to move 0.5 m to set off again. Only good fixes count toward tha
 it looks like driving: one that's 3 m out, at a report a second, adds two passes to 4 m².
 
 A fix that jumps away and comes back to the roller's path costs only the steps that it spoils, however
-often that happens, and one that jumps backward during a run makes no second pass. Reports can't always tell which happened:
+often that happens, and one that jumps backward during a run makes no second pass. Reports can't
+always tell which happened:
 - If wild fixes hide all but about a meter of the way back, and themselves carry straight on or are
   stuck on the roller's way, the runs on either side are one pass.
 - If a fix goes wild and comes back too far behind, but within the top speed, that can be a second
@@ -200,7 +201,7 @@ counted exactly once**, and with bad fixes it sometimes isn't. "Bad fixes" above
 | Reading | Each leg is made of reports that one machine has saved for that road, and none is dated after `at`. | That all of the reports that matter to a stretch are read, in order, and that a later one changes nothing else. That memory doesn't grow with reports made elsewhere |
 | Runs | No step in a leg has a poor fix, or spans a long gap or a change of layer. None is over the top speed, except by up to 20 cm in a step of under a second, and a run as a whole gets no such allowance. A run's hops keep to the same limits. Every step that has good fixes and is within the limits is in a run, unless the fix stays within 0.5 m of one spot until the next step that isn't, as a wild one does. | That noise is let through, that a jump made in many small steps isn't, and that where a poor fix was changes nothing. Which fixes are taken for wild, and that a run does hop over them |
 | Legs | Given a run, each leg begins where the last one ended, so no step is in two. They leave out only its end, where the machine stays within 0.5 m of one spot. | Where a machine turns or reverses, and how far it has traveled. That every run is made into legs, and that neither reading a minute at a time nor forgetting a standing fix's wandering changes a crossing |
-| Sweeps | A point is swept only if it's under the drum or screed on a step with good fixes, going by the narrower of the step's two widths, and never on a hop. A leg crosses every point beside it that's under its first step past that point, unless a hop got past it first. Each such crossing is a new sweep, unless NOTES.md's rule joins it to a sweep of the same roller's that has been counted. | The travel and the gaps that this rule goes by, and so that a jump neither adds a sweep nor costs one. That every leg near a cell is tried |
+| Sweeps | A point is swept only if it's under the drum or screed on a step with good fixes, going by the narrower of the step's two widths, and never on a hop. A leg crosses every point beside it that's under its first step past that point, unless a hop got past it first. Each such crossing is a new sweep, unless NOTES.md's rule joins it to the same roller's last sweep, and that has been counted. | The travel and the gaps that this rule goes by, and so that a jump neither adds a sweep nor costs one. That every leg near a cell is tried |
 | Passes | Given a point's sweeps, its count is exactly those that have both readings in range, come after the layer was last laid there and within its cooling time, and can't have been on another layer. One more such sweep on the top layer adds exactly one. No sweep is a pass on two layers. | Which cells are on the road, their distances along it, and that a much-swept spot is counted quickly |
 | Totals | Given a grid, the compacted area is just the cells that have enough passes, and the three areas add up to the whole. The patches add up to the under-rolled area, before `min_area_m2` hides any. | `m2_by_passes`, the percentage, and which cells make up each patch |
 | Deadlines | Given a point's sweeps up to `at` and a window, its state and deadline follow the rules above and in NOTES.md. The window is never over the cooling time. The deadline is never before the window's end, and is later only if the latest sweep read at least 10 °C over the minimum. | That the window is the one that was asked for, and that neither it nor the extra time changes a count |

@@ -120,8 +120,7 @@ pub fn legs_near(
       }
     }
 
-    legs = track.into_legs()
-    found.append(legs)
+    found.append(track.into_legs())
     machine += 1
   }
 
