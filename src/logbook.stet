@@ -130,7 +130,8 @@ pub fn legs_near(
 fn reaches(leg: Leg, bounds: Bounds, only: Set<Tile>?) -> Bool {
   if leg.bounds().overlap(bounds) is none { return false }
   wanted = only else return true
-  tiles.near(leg.axis(), leg.reach(), bounds).any(tile => wanted.has(tile))
+  wanted.has(Tile.at(leg.start()))
+    or tiles.near(leg.axis(), leg.reach(), bounds).any(tile => wanted.has(tile))
 }
 
 // A visit may be later in the minute of `until`, and then its shift is read but has no leg nearby.

@@ -29,7 +29,7 @@ pub fn Tile.center(self) -> Point {
   Point { x: @column * tile_size + tile_size / 2, y: @row * tile_size + tile_size / 2 }
 }
 
-fn Tile.at(point: Point) -> Tile {
+pub fn Tile.at(point: Point) -> Tile {
   Tile { row: point.y.floor_div(tile_size), column: point.x.floor_div(tile_size) }
 }
 
