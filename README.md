@@ -100,7 +100,7 @@ be asked for.
 The work is for `at`, which defaults to now and may be in the future. `window_minutes`, from 1 to 1440,
 is how long the mix stays workable in today's weather. If it's missing or over the layer's
 `cooling_minutes`, that's used. A cell's deadline is when the layer was last laid there, plus the
-window.
+window. That laying is timed by the later of the paver's two reports around it.
 
 A cell that has just read hot gets extra time. Of the sweeps that certainly came after it was laid, take
 the latest, timed by its later report. If both of its readings were at least 10 °C over the layer's
@@ -118,7 +118,7 @@ Each paved cell that's short of passes has the first of these states that fits:
 | State | Why |
 |-|-|
 | `covered` | Another layer has been laid over it, or may have been |
-| `cold` | Both readings of its latest sweep since it was laid were under the layer's minimum |
+| `cold` | Both readings of its latest sweep since it was laid were under the layer's minimum. If several tie for latest, all must be that cold |
 | `late` | `at` is at or past its deadline |
 | `open` | None of those, even if it last read too hot |
 
@@ -140,7 +140,7 @@ A bad fix isn't a stop. The machine is taken to have driven straight from the go
 one after, so it sets off, reverses and travels as it would have. That holds within these limits:
 - The two good fixes have to be within the road's longest gap and top speed of each other.
 - There may be any number of poor fixes between them, and up to ten wild ones that don't drive 0.5 m
-  themselves. Wild fixes have to be the fewer, or they may be taken for the machine and it for them. A
+  themselves. The fixes in the majority are believed, so wild ones have to be the fewer. A
   run's first good fixes may take turns with wild ones ten times before they get ahead.
 - If the two are 0.5 m or more apart, there may be only one wild fix. The machine's 20 cm before or
   after has to be within 45° of the same way, and within the longest gap too.
@@ -180,6 +180,7 @@ always tell which happened:
 - The extra time's 10 °C and 5 minutes are a rule of thumb, and a thin layer in wind can cool faster.
 - The work knows only what was reported by `at`. A cell that an upper layer's paver has just gone over
   stays open until that paver's next report, or if it's setting off, until it has moved 0.5 m.
+- A road whose centerline ends at its first point is a ring.
 - A tandem roller makes one pass. A road has one width, so a lay-by needs a road of its own.
 - A finished section keeps its totals. Later reports show only in the live coverage, unless an
   inspector reopens it and a foreman finishes it again.
@@ -204,7 +205,7 @@ counted exactly once**, and with bad fixes it sometimes isn't. "Bad fixes" above
 | Sweeps | A point is swept only if it's under the drum or screed on a step with good fixes, going by the narrower of the step's two widths, and never on a hop. A leg crosses every point beside it that's under its first step past that point, unless a hop got past it first. Each such crossing is a new sweep, unless NOTES.md's rule joins it to the same roller's last sweep, and that has been counted. | The travel and the gaps that this rule goes by, and so that a jump neither adds a sweep nor costs one. That every leg near a cell is tried |
 | Passes | Given a point's sweeps, its count is exactly those that have both readings in range, come after the layer was last laid there and within its cooling time, and can't have been on another layer. One more such sweep on the top layer adds exactly one. No sweep is a pass on two layers. | Which cells are on the road, their distances along it, and that a much-swept spot is counted quickly |
 | Totals | Given a grid, the compacted area is just the cells that have enough passes, and the three areas add up to the whole. The patches add up to the under-rolled area, before `min_area_m2` hides any. | `m2_by_passes`, the percentage, and which cells make up each patch |
-| Deadlines | Given a point's sweeps up to `at` and a window, its state and deadline follow the rules above and in NOTES.md. The window is never over the cooling time. The deadline is never before the window's end, and is later only if the latest sweep read at least 10 °C over the minimum. | That the window is the one that was asked for, and that neither it nor the extra time changes a count |
+| Deadlines | Given a point's sweeps up to `at` and a window, its state and deadline follow the rules above. The window is never over the cooling time. The deadline is never before the window's end, and is later only if the latest sweep read at least 10 °C over the minimum. | That the window is the one that was asked for, and that neither it nor the extra time changes a count |
 | Work | If a point is open and nothing more is laid there, a sweep is a pass if both of its reports are in range and between `at` and the deadline, even in extra time. Given a grid, the open and lost patches add up to the under-rolled area. | That a patch has its cells' state and deadlines, the lists' order, and `best_percent` |
 | Records | No route changes a road, a layer's requirements or a finished section's totals, or finishes a section that overlaps a finished one of its layer. | That a section is saved with its own stretch's totals; roles; and the JSON that's read and sent |
 

@@ -100,7 +100,7 @@ fn read_well_over(sweep: Crossing, layer: Layer) -> Bool {
     and min(first, second) >= layer.min_temperature + hot_margin
 }
 
-// This is the rule as NOTES.md gives it.
+// This is the rule as README.md gives it.
 spec fn first_that_fits(
   sweeps: [Crossing],
   laying: Crossing,
