@@ -7,12 +7,17 @@ import server/request_search
 import server/scenarios {
   Reply, TestClient, anonymous, as_user, kill, power_loss, run_command, start,
 }
+import ./scenes {
+  LayerPlan, RoadPlan, Run, Sent, ShownRow, Spot, areas, areas_of, by_passes, client, eastward,
+  finish, foreman, from_100_m, half_rolled_road, inspector, june, lane, line, morning,
+  nearly_finished_road, on_centerline, pave, paved_road, paving, post_paving, post_road,
+  post_rolling, put_layer, raw_json, refusal, roll, roll_there_and_back, rolling, set_out_road,
+  token, whole_road,
+}
 import ./workday { Fix, Machine, Mix, Prospect }
 import ./units
 
 with scenarios
-
-fn token(name: Str) -> Text { "{name}-0123456789abcdef" }
 
 fn with_server(scene: fn()) {
   scenarios.run(
@@ -27,26 +32,12 @@ fn with_server(scene: fn()) {
   )
 }
 
-fn client(name: Str) -> TestClient {
-  as_user(name).with_header("authorization", "Bearer {token(name)}")
-}
-
-fn foreman() -> TestClient { client("fran") }
-
-fn inspector() -> TestClient { client("ines") }
-
-fn refusal(reply: Reply) -> Text { "{reply.status()} {reply.text_at("error")}" }
-
-// It runs 20 m east from the origin, and is 4 m wide.
-const new_road =
-  `{"name":"A7","width_m":4,"start_m":100,"centerline":[{"x":0,"y":0},{"x":20,"y":0}]}`
-
 test "only a foreman can set out a road" {
   with_server(() => {
-    expect anonymous().post("/roads", new_road).status() == 401
-    expect refusal(inspector().post("/roads", new_road)) == "403 wrong_role"
+    expect post_road(from_100_m, by: anonymous()).status() == 401
+    expect refusal(post_road(from_100_m, by: inspector())) == "403 wrong_role"
 
-    road = foreman().post("/roads", new_road)
+    road = post_road(from_100_m)
     expect road.status() == 201 and road.int_at("end_m") == 120
   })
 }
@@ -63,22 +54,10 @@ test "the server won't start if two roles share a name or a token" {
 
 test "a road needs a length and a width" {
   with_server(() => {
-    expect refusal(foreman().post("/roads", new_road.replace(":20", ":0"))) == "400 repeated_point"
-    expect foreman().post("/roads", new_road.replace(":4", ":0")).text_at("field") == "width_m"
-    expect foreman().post("/roads", new_road.replace(":20", ":1e300")).status() == 400
+    expect refusal(post_road(RoadPlan { centerline: eastward(0.0) })) == "400 repeated_point"
+    expect post_road(RoadPlan { width_m: 0.0 }).text_at("field") == "width_m"
+    expect post_road(RoadPlan { centerline: eastward(1e300) }).status() == 400
   })
-}
-
-const new_layer = `{"required_passes":2,"min_temperature_c":80,"max_temperature_c":150}`
-
-// Returns the path of a new road that has two layers.
-fn set_out_road() -> Text {
-  road = "/roads/{foreman().post("/roads", new_road).text_at("id")}"
-  for number in 1..=2 {
-    expect foreman().put("{road}/layers/{number}", new_layer).status() == 201
-  }
-
-  road
 }
 
 test "a road is listed, and shown with its layers" {
@@ -95,51 +74,14 @@ test "a road is listed, and shown with its layers" {
 
 test "a layer's requirements are set once" {
   with_server(() => {
-    layers = "{set_out_road()}/layers"
-    expect foreman().put("{layers}/1", new_layer).status() == 200
-    expect refusal(foreman().put("{layers}/1", new_layer.replace("80", "70"))) == "409 layer_exists"
-    expect refusal(foreman().put("{layers}/3", new_layer.replace("80", "151"))) == "400 empty_range"
-    expect foreman().put("{layers}/0", new_layer).status() == 404
-    expect foreman().put("/roads/none/layers/1", new_layer).status() == 404
+    road = set_out_road()
+    expect put_layer(road, 1).status() == 200
+    expect refusal(put_layer(road, 1, LayerPlan { min_temperature_c: 70 })) == "409 layer_exists"
+    expect refusal(put_layer(road, 3, LayerPlan { min_temperature_c: 151 })) == "400 empty_range"
+    expect put_layer(road, 0).status() == 404
+    expect put_layer("/roads/none", 1).status() == 404
   })
 }
-
-// Two hours before a scene's clock starts.
-const shift_start = Moment.from_seconds(1_803_884_400)
-
-// A straight run at 1 m/s, with a report each second.
-data Run {
-  minute: Int,
-  second: Int = 0,
-  from_x: Int,
-  to_x: Int,
-  y: Int = 0,
-  shift: Moment = shift_start,
-}
-
-fn Run.batch(self, width: Int, field: Str, value: Int) -> Text {
-  reports = List.filled_by((@to_x - @from_x).abs() + 1, i => {
-    json.object()
-      .put("time", @shift + 1m * @minute + 1s * (@second + i))
-      .put("x", @from_x + i * (@to_x - @from_x).sign())
-      .put("y", @y)
-      .put("width_m", width)
-      .put(field, value)
-      .finish()
-  })
-
-  "\{\"reports\":[{reports.join(",")}]}"
-}
-
-fn pave(road: Str, run: Run, layer: Int = 1) -> Reply {
-  client("paver").post("{road}/paver-reports", run.batch(4, "layer", layer))
-}
-
-fn roll(road: Str, run: Run, celsius: Int = 120, by: Str = "roller0") -> Reply {
-  client(by).post("{road}/roller-reports", run.batch(2, "temperature_c", celsius))
-}
-
-const whole_road = Run { minute: 0, from_x: 0, to_x: 20 }
 
 test "each machine posts only its own kind of report" {
   with_server(() => {
@@ -147,7 +89,7 @@ test "each machine posts only its own kind of report" {
     expect pave(road, whole_road).status() == 204 and roll(road, whole_road).status() == 204
     expect refusal(roll(road, whole_road, by: "paver")) == "403 wrong_role"
     expect refusal(roll(road, whole_road, by: "fran")) == "403 wrong_role"
-    expect client("roller0").post("{road}/paver-reports", `{"reports":[]}`).status() == 403
+    expect post_paving(road, [], by: "roller0").status() == 403
   })
 }
 
@@ -156,45 +98,19 @@ test "a batch is refused if a report can't be right" {
     road = set_out_road()
     expect roll("/roads/none", whole_road).status() == 404
     expect refusal(pave(road, whole_road, layer: 3)) == "409 unknown_layer"
-    expect refusal(roll(road, Run { ..whole_road, minute: 126 })) == "400 future_report"
-    expect roll(road, Run { ..whole_road, minute: 124 }).status() == 204
-    expect roll(road, whole_road, celsius: 1001).text_at("field") == "reports[0].temperature_c"
+    expect refusal(post_rolling(road, rolling(lane(0, 20), Clock.now() + 6m)))
+      == "400 future_report"
+    expect post_rolling(road, rolling(lane(0, 20), Clock.now() + 4m)).status() == 204
+    expect roll(road, whole_road, celsius: 1001.0).text_at("field") == "reports[0].temperature_c"
 
     for _ in 0..2 { expect roll(road, whole_road).status() == 204 }
-    expect refusal(roll(road, whole_road, celsius: 121)) == "409 conflicting_report"
+    expect refusal(roll(road, whole_road, celsius: 121.0)) == "409 conflicting_report"
   })
-}
-
-// The square meters that are unpaved, under-rolled and compacted.
-fn areas(reply: Reply, prefix: Str = "") -> (Int, Int, Int) {
-  (
-    reply.int_at("{prefix}unpaved_m2"),
-    reply.int_at("{prefix}under_rolled_m2"),
-    reply.int_at("{prefix}compacted_m2"),
-  )
-}
-
-fn areas_of(road: Str, layer: Int = 1, query: Str = "") -> (Int, Int, Int) {
-  areas(inspector().get("{road}/layers/{layer}/coverage{query}"))
-}
-
-// Paves 18 m, and rolls it twice, except that the right lane's ends are rolled once.
-fn work_a_shift(road: Str) {
-  expect pave(road, Run { minute: 0, from_x: 0, to_x: 18 }).status() == 204
-  runs = [
-    Run { minute: 1, from_x: 0, to_x: 20, y: 1 },
-    Run { minute: 2, from_x: 20, to_x: 0, y: 1 },
-    Run { minute: 3, from_x: 0, to_x: 20, y: -1 },
-    Run { minute: 4, from_x: 13, to_x: 2, y: -1 },
-  ]
-
-  for run in runs { expect roll(road, run).status() == 204 }
 }
 
 test "a foreman is shown where to roll, until it has been rolled hot" {
   with_server(() => {
-    road = set_out_road()
-    work_a_shift(road)
+    road = nearly_finished_road()
     shown = foreman().get("{road}/layers/1/patches")
     expect shown.int_at("patches.size") == 2 and shown.int_at("patches.0.area_m2") == 4
     expect shown.json_at("patches.1")
@@ -205,17 +121,16 @@ test "a foreman is shown where to roll, until it has been rolled hot" {
     expect foreman().get("{road}/layers/1/patches?min_area_m2=5").int_at("patches.size") == 1
     expect foreman().get("{road}/layers/1/patches?min_area_m2=4").int_at("patches.size") == 2
 
-    _ = roll(road, Run { ..whole_road, minute: 5, y: -1 }, celsius: 79)
+    _ = roll(road, Run { ..whole_road, minute: 5, y: -1 }, celsius: 79.0)
     expect areas_of(road) == (8, 14, 58)
-    _ = roll(road, Run { ..whole_road, minute: 6, y: -1 }, celsius: 80, by: "roller1")
+    _ = roll(road, Run { ..whole_road, minute: 6, y: -1 }, celsius: 80.0, by: "roller1")
     expect foreman().get("{road}/layers/1/patches").int_at("patches.size") == 0
   })
 }
 
 test "a new layer starts with no passes, and leaves the one below as it was" {
   with_server(() => {
-    road = set_out_road()
-    work_a_shift(road)
+    road = nearly_finished_road()
     expect areas_of(road, 2) == (80, 0, 0)
     _ = pave(road, Run { ..whole_road, minute: 10 }, layer: 2)
     expect areas_of(road, 2) == (0, 80, 0)
@@ -229,8 +144,7 @@ test "a new layer starts with no passes, and leaves the one below as it was" {
 
 test "a stretch has its own totals and grid, if it's on the road" {
   with_server(() => {
-    road = set_out_road()
-    work_a_shift(road)
+    road = nearly_finished_road()
     expect areas_of(road, query: "?from_m=110") == (8, 10, 22)
 
     grid = inspector().get("{road}/layers/1/grid?from_m=101.8&to_m=102.2")
@@ -245,15 +159,9 @@ test "a stretch has its own totals and grid, if it's on the road" {
   })
 }
 
-fn finish(road: Str, from: Int, to: Int, layer: Int = 1, by: Str = "fran") -> Reply {
-  body = json.object().put("layer", layer).put("from_m", from).put("to_m", to).finish()
-  client(by).post("{road}/sections", body)
-}
-
 test "a section keeps its totals, until it's reopened and finished again" {
   with_server(() => {
-    road = set_out_road()
-    work_a_shift(road)
+    road = nearly_finished_road()
     section = "{road}/sections/{finish(road, 100, 110).text_at("id")}"
     _ = roll(road, Run { ..whole_road, minute: 5, y: -1 })
     expect areas_of(road, query: "?to_m=110") == (0, 0, 40)
@@ -276,8 +184,7 @@ test "a section keeps its totals, until it's reopened and finished again" {
 
 test "a foreman can finish what's paved, once" {
   with_server(() => {
-    road = set_out_road()
-    work_a_shift(road)
+    road = nearly_finished_road()
     expect refusal(finish(road, 100, 110, by: "ines")) == "403 wrong_role"
     expect refusal(finish(road, 100, 110, layer: 2)) == "409 nothing_paved"
     expect refusal(finish(road, 110, 100)) == "400 bad_stretch"
@@ -289,8 +196,7 @@ test "a foreman can finish what's paved, once" {
 
 test "a road shows only its own layers and sections" {
   with_server(() => {
-    (road, other) = (set_out_road(), set_out_road())
-    _ = pave(other, whole_road)
+    (road, other) = (set_out_road(), paved_road(from_100_m))
     expect finish(other, 100, 110).status() == 201
     expect inspector().get(road).int_at("layers.size") == 2
     expect inspector().get("{road}/sections").int_at("sections.size") == 0
@@ -300,8 +206,7 @@ test "a road shows only its own layers and sections" {
 
 test "when two overlapping sections are finished at once, only one is" {
   with_server(() => {
-    road = set_out_road()
-    _ = pave(road, whole_road)
+    road = paved_road(from_100_m)
     statuses =
       simulate(only: [], () => tasks.map_index(2, i => finish(road, 100 + i, 102).status()))
     expect statuses.has(201) and statuses.has(409)
@@ -310,8 +215,7 @@ test "when two overlapping sections are finished at once, only one is" {
 
 test "a very long road is surveyed a stretch at a time" {
   with_server(() => {
-    road = "/roads/{foreman().post("/roads", new_road.replace(":20", ":25001")).text_at("id")}"
-    _ = foreman().put("{road}/layers/1", new_layer)
+    road = set_out_road(RoadPlan { ..from_100_m, centerline: eastward(25_001.0) })
     expect refusal(foreman().get("{road}/layers/1/patches")) == "400 stretch_too_long"
     expect refusal(foreman().get("{road}/layers/1/work")) == "400 stretch_too_long"
     expect areas_of(road, query: "?from_m=25100") == (4, 0, 0)
@@ -328,7 +232,7 @@ test "a gap stays empty until its reports arrive, and a refused batch leaves not
     expect areas_of(road) == (0, 62, 18)
 
     missing = Run { minute: 2, second: 6, from_x: 6, to_x: 17 }
-    expect refusal(roll(road, missing, celsius: 121)) == "409 conflicting_report"
+    expect refusal(roll(road, missing, celsius: 121.0)) == "409 conflicting_report"
     expect areas_of(road) == (0, 62, 18)
 
     for _ in 0..2 { expect roll(road, missing).status() == 204 }
@@ -338,18 +242,10 @@ test "a gap stays empty until its reports arrive, and a refused batch leaves not
   })
 }
 
-fn strict_road(max_speed: F64 = 1.0) -> Text {
-  new_road.replace(
-    `"width_m"`,
-    "\"max_gap_seconds\":1,\"max_speed_m_per_s\":{max_speed},\"width_m\"",
-  )
-}
-
 test "a road has its own longest gap and top speed" {
   with_server(() => {
     for (max_speed, paved) in [(1.0, 16), (0.999, 0)] {
-      road = "/roads/{foreman().post("/roads", strict_road(max_speed)).text_at("id")}"
-      _ = foreman().put("{road}/layers/1", new_layer)
+      road = set_out_road(RoadPlan { max_gap_seconds: 1, max_speed_m_per_s: max_speed })
       _ = pave(road, Run { minute: 0, from_x: 0, to_x: 2 })
       _ = pave(road, Run { minute: 0, second: 4, from_x: 4, to_x: 6 })
       expect areas_of(road) == (80 - paved, paved, 0)
@@ -357,85 +253,23 @@ test "a road has its own longest gap and top speed" {
   })
 }
 
-// A hot run down the left half of the road and past its ends, with 2 cm of noise on each axis.
-fn noisy_batch(per_second: Int, speed: F64) -> Text {
+// A run down the left half of the road and past its ends, with 2 cm of noise on each axis.
+fn noisy_lane(per_second: Int, speed: F64) -> List<Spot> {
   var noise = random.new(1)
-  reports = List.filled_by(22 * per_second, i => {
-    json.object()
-      .put("time", shift_start + 1m + 1s * i / per_second)
-      .put("x", speed * F64(i) / F64(per_second) - 1.0 + noise.normal() * 0.02)
-      .put("y", 1.0 + noise.normal() * 0.02)
-      .put("width_m", 2)
-      .put("temperature_c", 120)
-      .finish()
+  List.filled_by(22 * per_second, i => Spot {
+    x: speed * F64(i) / F64(per_second) - 1.0 + noise.normal() * 0.02,
+    y: 1.0 + noise.normal() * 0.02,
   })
-
-  "\{\"reports\":[{reports.join(",")}]}"
 }
 
 test "a noisy sweep is credited its whole lane once, however often it's reported" {
   (per_second, speed) = each((20, 1.5), (50, 1.5), (100, 1.5), (20, 3.0), (100, 3.0))
   with_server(() => {
-    road = set_out_road()
-    _ = pave(road, whole_road)
-    _ = client("roller0").post("{road}/roller-reports", noisy_batch(per_second, speed))
+    shown = after_rolling(rolling(noisy_lane(per_second, speed), apart: 1s / per_second))
 
     // The noise may gain or lose a few cells at the lane's edges.
-    shown = inspector().get("{road}/layers/1/coverage").json_at("m2_by_passes")
     expect json.decode<List<F64>>(shown) is [_, once] and 39.9 <= once <= 40.1
   })
-}
-
-// One of a roller's reports. `accuracy` is its JSON.
-data Sent { x: F64, y: F64 = 1.0, accuracy: Text? = none }
-
-// A report at each whole x.
-fn lane(from: Int, to: Int, y: F64 = 1.0, accuracy: Str? = none) -> List<Sent> {
-  List.filled_by((to - from).abs() + 1, i => Sent {
-    x: F64(from + i * (to - from).sign()),
-    y,
-    accuracy,
-  })
-}
-
-// A roller's report, with its milliseconds since 08:05.
-data Timed { ms: Int, sent: Sent }
-
-fn timed(path: [Sent], every_ms: Int = 1000, from_ms: Int = 0) -> List<Timed> {
-  List.filled_by(path.size, i => Timed { ms: from_ms + every_ms * i, sent: path[i] })
-}
-
-// The reports are a second apart, and start `second` seconds after the road's first minute.
-fn send(road: Str, path: [Sent], second: Int = 0) -> Reply {
-  post_timed(road, shift_start + 1m + 1s * second, timed(path))
-}
-
-fn post_timed(road: Str, origin: Moment, path: [Timed]) -> Reply {
-  reports = path.map(each => {
-    var report = json.object()
-      .put("time", origin + 1ms * each.ms)
-      .put("x", each.sent.x)
-      .put("y", each.sent.y)
-      .put("width_m", 2)
-      .put("temperature_c", 120)
-    if each.sent.accuracy is some(text) {
-      report = report.put("accuracy_m", json.try_decode<json.RawJson>(text) else panic("not JSON"))
-    }
-
-    report.finish()
-  })
-
-  client("roller0").post("{road}/roller-reports", "\{\"reports\":[{reports.join(",")}]}")
-}
-
-fn paved_road() -> Text {
-  road = set_out_road()
-  expect pave(road, whole_road).status() == 204
-  road
-}
-
-fn by_passes(road: Str) -> Text {
-  inspector().get("{road}/layers/1/coverage").json_at("m2_by_passes")
 }
 
 test "an accuracy is a number from 0 to 10,000, and only a roller has one" {
@@ -444,15 +278,16 @@ test "an accuracy is a number from 0 to 10,000, and only a roller has one" {
     for accuracy in ["-0.01", "10000.001", `"good"`, `"0.02"`, "null", "true"] {
       var path = lane(-2, 22)
       path[12].accuracy = accuracy
-      refused = send(road, path)
+      refused = post_rolling(road, rolling(path))
       expect refused.status() == 400 and refused.text_at("field") == "reports[12].accuracy_m"
     }
 
     expect by_passes(road) == "[80]"
-    expect send(road, lane(0, 1, accuracy: "0") + lane(2, 3, accuracy: "10000")).status() == 204
+    expect post_rolling(road, rolling(lane(0, 1, accuracy: "0") + lane(2, 3, accuracy: "10000")))
+        .status()
+      == 204
 
-    paving = whole_road.batch(4, "layer", 1).replace(`"layer"`, `"accuracy_m":0.02,"layer"`)
-    expect client("paver1").post("{road}/paver-reports", paving).status() == 400
+    expect pave(road, Run { ..whole_road, accuracy: "0.02" }, by: "paver1").status() == 400
   })
 }
 
@@ -461,35 +296,36 @@ test "a report that's sent again has to have the same accuracy" {
     road = paved_road()
     accuracies: List<Text?> = [none, "0", "0.02", "0.3", "0.30001", "0.29999"]
     for second, first in accuracies {
-      expect send(road, [Sent { x: 1.0, accuracy: first }], second).status() == 204
+      time = morning + 1s * second
+      expect post_rolling(road, rolling([Spot { x: 1.0, accuracy: first }], time)).status() == 204
       for accuracy in accuracies {
-        again = send(road, [Sent { x: 1.0, accuracy }], second)
+        again = post_rolling(road, rolling([Spot { x: 1.0, accuracy }], time))
         expect again.status() == if accuracy == first { 204 } else { 409 }
       }
     }
   })
 }
 
-fn after_rolling(path: [Sent]) -> Text {
+fn after_rolling(reports: [Sent], query: Str = "") -> Text {
   road = paved_road()
-  expect send(road, path).status() == 204
-  by_passes(road)
+  expect post_rolling(road, reports).status() == 204
+  by_passes(road, query)
 }
 
 test "a standing roller's poor fixes make no passes, after a restart or when they're sent again" {
   wandering =
-    List.filled_by(20, i => Sent { x: if i % 2 == 0 { 10.3 } else { 9.7 }, accuracy: "0.3" })
+    List.filled_by(20, i => Spot { x: if i % 2 == 0 { 10.3 } else { 9.7 }, accuracy: "0.3" })
   path = lane(6, 9) + wandering + lane(11, 12)
   with_server(() => {
     road = paved_road()
-    expect send(road, path).status() == 204 and by_passes(road) == "[72,8]"
+    expect post_rolling(road, rolling(path)).status() == 204 and by_passes(road) == "[72,8]"
     power_loss()
     start([])
     expect by_passes(road) == "[72,8]"
 
-    expect send(road, path).status() == 204 and by_passes(road) == "[72,8]"
-    corrected = Sent { ..path[4], accuracy: "0.02" }
-    expect refusal(send(road, [corrected], second: 4)) == "409 conflicting_report"
+    expect post_rolling(road, rolling(path)).status() == 204 and by_passes(road) == "[72,8]"
+    corrected = rolling([Spot { ..path[4], accuracy: "0.02" }], morning + 5m + 4s)
+    expect refusal(post_rolling(road, corrected)) == "409 conflicting_report"
     expect by_passes(road) == "[72,8]"
   })
 }
@@ -497,17 +333,18 @@ test "a standing roller's poor fixes make no passes, after a restart or when the
 test "a fix that's over 5 cm out costs the steps on either side, wherever it is" {
   with_server(() => {
     var path = lane(-2, 22, accuracy: "0.05")
-    expect after_rolling(path) == "[40,40]"
+    expect after_rolling(rolling(path)) == "[40,40]"
     for (accuracy, y) in [("0.051", 1.0), ("0.051", -1.5), ("0.051", 500.0), ("0.0500001", 1.0)] {
-      path[12] = Sent { x: 10.0, y, accuracy }
-      expect after_rolling(path) == "[44,36]"
+      path[12] = Spot { x: 10.0, y, accuracy }
+      expect after_rolling(rolling(path)) == "[44,36]"
     }
   })
 }
 
 test "a long way back on poor fixes rolls nothing, and the next run is a second pass" {
   with_server(() => {
-    expect after_rolling(lane(-2, 22) + lane(22, -2, -1.0, "2") + lane(-2, 22)) == "[40,0,40]"
+    expect after_rolling(rolling(lane(-2, 22) + lane(22, -2, -1.0, "2") + lane(-2, 22)))
+      == "[40,0,40]"
   })
 }
 
@@ -516,63 +353,22 @@ test "two wild fixes on the way back cost only their own steps, however far out 
     for y in [19.0, 24.0, 499.0, 1e8] {
       var way_back = lane(22, -2, -1.0)
       for at in [12, 13] { way_back[at].y = y }
-      expect after_rolling(lane(-2, 22) + way_back + lane(-2, 22)) == "[6,34,40]"
+      expect after_rolling(rolling(lane(-2, 22) + way_back + lane(-2, 22))) == "[6,34,40]"
     }
   })
 }
 
 test "wild fixes may last the whole way back, whether they follow the roller or are stuck" {
-  way_back = each(lane(22, -2, 24.0), List.filled(25, Sent { x: 10.0, y: 24.0 }))
+  way_back = each(lane(22, -2, 24.0), List.filled(25, Spot { x: 10.0, y: 24.0 }))
   with_server(() => {
-    expect after_rolling(lane(-2, 22) + way_back + lane(-2, 22)) == "[40,0,40]"
+    expect after_rolling(rolling(lane(-2, 22) + way_back + lane(-2, 22))) == "[40,0,40]"
   })
 }
 
 test "a fix that jumps backward during one run makes no second pass" {
   with_server(() => {
-    expect after_rolling(lane(-2, 18) + lane(3, 22)) == "[40,40]"
+    expect after_rolling(rolling(lane(-2, 18) + lane(3, 22))) == "[40,40]"
   })
-}
-
-// 2026-06-01T08:00:00Z.
-const june_shift = Moment.from_seconds(1_780_300_800)
-
-// A time on that day.
-fn june(clock: Str) -> Text { "2026-06-01T{clock}Z" }
-
-// Each place is a time and an x.
-fn lay(road: Str, layer: Int, places: [(Str, F64)]) {
-  reports = places.map(((clock, x)) => {
-    json.object()
-      .put("time", june(clock))
-      .put("x", x)
-      .put("y", 0)
-      .put("width_m", 4)
-      .put("layer", layer)
-      .finish()
-  })
-
-  batch = "\{\"reports\":[{reports.join(",")}]}"
-  expect client("paver").post("{road}/paver-reports", batch).status() == 204
-}
-
-fn roll_there_and_back(road: Str, minute: Int, y: Int) {
-  there = Run { minute, from_x: 0, to_x: 20, y, shift: june_shift }
-  expect roll(road, there).status() == 204
-  expect roll(road, Run { ..there, second: 20, from_x: 20, to_x: 0 }).status() == 204
-}
-
-// Layer 1 is laid at 08:00 and cools in an hour. Its left half is rolled twice at 08:05.
-fn half_rolled_road() -> Text {
-  road = "/roads/{foreman().post("/roads", new_road.replace(":100", ":0")).text_at("id")}"
-  for number in 1..=2 {
-    layer = new_layer.replace("}", `,"cooling_minutes":60}`)
-    expect foreman().put("{road}/layers/{number}", layer).status() == 201
-  }
-
-  lay(road, 1, [("08:00:00", 0.0), ("08:00:05", 10.0), ("08:00:10", 20.0)])
-  roll_there_and_back(road, 5, 1)
-  road
 }
 
 test "coverage, patches and grid show an earlier moment" {
@@ -682,12 +478,10 @@ test "a cell is late from its own deadline" {
 }
 
 // A run down the right half at 08:08, which reads 70 degrees up to x = 6.
-fn roll_cold_start(road: Str, more_fields: Str = "") {
-  cold = Run { minute: 8, from_x: 0, to_x: 6, y: -1, shift: june_shift }
-  for (run, celsius) in [(cold, 70), (Run { ..cold, second: 7, from_x: 7, to_x: 20 }, 120)] {
-    batch = run.batch(2, "temperature_c", celsius).replace(`"x"`, more_fields + `"x"`)
-    expect client("roller0").post("{road}/roller-reports", batch).status() == 204
-  }
+fn roll_cold_start(road: Str, accuracy: Str? = none) {
+  cold = Run { minute: 8, from_x: 0, to_x: 6, y: -1, accuracy }
+  expect roll(road, cold, 70.0).status() == 204
+  expect roll(road, Run { ..cold, second: 7, from_x: 7, to_x: 20 }, 120.0).status() == 204
 }
 
 test "what last read cold is lost, until it reads hot" {
@@ -702,7 +496,7 @@ test "what last read cold is lost, until it reads hot" {
     large = work_at(road, "08:30:00", "&window_minutes=20&min_area_m2=28")
     expect lists(large) == ["28 at 6.05-19.95 late"] and large.int_at("lost_m2") == 40
 
-    _ = roll(road, Run { minute: 9, from_x: 20, to_x: 0, y: -1, shift: june_shift })
+    _ = roll(road, Run { minute: 9, from_x: 20, to_x: 0, y: -1 })
     again = work_at(road, "08:10:00")
     expect lists(again) == ["14 at 0.05-6.95 08:20:05-08:20:05"]
     expect again.int_at("open.0.passes_needed") == 1 and again.int_at("lost_m2") == 0
@@ -713,15 +507,21 @@ test "poor fixes say nothing about temperature" {
   with_server(() => {
     road = half_rolled_road()
     before = work_at(road, "08:10:00")
-    roll_cold_start(road, `"accuracy_m":0.3,`)
+    roll_cold_start(road, accuracy: "0.3")
     expect work_at(road, "08:10:00").body == before.body
   })
+}
+
+// The paver goes through these places on the centerline, from `minute` minutes past 08:00.
+fn lay(road: Str, layer: Int, places: [F64], minute: Int, apart: Duration = 5s) {
+  reports = paving(on_centerline(places), morning + 1m * minute, apart, layer)
+  expect post_paving(road, reports).status() == 204
 }
 
 test "what's under another layer is lost, once the paver has reported it" {
   with_server(() => {
     road = half_rolled_road()
-    lay(road, 2, [("08:12:00", 0.0), ("08:12:05", 5.0)])
+    lay(road, 2, [0.0, 5.0], minute: 12)
     expect lists(work_at(road, "08:12:04")) == [right_half]
 
     work = work_at(road, "08:15:00")
@@ -734,17 +534,17 @@ test "what's under another layer is lost, once the paver has reported it" {
 test "a paver that has only begun to creep covers nothing, until it has set off" {
   with_server(() => {
     road = half_rolled_road()
-    lay(road, 2, [("08:12:00", 0.0), ("08:12:05", 0.4), ("08:12:10", 0.8)])
+    lay(road, 2, [0.0, 0.4, 0.8], minute: 12)
     expect lists(work_at(road, "08:12:09")) == [right_half]
     expect listed(work_at(road, "08:12:10"), "lost") == ["1.6 at 0.05-0.75 covered"]
   })
 }
 
 // This goes down the right half at 08:18, shortly before a window of 20 minutes ends.
-const last_run = Run { minute: 18, from_x: 0, to_x: 20, y: -1, shift: june_shift }
+const last_run = Run { minute: 18, from_x: 0, to_x: 20, y: -1 }
 const stretched_half = "40 at 0.05-19.95 08:23:01-08:23:20"
 
-fn road_after(run: Run, celsius: Int) -> Text {
+fn road_after(run: Run, celsius: F64) -> Text {
   road = half_rolled_road()
   expect roll(road, run, celsius).status() == 204
   road
@@ -752,7 +552,7 @@ fn road_after(run: Run, celsius: Int) -> Text {
 
 test "what has just read hot stays open past the window" {
   with_server(() => {
-    road = road_after(last_run, 100)
+    road = road_after(last_run, 100.0)
     work = work_at(road, "08:21:00")
     expect lists(work) == [stretched_half] and work.int_at("open.0.passes_needed") == 1
     expect work.int_at("open_m2") == 40 and work.int_at("lost_m2") == 0
@@ -765,7 +565,7 @@ test "what has just read hot stays open past the window" {
 
 test "a cell is late 5 minutes after its own hot sweep" {
   with_server(() => {
-    road = road_after(last_run, 100)
+    road = road_after(last_run, 100.0)
     work = work_at(road, "08:23:10")
     expect lists(work) == ["20 at 10.05-19.95 08:23:11-08:23:20", "20 at 0.05-9.95 late"]
     expect work.int_at("best_percent") == 75
@@ -775,9 +575,8 @@ test "a cell is late 5 minutes after its own hot sweep" {
 
 test "extra time takes two readings of 10 degrees over the minimum" {
   with_server(() => {
-    road = road_after(Run { ..last_run, second: 7, from_x: 7 }, 90)
-    just_under = Run { ..last_run, to_x: 6 }.batch(2, "temperature_c", 89).replace(":89", ":89.9")
-    expect client("roller0").post("{road}/roller-reports", just_under).status() == 204
+    road = road_after(Run { ..last_run, second: 7, from_x: 7 }, 90.0)
+    expect roll(road, Run { ..last_run, to_x: 6 }, 89.9).status() == 204
 
     work = work_at(road, "08:21:00")
     expect lists(work) == ["26 at 7.05-19.95 08:23:08-08:23:20", "14 at 0.05-6.95 late"]
@@ -787,11 +586,11 @@ test "extra time takes two readings of 10 degrees over the minimum" {
 
 test "a sweep that's too hot for a pass gives extra time, unless a cooler one ties with it" {
   with_server(() => {
-    road = road_after(last_run, 155)
+    road = road_after(last_run, 155.0)
     work = work_at(road, "08:21:00")
     expect lists(work) == [stretched_half] and work.int_at("open.0.passes_needed") == 2
 
-    expect roll(road, last_run, 85, "roller1").status() == 204
+    expect roll(road, last_run, 85.0, "roller1").status() == 204
     tied = work_at(road, "08:21:00")
     expect lists(tied) == ["40 at 0.05-19.95 late"] and tied.int_at("lost.0.passes_needed") == 1
   })
@@ -799,8 +598,8 @@ test "a sweep that's too hot for a pass gives extra time, unless a cooler one ti
 
 test "a cooler sweep takes the extra time away again" {
   with_server(() => {
-    road = road_after(last_run, 155)
-    expect roll(road, Run { ..last_run, minute: 19, from_x: 20, to_x: 0 }, 85).status() == 204
+    road = road_after(last_run, 155.0)
+    expect roll(road, Run { ..last_run, minute: 19, from_x: 20, to_x: 0 }, 85.0).status() == 204
     expect lists(work_at(road, "08:18:59")) == [stretched_half]
 
     work = work_at(road, "08:20:00")
@@ -810,34 +609,30 @@ test "a cooler sweep takes the extra time away again" {
 
 test "what was late is open again after a hot sweep" {
   with_server(() => {
-    road = road_after(Run { ..last_run, minute: 25 }, 100)
+    road = road_after(Run { ..last_run, minute: 25 }, 100.0)
     expect lists(work_at(road, "08:24:00")) == ["40 at 0.05-19.95 late"]
     expect lists(work_at(road, "08:26:00")) == ["40 at 0.05-19.95 08:30:01-08:30:20"]
   })
 }
 
-fn roll_on_poor_fixes(road: Str, run: Run, celsius: Int) {
-  batch = run.batch(2, "temperature_c", celsius).replace(`"x"`, `"accuracy_m":0.3,"x"`)
-  expect client("roller0").post("{road}/roller-reports", batch).status() == 204
-}
-
 test "poor fixes neither give extra time nor take it" {
   with_server(() => {
     road = half_rolled_road()
-    roll_on_poor_fixes(road, last_run, 100)
+    expect roll(road, Run { ..last_run, accuracy: "0.3" }, 100.0).status() == 204
     work = work_at(road, "08:21:00")
     expect lists(work) == ["40 at 0.05-19.95 late"] and work.int_at("lost.0.passes_needed") == 2
 
-    hot_road = road_after(last_run, 100)
-    roll_on_poor_fixes(hot_road, Run { ..last_run, minute: 19, from_x: 20, to_x: 0 }, 85)
+    hot_road = road_after(last_run, 100.0)
+    way_back = Run { ..last_run, minute: 19, from_x: 20, to_x: 0, accuracy: "0.3" }
+    expect roll(hot_road, way_back, 85.0).status() == 204
     expect lists(work_at(hot_road, "08:21:00")) == [stretched_half]
   })
 }
 
 test "what's covered gets no extra time" {
   with_server(() => {
-    road = road_after(last_run, 100)
-    lay(road, 2, [("08:19:00", 0.0), ("08:19:05", 5.0)])
+    road = road_after(last_run, 100.0)
+    lay(road, 2, [0.0, 5.0], minute: 19)
     work = work_at(road, "08:21:00")
     expect lists(work) == ["30 at 5.05-19.95 08:23:06-08:23:20", "10 at 0.05-4.95 covered"]
     expect work.json_at("best_percent") == "87.5"
@@ -846,7 +641,7 @@ test "what's covered gets no extra time" {
 
 test "a patch that has extra time is less urgent than one that hasn't" {
   with_server(() => {
-    road = road_after(Run { ..last_run, to_x: 10 }, 100)
+    road = road_after(Run { ..last_run, to_x: 10 }, 100.0)
     for (minute, from_x, to_x) in [(8, 10, 12), (10, 12, 10)] {
       expect roll(road, Run { ..last_run, minute, from_x, to_x }).status() == 204
     }
@@ -858,13 +653,13 @@ test "a patch that has extra time is less urgent than one that hasn't" {
 
 test "extra time doesn't send a roller after the cooling time, when it would make no pass" {
   with_server(() => {
-    road = road_after(Run { ..last_run, minute: 58 }, 100)
+    road = road_after(Run { ..last_run, minute: 58 }, 100.0)
     for options in ["&window_minutes=20", ""] {
       expect lists(work_at(road, "08:59:00", options)) == ["40 at 0.05-19.95 09:00:05-09:00:10"]
       expect lists(work_at(road, "09:00:10", options)) == ["40 at 0.05-19.95 late"]
     }
 
-    expect roll(road, Run { ..last_run, minute: 61, from_x: 20, to_x: 0 }, 100).status() == 204
+    expect roll(road, Run { ..last_run, minute: 61, from_x: 20, to_x: 0 }, 100.0).status() == 204
     expect by_passes(road) == "[0,40,40]"
     expect lists(work_at(road, "09:02:00")) == ["40 at 0.05-19.95 late"]
   })
@@ -874,7 +669,8 @@ test "repairs have their own deadlines, and the most urgent comes first" {
   with_server(() => {
     road = half_rolled_road()
     roll_there_and_back(road, 8, -1)
-    lay(road, 1, [("08:30:00", 14.0), ("08:30:04", 18.0), ("08:35:00", 2.0), ("08:35:02", 4.0)])
+    lay(road, 1, [14.0, 18.0], minute: 30, apart: 4s)
+    lay(road, 1, [2.0, 4.0], minute: 35, apart: 2s)
     first = "16 at 14.05-17.95 08:50:04-08:50:04"
     expect lists(work_at(road, "08:40:00")) == [first, "8 at 2.05-3.95 08:55:02-08:55:02"]
 
@@ -889,11 +685,11 @@ test "open patches that are equally urgent are in order along the road" {
 
     // This leaves two patches in the first 10 m. The second has the more southern cells.
     for (minute, from_x, to_x, y) in [(8, 4, 6, -1), (10, 6, 4, -1)] {
-      _ = roll(road, Run { minute, from_x, to_x, y, shift: june_shift })
+      _ = roll(road, Run { minute, from_x, to_x, y })
     }
 
     for (minute, from_x, to_x) in [(12, 0, 5), (14, 5, 0)] {
-      _ = roll(road, Run { minute, from_x, to_x, y: -2, shift: june_shift })
+      _ = roll(road, Run { minute, from_x, to_x, y: -2 })
     }
 
     expect lists(work_at(road, "08:15:00", "&window_minutes=20&to_m=10"))
@@ -914,7 +710,7 @@ test "there's no work before the paver, and no percentage of no cells" {
 test "with no `at`, only the work leaves out reports that are dated in the future" {
   with_server(() => {
     road = set_out_road()
-    expect pave(road, Run { ..whole_road, minute: 124 }).status() == 204
+    expect post_paving(road, paving(lane(0, 20, y: 0.0), Clock.now() + 4m)).status() == 204
     expect areas_of(road) == (0, 80, 0)
 
     (before, work, after) = (Clock.now(), foreman().get("{road}/layers/1/work"), Clock.now())
@@ -944,17 +740,9 @@ test "the work has the patches' roles and errors, and refuses a bad window" {
   })
 }
 
-// Layer 1 is laid at 08:00, and has the default cooling time.
-fn fresh_road() -> Text {
-  road = "/roads/{foreman().post("/roads", new_road.replace(":100", ":0")).text_at("id")}"
-  expect foreman().put("{road}/layers/1", new_layer).status() == 201
-  lay(road, 1, [("08:00:00", 0.0), ("08:00:10", 20.0)])
-  road
-}
-
 test "a misspelled option is refused, but a caller who isn't allowed in is told that first" {
   with_server(() => {
-    road = fresh_road()
+    road = paved_road()
     expect lists(work_at(road, "08:10:00")) == ["80 at 0.05-19.95 08:20:10-08:20:10"]
 
     misspelled = "work?at={june("08:10:00")}&window=20"
@@ -985,7 +773,7 @@ test "a survey takes just the options that README.md lists for it" (seed: u64) {
 
   var dice = random.new(seed)
   with_server(() => {
-    road = fresh_road()
+    road = paved_road()
     for (route, listed) in [("coverage", 3), ("grid", 3), ("patches", 4), ("work", 5)] {
       var sent = List<Text>(), unknown = List<Text>()
       for at, (name, value) in options {
@@ -1013,55 +801,51 @@ test "a survey takes just the options that README.md lists for it" (seed: u64) {
   })
 }
 
-fn on_fresh_road(path: [Timed], query: Str = "") -> Text {
-  road = fresh_road()
-  expect post_timed(road, june_shift + 5m, path).status() == 204
-  inspector().get("{road}/layers/1/coverage{query}").json_at("m2_by_passes")
-}
-
 test "wild fixes during a long stop don't make a later jump backward a second pass" {
   with_server(() => {
     for period in [1000, 60, 20] {
-      var stop = List.filled(400, Sent { x: 10.0 })
+      var stop = List.filled(400, Spot { x: 10.0 })
       for nth in period..=300 by period { stop[nth - 1].y = 100.0 }
-      expect on_fresh_road(timed(lane(0, 10) + stop + lane(5, 20))) == "[40,40]"
+      expect after_rolling(rolling(lane(0, 10) + stop + lane(5, 20))) == "[40,40]"
     }
   })
 }
 
 test "one bad fix in ten costs a slow roller only the steps that it spoils" {
   with_server(() => {
-    for bad in [Sent { x: 0.0, y: 100.0 }, Sent { x: 0.0, accuracy: "0.06" }] {
+    for bad in [Spot { x: 0.0, y: 100.0 }, Spot { x: 0.0, accuracy: "0.06" }] {
       path = List.filled_by(401, i => {
-        if i % 10 == 9 { Sent { ..bad, x: F64(i) / 20.0 } } else { Sent { x: F64(i) / 20.0 } }
+        if i % 10 == 9 { Spot { ..bad, x: F64(i) / 20.0 } } else { Spot { x: F64(i) / 20.0 } }
       })
 
-      expect on_fresh_road(timed(path, 100)) == "[48,32]"
+      expect after_rolling(rolling(path, apart: 100ms)) == "[48,32]"
     }
   })
 }
 
 test "a slow way back with one poor fix in ten is a pass, and so is the next run" {
-  way_back = List.filled_by(400, i => Sent {
+  way_back = List.filled_by(400, i => Spot {
     x: F64(399 - i) / 20.0,
     accuracy: if i % 10 == 8 { "0.06" } else { "0.04" },
   })
 
-  path = timed(lane(0, 20)) + timed(way_back, 100, 20_100) + timed(lane(1, 20), from_ms: 61_000)
+  reports = rolling(lane(0, 20))
+    + rolling(way_back, morning + 5m + 20.1s, 100ms)
+    + rolling(lane(1, 20), morning + 5m + 61s)
   with_server(() => {
-    expect on_fresh_road(path, "?from_m=1&to_m=19") == "[36,0,7.2,28.8]"
+    expect after_rolling(reports, "?from_m=1&to_m=19") == "[36,0,7.2,28.8]"
   })
 }
 
 test "a standing roller's wandering doesn't add up between its bad fixes" {
   with_server(() => {
-    for bad in [Sent { x: 0.0, accuracy: "0.06" }, Sent { x: 0.0, y: -1.0 }] {
+    for bad in [Spot { x: 0.0, accuracy: "0.06" }, Spot { x: 0.0, y: -1.0 }] {
       path = List.filled_by(600, i => {
         x = if i % 2 == 0 { 9.9 } else { 10.1 }
-        if i % 10 >= 8 { Sent { ..bad, x } } else { Sent { x } }
+        if i % 10 >= 8 { Spot { ..bad, x } } else { Spot { x } }
       })
 
-      expect on_fresh_road(timed(path, 100)) == "[80]"
+      expect after_rolling(rolling(path, apart: 100ms)) == "[80]"
     }
   })
 }
@@ -1069,15 +853,17 @@ test "a standing roller's wandering doesn't add up between its bad fixes" {
 test "an accuracy that flickers on the way back takes nothing from the next run" {
   with_server(() => {
     for better in ["0.04", "0.06"] {
-      way_back = List.filled_by(79, i => Sent {
+      way_back = List.filled_by(79, i => Spot {
         x: F64(79 - i) / 4.0,
         y: -1.0,
         accuracy: if i % 2 == 0 { "0.06" } else { better },
       })
 
       run = lane(0, 20)
-      path = timed(run) + timed(way_back, 250, 20_250) + timed(run, from_ms: 40_000)
-      expect on_fresh_road(path) == "[40,0,40]"
+      reports = rolling(run)
+        + rolling(way_back, morning + 5m + 20.25s, 250ms)
+        + rolling(run, morning + 5m + 40s)
+      expect after_rolling(reports) == "[40,0,40]"
     }
   })
 }
@@ -1091,8 +877,7 @@ fn send_part(road: Str, part: Int) -> Reply {
 test "whatever fails, an acknowledged batch is kept and a retry isn't counted twice" {
   set_time_limit(5m)
   with_server(() => {
-    road = set_out_road()
-    _ = pave(road, whole_road)
+    road = paved_road(from_100_m)
     replies = simulate(() => tasks.map_index(4, part => send_part(road, part)))
 
     for half, query in ["to_m=102", "from_m=102&to_m=104"] {
@@ -1103,41 +888,42 @@ test "whatever fails, an acknowledged batch is kept and a retry isn't counted tw
     }
 
     for part in 0..4 { expect send_part(road, part).status() == 204 }
-    expect inspector().get("{road}/layers/1/coverage?to_m=104").json_at("m2_by_passes") == "[8,0,8]"
+    expect by_passes(road, "?to_m=104") == "[8,0,8]"
   })
 }
 
 // It's 6 m by 3 m, and is around the origin, where four of the logbook's zones meet.
-const small_road = `{"name":"B1","width_m":3,"centerline":[{"x":-3,"y":0},{"x":3,"y":0}]}`
-
 fn set_out_small_road(mixes: [Mix] = workday.mixes) -> Text {
-  road = "/roads/{foreman().post("/roads", small_road).text_at("id")}"
-  for mix in mixes {
-    body = json.object()
-      .put("required_passes", mix.passes)
-      .put("min_temperature_c", mix.coldest)
-      .put("max_temperature_c", mix.hottest)
-      .put("cooling_minutes", mix.cooling_minutes)
-    expect foreman().put("{road}/layers/{mix.layer}", body.finish()).status() == 201
-  }
+  plan = RoadPlan { name: "B1", width_m: 3.0, centerline: line([(-3.0, 0.0), (3.0, 0.0)]) }
+  set_out_road(plan, mixes.map(mix => LayerPlan {
+    required_passes: mix.passes,
+    min_temperature_c: mix.coldest,
+    max_temperature_c: mix.hottest,
+    cooling_minutes: mix.cooling_minutes,
+  }))
+}
 
-  road
+fn report_of(machine: Machine, fix: Fix) -> Sent {
+  Sent {
+    time: morning + 1ms * fix.time,
+    x: F64(fix.x) / 1000.0,
+    y: F64(fix.y) / 1000.0,
+    width_m: F64(fix.width) / 1000.0,
+    layer: if machine.is_paver { fix.reading } else { none },
+    temperature_c: if machine.is_paver { none } else { F64(fix.reading) },
+    accuracy_m: fix.accuracy.map(accuracy => raw_json("{F64(accuracy) / 1000.0}")),
+  }
 }
 
 fn post_fixes(road: Str, machine: Machine, fixes: [Fix]) {
-  reports = fixes.map(fix => {
-    var report = json.object()
-      .put("time", shift_start + 1ms * fix.time)
-      .put("x", F64(fix.x) / 1000.0)
-      .put("y", F64(fix.y) / 1000.0)
-      .put("width_m", F64(fix.width) / 1000.0)
-      .put(if machine.is_paver { "layer" } else { "temperature_c" }, fix.reading)
-    if fix.accuracy is some(accuracy) { report = report.put("accuracy_m", F64(accuracy) / 1000.0) }
-    report.finish()
-  })
+  reports = fixes.map(fix => report_of(machine, fix))
+  reply = if machine.is_paver {
+    post_paving(road, reports, machine.name)
+  } else {
+    post_rolling(road, reports, machine.name)
+  }
 
-  path = if machine.is_paver { "{road}/paver-reports" } else { "{road}/roller-reports" }
-  expect client(machine.name).post(path, "\{\"reports\":[{reports.join(",")}]}").status() == 204
+  expect reply.status() == 204
 }
 
 // The machines all send at once, each with its reports shuffled and some of them repeated.
@@ -1149,8 +935,6 @@ fn post_in_disorder(road: Str, crew: [Machine], seed: u64) {
     for batch in fixes.chunks(60) { post_fixes(road, crew[at], batch) }
   })
 }
-
-data ShownRow is Json { x: F64, y: F64, passes: List<Int> }
 
 // A paved cell's center, in millimeters.
 data PavedCell { x: Int, y: Int, passes: Int }
@@ -1258,7 +1042,7 @@ fn length_at(reply: Reply, path: Str) -> Int {
 }
 
 fn time_at(reply: Reply, path: Str) -> Int {
-  (json.decode<Moment>(reply.json_at(path)) - shift_start).ms()
+  (json.decode<Moment>(reply.json_at(path)) - morning).ms()
 }
 
 fn extremes(values: [Int]) -> (Int, Int) {
@@ -1318,7 +1102,7 @@ fn expect_modeled_work(seed: u64, mixes: [Mix], delays: [Int]) {
 
     for mix in mixes {
       for minutes in [1, 3] {
-        path = "/layers/{mix.layer}/work?at={shift_start + 1ms * at}&window_minutes={minutes}"
+        path = "/layers/{mix.layer}/work?at={morning + 1ms * at}&window_minutes={minutes}"
         work = foreman().get("{road}{path}")
         expect work.body == foreman().get("{unfinished}{path}").body
 
@@ -1354,12 +1138,11 @@ test "so does its work on mixes that outlast their window" (seed: u64) {
 
 // All of the crew share every road, so each of the library's "customers" is the same crew.
 fn set_up_crew(name: Str) -> Customer {
-  named =
-    strict_road().replace("A7", name).replace(`{"x":20,"y":0}`, `{"x":9,"y":1},{"x":20,"y":2}`)
-  road = "/roads/{foreman().post("/roads", named).text_at("id")}"
-  _ = foreman().put("{road}/layers/1", new_layer)
+  centerline = line([(0.0, 0.0), (9.0, 1.0), (20.0, 2.0)])
+  plan = RoadPlan { name, centerline, start_m: 100, max_gap_seconds: 1, max_speed_m_per_s: 1.0 }
+  road = set_out_road(plan, [LayerPlan {}])
   _ = pave(road, Run { minute: 0, from_x: 0, to_x: 3 })
-  _ = send(road, lane(0, 3, y: 0.0, accuracy: "0.02"))
+  _ = roll(road, Run { minute: 1, from_x: 0, to_x: 3, accuracy: "0.02" })
   _ = inspector().post("{road}/sections/{finish(road, 100, 101).text_at("id")}/reopen", "")
   _ = finish(road, 101, 102)
 
@@ -1390,9 +1173,8 @@ test "no sequence of requests breaks a rule or panics" (seed: request_search.See
 test "11 km of road is surveyed within a request's limits" {
   set_time_limit(5m)
   with_server(() => {
-    long_road = `{"name":"A8","width_m":7,"centerline":[{"x":0,"y":-2},{"x":8081,"y":8081}]}`
-    road = "/roads/{foreman().post("/roads", long_road).text_at("id")}"
-    _ = foreman().put("{road}/layers/1", new_layer)
+    road =
+      set_out_road(RoadPlan { width_m: 7.0, centerline: line([(0.0, -2.0), (8081.0, 8081.0)]) })
     expect foreman().get("{road}/layers/1/coverage?from_m=100").int_at("compacted_percent") == 0
   })
 }
