@@ -4,13 +4,14 @@ import json { Json }
 import server/http { Created, Reply, Request, Response }
 import server/verbs { Verbs }
 import ./access { Foreman, Inspector, Person }
-import ./coverage { CoverageJson, Distance }
 import ./layer { LayerNumber }
 import ./roads { PageQuery }
 import ./state { database, Section, Signature }
+import ./survey { Distance, Survey, survey_limits }
+import ./survey_json { CoverageJson }
 
 pub fn add_routes(edit router: http.Router<Text>) {
-  router.with(coverage.survey_limits, group => {
+  router.with(survey_limits, group => {
     group.write("POST /roads/:road_id/sections", finish_section)
   })
 
@@ -43,7 +44,7 @@ fn finish_section(foreman: Foreman, request: Request, road_id: Str, new: NewSect
   // A survey inside the change would hold up every machine. So a report that arrives during this
   // one is treated as if it had come just after the section was finished.
   (stretch, required_passes, totals) = database.read(request, state => {
-    found = coverage.survey(state, road_id, new.layer, new.from_m, new.to_m)
+    found = Survey(state, road_id, new.layer, new.from_m, new.to_m)
     (found.stretch, found.required_passes, found.totals())
   })
 

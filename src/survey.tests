@@ -33,7 +33,7 @@ test "a short stretch is surveyed in little memory, however long the job has gon
   }
 
   totals = tasks.isolated(limits: tasks.Limits { memory: 1 << 20 }, () => {
-    survey(state, "a7", 1, 10.0, 10.5).totals()
+    Survey(state, "a7", 1, 10.0, 10.5).totals()
   })
 
   expect totals.under_rolled == 100
@@ -73,7 +73,7 @@ test "a survey's memory doesn't grow with what a machine reports elsewhere, sile
 
   logbook.record(edit state, "a7", "roller", reports)
   totals = tasks.isolated(limits: tasks.Limits { memory: 1 << 20 }, () => {
-    survey(state, "a7", 1, none, none).totals()
+    Survey(state, "a7", 1, none, none).totals()
   })
 
   expect totals.compacted == 4000
