@@ -81,11 +81,11 @@ pub fn raw_json(text: Str) -> json.RawJson {
 
 data Batch is Json { reports: List<Sent> }
 
-pub fn post_paving(road: Str, reports: [Sent], by: Str = "paver") -> Reply {
+pub fn send_paving(road: Str, reports: [Sent], by: Str = "paver") -> Reply {
   client(by).post("{road}/paver-reports", json.encode(Batch { reports }))
 }
 
-pub fn post_rolling(road: Str, reports: [Sent], by: Str = "roller0") -> Reply {
+pub fn send_rolling(road: Str, reports: [Sent], by: Str = "roller0") -> Reply {
   client(by).post("{road}/roller-reports", json.encode(Batch { reports }))
 }
 
@@ -150,11 +150,11 @@ fn Run.path(self) -> List<Spot> { lane(@from_x, @to_x, F64(@y), @accuracy) }
 fn Run.start(self) -> Moment { morning + 1m * @minute + 1s * @second }
 
 pub fn pave(road: Str, run: Run, layer: Int = 1, by: Str = "paver") -> Reply {
-  post_paving(road, paving(run.path(), run.start(), layer: layer), by)
+  send_paving(road, paving(run.path(), run.start(), layer: layer), by)
 }
 
 pub fn roll(road: Str, run: Run, celsius: F64 = 120.0, by: Str = "roller0") -> Reply {
-  post_rolling(road, rolling(run.path(), run.start(), celsius: celsius), by)
+  send_rolling(road, rolling(run.path(), run.start(), celsius: celsius), by)
 }
 
 // Unless it's given other reports, the paver lays layer 1 from 08:00:00 to 08:00:10.
@@ -164,7 +164,7 @@ pub fn paved_road(
   paver: [Sent] = paving(on_centerline([0.0, 20.0]), apart: 10s),
 ) -> Text {
   road = set_out_road(plan, [layer, layer])
-  expect post_paving(road, paver).status() == 204
+  expect send_paving(road, paver).status() == 204
   road
 }
 
