@@ -1,8 +1,7 @@
 import random
 import tasks
 import ./geometry { Point }
-import ./samples { along_x, legs_of, poor, report_at, usual_limits }
-import ./sweeps
+import ./samples { along_x, count, legs_of, poor, report_at, usual_limits }
 
 const loosest = Limits { max_gap: 1m, max_speed: 10_000 }
 
@@ -91,12 +90,6 @@ test "a trip carries over from shift to shift, as it does within one" {
   reports = along_x([0.0, 1.0]) + along_x([1.1], 600) + along_x(restart + [-1.0], 1200)
   odometers = legs_near(recorded(reports), "a7", usual_limits, spot(0.0)).map(leg => leg.odometer)
   expect odometers == legs_of(0, reports, usual_limits).map(leg => leg.odometer)
-}
-
-fn count(legs: [Leg], x: F64) -> Int {
-  var borrowed = List<read Leg>()
-  for leg in legs { borrowed.push(leg) }
-  sweeps.sweeps_over(Point.from_meters(x, 0.0), borrowed).size
 }
 
 test "a roller that works elsewhere, and restarts where it had stopped, makes a new sweep" {

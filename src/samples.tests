@@ -4,6 +4,7 @@ import ./layer { Layer, LayerNumber }
 import ./leg { Crossing, Leg }
 import ./odometer { Odometer }
 import ./report { Limits, Report, Work }
+import ./sweeps { sweeps_over }
 import ./track { Track }
 import ./units
 
@@ -41,6 +42,14 @@ pub fn legs_of(machine: Int, reports: [Report], limits: Limits) -> List<Leg> {
   track.end_shift(_ => true)
   track.into_legs()
 }
+
+pub fn sweeps_at(legs: [Leg], x: F64, y: F64) -> List<Crossing> {
+  var borrowed = List<read Leg>()
+  for leg in legs { borrowed.push(leg) }
+  sweeps_over(Point.from_meters(x, y), borrowed)
+}
+
+pub fn count(legs: [Leg], x: F64, y: F64 = 0.0) -> Int { sweeps_at(legs, x, y).size }
 
 // This takes the second that begins at `second`.
 fn sweep_at(second: Int, before: Work, after: Work) -> Crossing {

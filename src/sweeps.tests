@@ -2,14 +2,8 @@ import math { tau }
 import random
 import ./geometry { Segment }
 import ./report { Report }
-import ./samples { along_x, legs_of, hot, poor, report_at, usual_limits }
+import ./samples { along_x, count, hot, legs_of, poor, report_at, usual_limits }
 import ./units { nearest_int }
-
-fn count(legs: [Leg], x: F64, y: F64) -> Int {
-  var borrowed = List<read Leg>()
-  for leg in legs { borrowed.push(leg) }
-  sweeps_over(Point.from_meters(x, y), borrowed).size
-}
 
 fn driven(reports: [Report]) -> List<Leg> { legs_of(0, reports, usual_limits) }
 

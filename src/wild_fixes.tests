@@ -1,19 +1,9 @@
 // Spoils the reports of a roller whose real work is known, and checks the sweeps that are left.
 import random { Rng }
 import ./geometry { Point }
-import ./leg { Crossing, Leg }
 import ./report { Report }
-import ./samples { along_x, legs_of, poor, report_at, usual_limits }
-import ./sweeps { sweeps_over }
+import ./samples { along_x, count, legs_of, poor, report_at, sweeps_at, usual_limits }
 import ./units
-
-fn count(legs: [Leg], x: F64, y: F64) -> Int { sweeps_at(legs, x, y).size }
-
-fn sweeps_at(legs: [Leg], x: F64, y: F64) -> List<Crossing> {
-  var borrowed = List<read Leg>()
-  for leg in legs { borrowed.push(leg) }
-  sweeps_over(Point.from_meters(x, y), borrowed)
-}
 
 type ReportsPerSecond = Int where 1 <= it <= 20
 type CentimetersPerSecond = Int where 50 <= it <= 300

@@ -1,8 +1,6 @@
 // Surveys a road whose roller reports once a second for 50 days, and parks with its tracker on.
-import exec
 import json { Json }
-import web
-import ./built_server { Coverage, Road, client, start }
+import ./built_server { Coverage, Fix, client, pave_start, roll, set_out_road, start, stop }
 
 const day = 86_400
 const batch_size = 9600
@@ -13,15 +11,13 @@ const first_report = Moment.from_seconds(1_780_301_100)
 data Surveyed is Json { coverage: Coverage }
 
 // Each day it works 200 m of new road for 10 hours, parks, and then drives to the next.
-fn batch(first: Int) -> Text {
-  reports = List.filled_by(batch_size, i => {
+fn batch(first: Int) -> List<Fix> {
+  List.filled_by(batch_size, i => {
     (time, second) = (first_report + 1s * (first + i), (first + i) % day)
     offset = if second < 36_000 { ((second + 200) % 400 - 200).abs() } else { second - 86_200 }
     x = 200 * (first / day) + max(offset, 0)
-    "\{\"time\":\"{time}\",\"x\":{x},\"y\":1,\"width_m\":2,\"temperature_c\":120}"
+    Fix { time, x: F64(x), y: 1.0 }
   })
-
-  "\{\"reports\":[{reports.join(",")}]}"
 }
 
 data Section is Json { id: Text, coverage: Coverage }
@@ -45,24 +41,12 @@ fn check_surveys(id: Str) {
 
 fn main() {
   server = start()
-  foreman = client("fran")
-  new_road = `{"name":"A7","width_m":4,"centerline":[{"x":0,"y":0},{"x":8000,"y":0}]}`
-  id = foreman.post_json<Road>("/roads", new_road).id
-  layer = `{"required_passes":2,"min_temperature_c":80,"max_temperature_c":150}`
-  _ = foreman.request("/roads/{id}/layers/1", web.Request { method: "PUT", body: :json(layer) })
-
-  paving: Text = `{"reports":[{"time":"2026-06-01T08:00:00Z","x":0,"y":0,"width_m":4,"layer":1},`
-    + `{"time":"2026-06-01T08:00:10Z","x":20,"y":0,"width_m":4,"layer":1}]}`
-  _ = client("paver").post("/roads/{id}/paver-reports", :json(paving))
-
-  roller = client("roller")
+  id = set_out_road([0, 8000], width: 4, passes: 2)
+  pave_start(id, first_report - 5m)
   for (from, to) in [(0, 33), (33, 50)] {
-    for first in from * day..to * day by batch_size {
-      _ = roller.post("/roads/{id}/roller-reports", :json(batch(first)))
-    }
-
+    for first in from * day..to * day by batch_size { roll(id, batch(first), width: 2) }
     check_surveys(id)
   }
 
-  if exec.stop(server, :term, 10s) is not :exited(0) { panic("the server didn't stop cleanly") }
+  stop(server)
 }

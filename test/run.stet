@@ -2,8 +2,7 @@
 // survey, with a kill before the survey.
 import exec
 import json { Json }
-import web
-import ./built_server { Coverage, Road, client, start }
+import ./built_server { Coverage, Fix, client, pave, roll, set_out_road, start, stop }
 
 const points = 10_000
 
@@ -12,35 +11,17 @@ data Patch is Json { from_m: F64, to_m: F64, area_m2: F64 }
 data Patches is Json { patches: List<Patch> }
 data Work is Json { open: List<Patch>, lost: List<Patch> }
 
-// The reports of a drive down the whole road at 4 m/s, which takes 42 minutes.
-fn drive(minute: Int, y: F64, width: Int, field: Str, value: Int) -> Text {
-  reports = List.filled_by(points, x => {
-    json.object()
-      .put("time", Moment.epoch() + 1m * minute + 250ms * x)
-      .put("x", x)
-      .put("y", y)
-      .put("width_m", width)
-      .put(field, value)
-      .finish()
-  })
-
-  "\{\"reports\":[{reports.join(",")}]}"
+// A drive down the whole road at 4 m/s, which takes 42 minutes.
+fn drive(minute: Int, y: F64) -> List<Fix> {
+  List.filled_by(points, x => Fix { time: Moment.epoch() + 1m * minute + 250ms * x, x: F64(x), y })
 }
 
 fn main() {
   var server = start()
   foreman = client("fran")
-  centerline = List.filled_by(points, x => Map.of_pairs([("x", x), ("y", 0)]))
-  new_road = json.object().put("name", "A7").put("width_m", 10).put("centerline", centerline)
-  id = foreman.post_json<Road>("/roads", new_road.finish()).id
-
-  layer = `{"required_passes":2,"min_temperature_c":80,"max_temperature_c":150}`
-  _ = foreman.request("/roads/{id}/layers/1", web.Request { method: "PUT", body: :json(layer) })
-  _ = client("paver").post("/roads/{id}/paver-reports", :json(drive(0, 0.0, 10, "layer", 1)))
-  for (minute, y) in [(1, 2.5), (45, 2.5), (90, -2.5)] {
-    reports = drive(minute, y, 5, "temperature_c", 120)
-    _ = client("roller").post("/roads/{id}/roller-reports", :json(reports))
-  }
+  id = set_out_road(List.filled_by(points, x => x), width: 10, passes: 2)
+  pave(id, drive(0, 0.0), width: 10)
+  for (minute, y) in [(1, 2.5), (45, 2.5), (90, -2.5)] { roll(id, drive(minute, y), width: 5) }
 
   _ = exec.stop(server, :kill, 0s)
   server = start()
@@ -62,5 +43,5 @@ fn main() {
     panic("the right lane isn't cut at its deadline")
   }
 
-  if exec.stop(server, :term, 10s) is not :exited(0) { panic("the server didn't stop cleanly") }
+  stop(server)
 }
