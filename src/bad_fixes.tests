@@ -3,7 +3,10 @@ import json
 import random
 import server/scenarios { power_loss, start }
 import ./main { with_server }
-import ./scenes { Sent, Spot, by_passes, lane, morning, paved_road, refusal, rolling, send_rolling }
+import ./scenes {
+  RoadPlan, Sent, Spot, areas_of, by_passes, lane, morning, on_centerline, paved_road, paving,
+  refusal, rolling, send_paving, send_rolling,
+}
 
 with scenarios
 
@@ -155,5 +158,43 @@ test "wild fixes during a long stop don't make a later jump backward a second pa
       for nth in period..=300 by period { stop[nth - 1].y = 100.0 }
       expect after_rolling(rolling(lane(0, 10) + stop + lane(5, 20))) == "[40,40]"
     }
+  })
+}
+
+test "a run's first good fixes have only a few minutes to get ahead of the wild ones" {
+  var path = List<Spot>()
+  for i in 0..=8 {
+    path.extend([1.0, 1000.0].map(y => Spot { x: F64(i) / 20.0, y }))
+  }
+
+  path.extend([0.45, 0.5, 0.6].map(x => Spot { x }))
+
+  with_server(() => {
+    for (apart, expected) in [(15s, "[79.6,0.4]"), (25s, "[80]")] {
+      road = paved_road(RoadPlan { max_gap_seconds: 60 })
+      expect send_rolling(road, rolling(path, apart: apart)).status() == 204
+      expect by_passes(road) == expected
+    }
+  })
+}
+
+test "a paver's wild fix leaves the steps on either side unpaved" {
+  var path = lane(0, 20, y: 0.0)
+  path[10].y = 100.0
+  with_server(() => {
+    road = paved_road(paver: paving(path))
+    expect areas_of(road) == (8, 72, 0) and by_passes(road) == "[72]"
+  })
+}
+
+test "a paver's wrong fix within the top speed lays that road again, and erases its passes" {
+  with_server(() => {
+    road = paved_road()
+    expect send_rolling(road, rolling(lane(0, 20) + lane(19, 0))).status() == 204
+    expect by_passes(road) == "[40,0,40]"
+
+    standing = paving(on_centerline([20.0, 15.0, 20.0]), morning + 10m, 10s)
+    expect send_paving(road, standing).status() == 204
+    expect by_passes(road) == "[50,0,30]"
   })
 }

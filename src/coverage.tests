@@ -4,7 +4,8 @@ import server/scenarios
 import ./main { with_server }
 import ./scenes {
   RoadPlan, Run, ShownRow, areas_of, by_passes, eastward, foreman, from_100_m, half_rolled_road,
-  inspector, june, line, nearly_finished_road, pave, refusal, roll, set_out_road, whole_road,
+  inspector, june, line, nearly_finished_road, on_centerline, pave, paved_road, paving, refusal,
+  roll, set_out_road, whole_road,
 }
 
 with scenarios
@@ -77,6 +78,18 @@ test "coverage, patches and grid show an earlier moment" {
     }
 
     expect by_passes(road) == "[40,0,40]"
+  })
+}
+
+test "a patch across a ring's start has distances that span the whole ring" {
+  ring = line([(10.0, 0.0), (20.0, 0.0), (20.0, 20.0), (0.0, 20.0), (0.0, 0.0), (10.0, 0.0)])
+  with_server(() => {
+    paver = paving(on_centerline([9.0, 11.0]), apart: 10s)
+    road = paved_road(RoadPlan { centerline: ring }, paver: paver)
+    shown = foreman().get("{road}/layers/1/patches")
+    expect shown.int_at("patches.size") == 1 and shown.int_at("patches.0.area_m2") == 8
+    expect shown.json_at("patches.0.from_m") == "0.05"
+      and shown.json_at("patches.0.to_m") == "79.95"
   })
 }
 

@@ -3,8 +3,8 @@ import tasks
 import server/scenarios { Reply, power_loss, start }
 import ./main { with_server }
 import ./scenes {
-  Run, Spot, areas_of, by_passes, from_100_m, inspector, lane, morning, pave, paved_road, refusal,
-  roll, rolling, send_paving, send_rolling, set_out_road, whole_road,
+  Run, Sent, Spot, areas_of, by_passes, from_100_m, inspector, lane, morning, pave, paved_road,
+  refusal, roll, rolling, send_paving, send_rolling, set_out_road, whole_road,
 }
 
 with scenarios
@@ -31,6 +31,21 @@ test "a batch is refused if a report can't be right" {
 
     for _ in 0..2 { expect roll(road, whole_road).status() == 204 }
     expect refusal(roll(road, whole_road, celsius: 121.0)) == "409 conflicting_report"
+  })
+}
+
+// The roller goes the whole length of the road in so many reports.
+fn spread(reports: Int, apart: Duration) -> List<Sent> {
+  rolling(List.filled_by(reports, i => Spot { x: 20.0 * F64(i) / F64(reports - 1) }), apart: apart)
+}
+
+test "a batch has at most 10,000 reports, and a minute 6,000" {
+  with_server(() => {
+    road = paved_road()
+    too_long = send_rolling(road, spread(10_001, 100ms))
+    expect too_long.status() == 400 and too_long.text_at("field") == "reports"
+    expect refusal(send_rolling(road, spread(6001, 5ms))) == "409 too_many_reports"
+    expect by_passes(road) == "[80]"
   })
 }
 

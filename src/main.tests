@@ -2,7 +2,7 @@
 // routes through `with_server`, and src/scenes.tests has the helpers that they share.
 import server/access_test { Customer }
 import server/request_search
-import server/scenarios { kill, run_command }
+import server/scenarios { anonymous, kill, run_command }
 import ./scenes {
   LayerPlan, RoadPlan, Run, client, finish, foreman, inspector, line, pave, roll, set_out_road,
   token,
@@ -32,6 +32,10 @@ test "the server won't start if two roles share a name or a token" {
       expect ended.exit_code == 2 and ended.stderr.contains("both paver and roller")
     }
   })
+}
+
+test "anyone may ask whether the server is ready" {
+  with_server(() => { expect anonymous().get("/healthz").status() == 200 })
 }
 
 // All of the crew share every road, so each of the library's "customers" is the same crew.

@@ -38,6 +38,24 @@ test "a road is listed, and shown with its layers" {
   })
 }
 
+test "roads are listed a page at a time" {
+  with_server(() => {
+    roads = List.filled_by(3, _ => set_out_road())
+    first = inspector().get("/roads?limit=2")
+    last = inspector().get("/roads?limit=2&cursor={first.text_at("next")}")
+    expect first.int_at("roads.size") == 2 and last.int_at("roads.size") == 1
+    expect not last.contains("next")
+
+    ids = [first.text_at("roads.0.id"), first.text_at("roads.1.id"), last.text_at("roads.0.id")]
+    expect ids.map(id => "/roads/{id}").sorted() == roads.sorted()
+
+    for limit in [0, 1001] {
+      refused = inspector().get("/roads?limit={limit}")
+      expect refused.status() == 400 and refused.text_at("field") == "limit"
+    }
+  })
+}
+
 test "a layer's requirements are set once" {
   with_server(() => {
     road = set_out_road()

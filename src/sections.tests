@@ -1,4 +1,5 @@
 // Finishing and reopening sections, on the real server.
+import json
 import tasks
 import server/scenarios
 import ./main { with_server }
@@ -41,6 +42,23 @@ test "a foreman can finish what's paved, once" {
     expect finish(road, 100, 110).status() == 201
     expect refusal(finish(road, 109, 120)) == "409 already_finished"
     expect finish(road, 110, 120).int_at("coverage.unpaved_m2") == 8
+  })
+}
+
+test "paging through the sections gives each finished one once, and none that's reopened" {
+  with_server(() => {
+    road = paved_road()
+    ids = [0, 5, 10].map(from => finish(road, from, from + 5).text_at("id"))
+    expect inspector().post("{road}/sections/{ids[1]}/reopen", "").status() == 200
+
+    var listed = List<Text>(), next: Text? = ""
+    while next is some(cursor) {
+      page = inspector().get("{road}/sections?limit=1&cursor={cursor}")
+      for i in 0..page.int_at("sections.size") { listed.push(page.text_at("sections.{i}.id")) }
+      next = json.parse(page.body).at("next").opt_text()
+    }
+
+    expect listed.sorted() == [ids[0], ids[2]].sorted()
   })
 }
 

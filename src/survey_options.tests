@@ -60,6 +60,34 @@ test "a misspelled option is refused, but a caller who isn't allowed in is told 
   })
 }
 
+test "a bad value is reported before an unknown option, and that before anything that's looked up" {
+  with_server(() => {
+    road = paved_road()
+    expect foreman().get("{road}/layers/1/coverage?from_m=&to_m=").int_at("area_m2") == 80
+    for (path, option) in [
+      ("1/coverage?to_m=5&to_m=10", "to_m"),
+      ("1/patches?min_area_m2=", "min_area_m2"),
+      ("1/coverage?to=10&to_m=21", "to"),
+      ("1/coverage?to=10&at=noon", "at"),
+      ("3/work?window=1", "window"),
+    ] {
+      refused = foreman().get("{road}/layers/{path}")
+      expect refused.status() == 400 and refused.text_at("field") == option
+    }
+  })
+}
+
+test "which of several bad values is reported doesn't depend on their order in the query" {
+  options = ["from_m", "to_m", "min_area_m2", "at", "window_minutes"]
+  with_server(() => {
+    road = paved_road()
+    for at, first in options {
+      query = options[at..].reversed().map(name => "{name}=bad").join("&")
+      expect foreman().get("{road}/layers/1/work?{query}").text_at("field") == first
+    }
+  })
+}
+
 test "a survey takes just the options that README.md lists for it" (seed: u64) {
   options: List<(Text, Text)> = [
     ("from_m", "1"),
