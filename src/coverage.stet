@@ -1,13 +1,11 @@
 // The routes that show how a layer stands, now or at another time: its totals, its patches, its
 // grid and the work that can still be done.
-import error
 import server/http { Request }
 import server/verbs { Verbs }
 import ./access { Person }
 import ./layer { LayerNumber }
-import ./outlook { Timing }
 import ./state { database }
-import ./survey { Survey, survey_limits }
+import ./survey { Forecast, Survey, survey_limits }
 import ./survey_json { CoverageJson, GridJson, PatchesJson, WorkJson }
 import ./survey_options {
   AreaQuery, StretchQuery, TimeQuery, WindowQuery, names_in, refuse_unknown_options,
@@ -81,10 +79,9 @@ fn show_work(
   refuse_unknown_options(request, known)
 
   at = when.at else Clock.now().round_down(1ms)  // A section's times are whole milliseconds too.
+  estimate = window.window_minutes.map(minutes => 1m * minutes)
   database.read(request, state => {
-    layer = error.found(state.layers.get((road_id, number)))
-    timing = Timing(at, window.window_minutes.map(minutes => 1m * minutes), layer)
-    found = Survey(state, road_id, number, stretch.from_m, stretch.to_m, at, timing)
-    WorkJson(found, timing, area.min_area_m2)
+    forecast = Forecast(state, road_id, number, stretch.from_m, stretch.to_m, at, estimate)
+    WorkJson(forecast, area.min_area_m2)
   })
 }

@@ -44,6 +44,8 @@ pub fn survey(
   layer: Layer,
   timing: Timing? = none,
 ) -> List<Strip> {
+  claim if timing is not none { has_outlooks(result, layer.required_passes) }
+
   legs_by_tile = legs_near_tiles(surface, legs)
   var strips = List<Strip>()
   for band in surface.tiles.chunks_by(each => each.tile.row) {
@@ -71,6 +73,13 @@ pub fn survey(
   }
 
   strips
+}
+
+// Each strip that's short of passes has an outlook.
+pub spec fn has_outlooks(strips: [Strip], required: Int) -> Bool {
+  every strip in strips {
+    if strip.passes is some(made) and made < required { strip.outlook is not none }
+  }
 }
 
 // For each of the surface's tiles, the positions of the legs that may reach it, in order.

@@ -1,6 +1,6 @@
 // Gathers the cells that need more rolling into connected patches.
 import graph { UnionFind }
-import ./grid { Extent, Strip }
+import ./grid { Extent, Strip, has_outlooks }
 import ./outlook { Outlook }
 import ./tiles { Cell }
 import ./totals { cells_short_of }
@@ -19,11 +19,17 @@ pub data Patch {
 pub fn find(strips: [Strip], required: Int) -> List<Patch> {
   claim result.sum(patch => patch.cells) == cells_short_of(strips, required)
   claim every patch in result { patch.fewest_passes < required }
+  claim if has_outlooks(strips, required) {
+    every patch in result { patch.outlook is not none }
+  }
 
   var groups = connect(strips, required), by_group = Map<Size, Patch>()
   for at, strip in strips {
     invariant by_group.values().sum(each => each.cells) == cells_short_of(strips[..at], required)
     invariant every _, each in by_group { each.fewest_passes < required }
+    invariant if has_outlooks(strips, required) {
+      every _, each in by_group { each.outlook is not none }
+    }
 
     patch = Patch.from_strip(strip, required) else continue
     group = groups.find(at)

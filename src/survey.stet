@@ -2,7 +2,7 @@
 import error
 import server/http
 import ./alignment { Alignment, Stretch }
-import ./grid { Strip }
+import ./grid { Strip, has_outlooks }
 import ./layer { LayerNumber }
 import ./logbook
 import ./outlook { Timing }
@@ -10,6 +10,7 @@ import ./state { State }
 import ./surface { Surface }
 import ./totals { Totals }
 import ./units { from_thousandths, to_thousandths }
+import ./worklist { Worklist }
 
 // The most road that one request can survey.
 const max_square_meters = 100_000
@@ -30,8 +31,42 @@ pub fn Survey.new(
   from_m: Distance?,
   to_m: Distance?,
   until: Moment? = none,
-  timing: Timing? = none,
 ) -> Survey {
+  carry_out(state, road_id, number, from_m, to_m, until, none)
+}
+
+pub fn Survey.totals(self) -> Totals { Totals(@strips, @required_passes) }
+
+// A survey as of some moment, with what could still be rolled then.
+pub data Forecast { survey: Survey, timing: Timing, worklist: Worklist }
+
+// `window` is the foreman's estimate of how long the mix stays workable.
+pub fn Forecast.new(
+  state: State,
+  road_id: Str,
+  number: LayerNumber,
+  from_m: Distance?,
+  to_m: Distance?,
+  at: Moment,
+  window: Duration?,
+) -> Forecast {
+  timing = Timing(at, window, error.found(state.layers.get((road_id, number))))
+  survey = carry_out(state, road_id, number, from_m, to_m, at, timing)
+  worklist = Worklist(survey.strips, survey.required_passes)
+  Forecast { survey, timing, worklist }
+}
+
+fn carry_out(
+  state: State,
+  road_id: Str,
+  number: LayerNumber,
+  from_m: Distance?,
+  to_m: Distance?,
+  until: Moment?,
+  timing: Timing?,
+) -> Survey {
+  claim if succeeds and timing is not none { has_outlooks(result.strips, result.required_passes) }
+
   road = error.found(state.roads.get(road_id))
   layer = error.found(state.layers.get((road_id, number)))
   stretch = stretch_of(road.alignment, from_m, to_m)
@@ -41,8 +76,6 @@ pub fn Survey.new(
   strips = grid.survey(surface, legs, number, layer, timing)
   Survey { stretch, required_passes: layer.required_passes, strips }
 }
-
-pub fn Survey.totals(self) -> Totals { Totals(@strips, @required_passes) }
 
 fn stretch_of(alignment: Alignment, from_m: Distance?, to_m: Distance?) -> Stretch {
   from = from_m.map(meters => to_thousandths(meters)) else alignment.start

@@ -4,13 +4,13 @@ import json { Json }
 import ./alignment { Stretch }
 import ./geometry { PointJson }
 import ./grid { Strip }
-import ./outlook { Condition, Timing }
+import ./outlook { Condition }
 import ./patches { Patch }
-import ./survey { Survey }
+import ./survey { Forecast, Survey }
 import ./tiles { square_meters }
 import ./totals { Totals }
 import ./units { from_thousandths }
-import ./worklist { Worklist, outlook_of }
+import ./worklist { Job }
 
 pub data CoverageJson is Json {
   from_m: F64,
@@ -103,20 +103,20 @@ pub fn GridJson.new(strips: [Strip]) -> GridJson {
 
 pub data OpenPatchJson { patch: format.Flat<PatchJson>, roll_by: Moment, lost_by: Moment }
 
-fn OpenPatchJson.new(patch: Patch, required_passes: Int) -> OpenPatchJson {
+fn OpenPatchJson.new(job: Job, required_passes: Int) -> OpenPatchJson {
   OpenPatchJson {
-    patch: format.Flat(PatchJson(patch, required_passes)),
-    roll_by: outlook_of(patch).roll_by,
-    lost_by: outlook_of(patch).lost_by,
+    patch: format.Flat(PatchJson(job.patch, required_passes)),
+    roll_by: job.outlook.roll_by,
+    lost_by: job.outlook.lost_by,
   }
 }
 
 pub data LostPatchJson { patch: format.Flat<PatchJson>, reason: Condition }
 
-fn LostPatchJson.new(patch: Patch, required_passes: Int) -> LostPatchJson {
+fn LostPatchJson.new(job: Job, required_passes: Int) -> LostPatchJson {
   LostPatchJson {
-    patch: format.Flat(PatchJson(patch, required_passes)),
-    reason: outlook_of(patch).condition,
+    patch: format.Flat(PatchJson(job.patch, required_passes)),
+    reason: job.outlook.condition,
   }
 }
 
@@ -131,22 +131,22 @@ pub data WorkJson is Json {
   best_percent: F64?,
 }
 
-pub fn WorkJson.new(found: Survey, timing: Timing, min_area: F64) -> WorkJson {
-  (totals, required) = (found.totals(), found.required_passes)
-  Worklist { open, lost } = Worklist(found.strips, required)
-  open_cells = open.sum(patch => patch.cells)
+pub fn WorkJson.new(forecast: Forecast, min_area: F64) -> WorkJson {
+  Forecast { survey, timing, worklist } = forecast
+  (totals, required) = (survey.totals(), survey.required_passes)
+  open_cells = worklist.open.sum(job => job.patch.cells)
   WorkJson {
     at: timing.at,
     window_minutes: timing.window.seconds() / 60,
-    coverage: CoverageJson(found.stretch, required, totals),
-    open: open
-      .filter(patch => is_listed(patch, min_area))
-      .map(patch => OpenPatchJson(patch, required)),
-    lost: lost
-      .filter(patch => is_listed(patch, min_area))
-      .map(patch => LostPatchJson(patch, required)),
+    coverage: CoverageJson(survey.stretch, required, totals),
+    open: worklist.open
+      .filter(job => is_listed(job.patch, min_area))
+      .map(job => OpenPatchJson(job, required)),
+    lost: worklist.lost
+      .filter(job => is_listed(job.patch, min_area))
+      .map(job => LostPatchJson(job, required)),
     open_m2: square_meters(open_cells),
-    lost_m2: square_meters(lost.sum(patch => patch.cells)),
+    lost_m2: square_meters(worklist.lost.sum(job => job.patch.cells)),
     best_percent: percent(totals.compacted + open_cells, totals.cells()),
   }
 }
