@@ -9,12 +9,6 @@ import ./report { Limits, Report }
 import ./runs { Fix, is_unbroken }
 import ./units { Millimeters, nearest_int }
 
-// A machine has to move this far to show which way it's going. Anything less may be the wandering
-// fix of a machine that's standing still.
-pub const min_leg: Millimeters = 500
-
-pub fn is_whole_leg(way: Vector) -> Bool { way.dot(way) >= min_leg * min_leg }
-
 pub data Leg {
   machine: Int,  // Tells one machine's legs from another's.
   odometer: Odometer = Odometer {},  // The reading at its start.

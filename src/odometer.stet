@@ -1,6 +1,6 @@
 // How far a machine has traveled between two moments, though its fix may have jumped.
 import ./geometry { Point, Vector }
-import ./leg { min_leg }
+import ./movement { is_same_spot }
 import ./report { Report, could_cover }
 import ./units { Millimeters, nearest_int }
 
@@ -34,14 +34,14 @@ pub fn Odometer.plus(self, distance: F64) -> Odometer {
   Odometer { ..self, traveled: @traveled + length, driven: @driven + length }
 }
 
-pub fn Odometer.after_jump(self, hop: Vector) -> Odometer {
-  Odometer { ..self, traveled: @traveled - nearest_int(hop.length()), jumped: @jumped.plus(hop) }
+pub fn Odometer.after_jump(self, way: Vector) -> Odometer {
+  Odometer { ..self, traveled: @traveled - nearest_int(way.length()), jumped: @jumped.plus(way) }
 }
 
-// The machine seems to have driven the hop while its fix was away. That's only believed where jumps
-// may cancel, since the fix may still be wrong.
-pub fn Odometer.after_hidden_drive(self, hop: Vector) -> Odometer {
-  length = nearest_int(hop.length())
+// The machine seems to have driven this way while its fix was away. That's only believed where
+// jumps may cancel, since the fix may still be wrong.
+pub fn Odometer.after_hidden_drive(self, way: Vector) -> Odometer {
+  length = nearest_int(way.length())
   Odometer { ..self, traveled: @traveled - length, driven: @driven + length }
 }
 
@@ -60,11 +60,13 @@ pub fn Odometer.is_beyond(self, earlier: Odometer, distance: Millimeters) -> Boo
   // Whatever came between the two runs may be wild fixes, which can wander back and forth while the
   // machine doesn't. So it counts only if the machine could have driven from one run to the other.
   (left, back) = (first.end, last.start)
-  hop = left.position.distance_to(back.position)
-  lost = if hop > F64(min_leg) and could_cover(hop, back.time - left.time, last.max_speed) {
+  apart = left.position.distance_to(back.position)
+  could_have_driven = not is_same_spot(left.position, back.position)
+    and could_cover(apart, back.time - left.time, last.max_speed)
+  lost = if could_have_driven {
     earlier.jumped.distance_to(@jumped).round()
   } else {
-    F64(back.driven) - F64(left.driven) + hop.round()
+    F64(back.driven) - F64(left.driven) + apart.round()
   }
 
   F64(@driven) - F64(earlier.driven) - lost > F64(distance)

@@ -1,10 +1,10 @@
 // What a machine does between the end of one leg and the start of the next, which may be in a later
 // shift. That decides whether its trip goes on.
 import ./geometry { Point, Segment }
-import ./leg { Leg, min_leg }
+import ./leg { Leg }
+import ./movement { is_same_spot, max_noise }
 import ./odometer { Odometer }
 import ./report { Limits, Report, could_cover }
-import ./runs { max_noise }
 
 pub type Pause {
   pub readonly start: Point,
@@ -44,7 +44,7 @@ pub fn Pause.after(leg: Leg) -> Pause {
 // judged a second at a time, or a step at a time if that's longer.
 pub fn Pause.add(edit self, report: Report) {
   if report.time - @since.time >= 1s { @since = @latest }
-  if not @since.position.to(report.position).is_within(min_leg) {
+  if not is_same_spot(@since.position, report.position) {
     @unseen += report.time - @since.time
     @since = report
   }
@@ -52,8 +52,7 @@ pub fn Pause.add(edit self, report: Report) {
   @move_to(report)
 
   // If the fix is back where the machine stood, its jumps since then have led nowhere.
-  at = @stands.find_where(stand => stand.position.to(report.position).is_within(min_leg))
-    else return
+  at = @stands.find_where(stand => is_same_spot(stand.position, report.position)) else return
   (@unseen, @rebound) = (@stands[at].unseen, @stands[at].rebound)
   @stands.truncate(at + 1)
 }
@@ -61,7 +60,7 @@ pub fn Pause.add(edit self, report: Report) {
 // The last fix of a run in which the machine went nowhere.
 pub fn Pause.add_stand(edit self, report: Report) {
   @add(report)
-  is_new = not @stands[@stands.size - 1].position.to(report.position).is_within(min_leg)
+  is_new = not is_same_spot(@stands[@stands.size - 1].position, report.position)
   if is_new and @stands.size < max_stands {
     @stands.push(Stand { position: report.position, unseen: @unseen, rebound: @rebound })
   }
@@ -69,22 +68,22 @@ pub fn Pause.add_stand(edit self, report: Report) {
 
 fn Pause.move_to(edit self, report: Report) {
   from = @latest.position
-  if not from.to(report.position).is_within(min_leg) {
+  if not is_same_spot(from, report.position) {
     was_stuck = @landing is some(landing) and landing.to(from).is_within(max_noise)
     @rebound = if was_stuck { Rebound { from, away: report.time - @last_at_start } } else { none }
     @landing = report.position
   }
 
-  if @start.to(report.position).is_within(min_leg) { @last_at_start = report.time }
+  if is_same_spot(@start, report.position) { @last_at_start = report.time }
   @latest = report
 }
 
 // The reading for a leg that starts at the latest report.
 pub fn Pause.next_odometer(self, limits: Limits) -> Odometer {
-  hop = @start.to(@latest.position)
-  if hop.is_within(min_leg) { return @odometer.after_jump(hop) }
+  way = @start.to(@latest.position)
+  if is_same_spot(@start, @latest.position) { return @odometer.after_jump(way) }
   if @unseen > limits.max_gap { return Odometer { trip: @odometer.trip + 1 } }
-  if @has_come_back(limits) { @odometer.after_hidden_drive(hop) } else { @odometer.after_jump(hop) }
+  if @has_come_back(limits) { @odometer.after_hidden_drive(way) } else { @odometer.after_jump(way) }
 }
 
 // The fix was well off the machine's way, and is now where the machine could have driven meanwhile.

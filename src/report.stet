@@ -76,7 +76,7 @@ pub spec fn is_close(one: Report, other: Report) -> Bool {
 }
 
 // The report doesn't say that it may be over 5 cm out.
-pub spec fn has_good_fix(report: Report) -> Bool { (report.accuracy else 0) <= 50_000_000 }
+spec fn has_good_fix(report: Report) -> Bool { (report.accuracy else 0) <= 50_000_000 }
 
 pub spec fn Report.is_dated_by(self, time: Moment?) -> Bool {
   if time is some(last) { @time <= last } else { true }

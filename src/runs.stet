@@ -4,12 +4,8 @@
 // Between quick reports, the noise in two fixes can be more than the top speed would cover. So a
 // quick step may look a little too fast, as long as that doesn't add up to a higher speed.
 import ./geometry { Vector }
-import ./leg { is_whole_leg }
+import ./movement { is_whole_leg, max_noise }
 import ./report { Limits, Report, is_believable_step, is_close, is_in_reach, is_possible_step }
-import ./units { Millimeters }
-
-// Two fixes may be this much further apart than the machine really moved.
-pub const max_noise: Millimeters = 200
 
 // A machine that looks too fast for this long has jumped.
 const settling_time = 1s

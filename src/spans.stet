@@ -1,6 +1,6 @@
 // Cuts a run into the nearly straight pieces that become its legs.
 import ./geometry { Vector }
-import ./leg { is_whole_leg }
+import ./movement { is_whole_leg }
 import ./report { Report, is_close }
 import ./runs { Fix }
 

@@ -1,7 +1,7 @@
 // Finds each time that a machine swept over a point.
 import ./geometry { Point }
 import ./leg { Crossing, Leg }
-import ./report { Limits, has_good_fix, is_believable_step }
+import ./report { Limits, is_believable_step }
 import ./runs { is_unbroken }
 
 // A machine that was out of sight isn't taken to have got back to the same spot this quickly.
@@ -14,17 +14,10 @@ pub fn sweeps_over(point: Point, legs: [read Leg]) -> List<Crossing> {
     any leg in legs { leg.supports(sweep, point) }
   }
 
-  // No sweep spans a long gap or an impossible jump, unless a leg does.
+  // No sweep has a poor fix, or spans a long gap or an impossible jump, unless a leg does.
   claim every limits: Limits {
     if every leg in legs { is_unbroken(leg.fixes, limits) } {
       every sweep in result { is_believable_step(sweep.before, sweep.after, limits) }
-    }
-  }
-
-  // Nor does one begin or end at a poor fix.
-  claim every limits: Limits {
-    if every leg in legs { is_unbroken(leg.fixes, limits) } {
-      every sweep in result { has_good_fix(sweep.before) and has_good_fix(sweep.after) }
     }
   }
 

@@ -256,8 +256,8 @@ fn Machine.travel(self, earlier: Visit, later: Visit) -> Int {
   // Otherwise all from the first break to the last may be taken as one jump.
   (first, last) = (breaks.first() else return driven, breaks[breaks.size - 1])
   (left, back) = (moves[first - 1].to, moves[last].from)
-  hop = F64(back.x - left.x).hypot(F64(back.y - left.y))
-  lost = if 500.0 < hop <= F64(4 * (back.time - left.time)) {
+  apart = F64(back.x - left.x).hypot(F64(back.y - left.y))
+  lost = if 500.0 < apart <= F64(4 * (back.time - left.time)) {
     distance(east, north)
   } else {
     moves[first..last].sum(move => move.length) + distance(back.x - left.x, back.y - left.y)
