@@ -4,8 +4,8 @@ import server/http
 import ./alignment { Alignment, Stretch }
 import ./grid { Strip, has_outlooks }
 import ./layer { LayerNumber }
-import ./logbook
 import ./outlook { Timing }
+import ./shifts { Ground }
 import ./state { State }
 import ./surface { Surface }
 import ./totals { Totals }
@@ -71,8 +71,8 @@ fn carry_out(
   layer = error.found(state.layers.get((road_id, number)))
   stretch = stretch_of(road.alignment, from_m, to_m)
   surface = Surface(road.alignment, stretch)
-  road_tiles = Set.of(surface.tiles.map(each => each.tile))
-  legs = logbook.legs_near(state, road_id, road.limits, surface.bounds, until, road_tiles)
+  ground = Ground { bounds: surface.bounds, tiles: Set.of(surface.tiles.map(each => each.tile)) }
+  legs = shifts.legs_near(state, road_id, road.limits, ground, until)
   strips = grid.survey(surface, legs, number, layer, timing)
   Survey { stretch, required_passes: layer.required_passes, strips }
 }

@@ -1,19 +1,35 @@
 import random
 import tasks
-import ./geometry { Point }
+import ./geometry { Point, Segment }
 import ./samples { along_x, count, legs_of, poor, report_at, usual_limits }
 
 const loosest = Limits { max_gap: 1m, max_speed: 10_000 }
 
+// A square, with all of its tiles.
+fn around(center: Point, reach: Int) -> Ground {
+  bounds = Bounds { low: center, high: center }.widened(reach)
+  Ground {
+    bounds,
+    tiles: Set.of(tiles.near(Segment { from: center, to: center }, 2 * reach, bounds)),
+  }
+}
+
 // A square meter on the x axis.
-fn spot(x: F64) -> Bounds {
-  center = Point.from_meters(x, 0.0)
-  Bounds { low: center, high: center }.widened(500)
+fn spot(x: F64) -> Ground { around(Point.from_meters(x, 0.0), 500) }
+
+// The tiles that these reports were made in.
+fn visited(reports: [Report]) -> Ground {
+  var bounds = Bounds { low: reports[0].position, high: reports[0].position }
+  for each in reports {
+    bounds = bounds.joined(Bounds { low: each.position, high: each.position })
+  }
+
+  Ground { bounds, tiles: Set.of(reports.map(each => Tile.at(each.position))) }
 }
 
 fn recorded(reports: [Report]) -> State {
   var state = State {}
-  record(edit state, "a7", "roller", reports)
+  logbook.record(edit state, "a7", "roller", reports)
   state
 }
 
@@ -21,10 +37,11 @@ type Meters = Int where -300 <= it <= 300
 
 test "a spot's legs are those of the whole track" (x: Meters) {
   reports = List.filled_by(2100, i => report_at(F64(i), F64(i) * 0.3 - 310.0, 0.0))
-  bounds = spot(F64(x))
-  whole = legs_of(0, reports, usual_limits).filter(leg => leg.bounds().overlap(bounds) is not none)
+  ground = spot(F64(x))
+  whole =
+    legs_of(0, reports, usual_limits).filter(leg => leg.bounds().overlap(ground.bounds) is not none)
   expect not whole.is_empty()
-  expect legs_near(recorded(reports.reversed()), "a7", usual_limits, bounds) == whole
+  expect legs_near(recorded(reports.reversed()), "a7", usual_limits, ground) == whole
 }
 
 test "a leg is found though both of its reports are far away" {
@@ -33,9 +50,15 @@ test "a leg is found though both of its reports are far away" {
   expect legs_near(state, "a8", loosest, spot(0.0)).is_empty()
 }
 
+test "a leg that's within the ground's bounds is left out, unless it reaches one of its tiles" {
+  ends = visited([report_at(0.0, 0.5, 0.5), report_at(0.0, 30.5, 0.5)])
+  state = recorded(along_x(List.filled_by(11, i => F64(3 * i))))
+  expect legs_near(state, "a7", usual_limits, ends).map(leg => leg.start().x) == [0, 27_000]
+}
+
 test "a shift that never came near isn't read" {
   state = recorded([report_at(0.0, 0.0, 0.0), report_at(600.0, 5000.0, 0.0)])
-  var visits = Visits(state, "a7", spot(5000.0))
+  var visits = Visits(state, "a7", spot(5000.0).bounds)
   expect visits.first() == ("roller", 10)
   visits.skip_through(state, "a7", "roller", 10)
   expect visits.first() is none
@@ -64,12 +87,22 @@ test "leaving out the shifts that were elsewhere changes no leg near a spot" (se
   var dice = random.new(seed)
   reports = roam(edit dice)
   center = reports[dice.below(reports.size)].position
-  bounds = Bounds { low: center, high: center }.widened(500)
+  ground = around(center, 500)
 
-  near = legs_near(recorded(reports), "a7", usual_limits, bounds)
-  whole = legs_of(0, reports, usual_limits).filter(leg => leg.bounds().overlap(bounds) is not none)
+  near = legs_near(recorded(reports), "a7", usual_limits, ground)
+  all = legs_of(0, reports, usual_limits)
+  whole = all.filter(leg => ground.is_reached_by(leg))
   expect near.map(leg => (leg.fixes, leg.heading, leg.entry))
     == whole.map(leg => (leg.fixes, leg.heading, leg.entry))
+
+  // Those that are left out cross none of it.
+  for east in -500..=500 by 100 {
+    for north in -500..=500 by 100 {
+      point = Point { x: center.x + east, y: center.y + north }
+      expect near.count(leg => leg.crossing(point) is not none)
+        == all.count(leg => leg.crossing(point) is not none)
+    }
+  }
 }
 
 test "a spot's legs are found in the memory of one shift, however many shifts came near" {
@@ -119,7 +152,7 @@ test "a shift that's read a minute at a time is still one unbroken sweep" (seed:
     report_at(F64(i), x, 0.0)
   })
 
-  legs = legs_near(recorded(reports), "a7", usual_limits, spot(0.0).widened(100_000))
+  legs = legs_near(recorded(reports), "a7", usual_limits, visited(reports))
   for step in 2..500 { expect count(legs, F64(step) / 10.0) == 1 }
 }
 
@@ -142,7 +175,7 @@ fn dawdle(edit dice: random.Rng) -> List<Report> {
 test "reading a shift a minute at a time changes none of its legs" (seed: u64) {
   var dice = random.new(seed)
   reports = dawdle(edit dice)
-  legs = legs_near(recorded(reports), "a7", usual_limits, spot(0.0).widened(1_000_000))
+  legs = legs_near(recorded(reports), "a7", usual_limits, visited(reports))
   expect legs == legs_of(0, reports, usual_limits)
 }
 
@@ -163,9 +196,9 @@ test "where poor fixes say that a roller was changes none of its legs" (seed: u6
     }
   }
 
-  bounds = spot(0.0).widened(10_000)
-  legs = legs_near(recorded(reports), "a7", usual_limits, bounds)
-  expect legs_near(recorded(moved), "a7", usual_limits, bounds) == legs
+  ground = around(Point { x: 0, y: 0 }, 10_500)
+  legs = legs_near(recorded(reports), "a7", usual_limits, ground)
+  expect legs_near(recorded(moved), "a7", usual_limits, ground) == legs
 }
 
 test "the legs up to a time are those of a logbook that has no later report" (seed: u64) {
@@ -180,12 +213,12 @@ test "the legs up to a time are those of a logbook that has no later report" (se
     }
   }
 
-  (state, bounds) = (recorded(reports), spot(0.0).widened(10_000))
+  (state, ground) = (recorded(reports), around(Point { x: 0, y: 0 }, 10_500))
   for _ in 0..10 {
     until = reports[dice.below(reports.size)].time + [-1m, -1us, 0s, 500ms, 2m][dice.below(5)]
     earlier = recorded(reports.filter(report => report.time <= until))
-    expect legs_near(state, "a7", usual_limits, bounds, until)
-      == legs_near(earlier, "a7", usual_limits, bounds)
+    expect legs_near(state, "a7", usual_limits, ground, until)
+      == legs_near(earlier, "a7", usual_limits, ground)
   }
 }
 
