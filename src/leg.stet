@@ -2,11 +2,11 @@
 //
 // That's the ground beside its reports, and the wedge that the outer end of the drum swings through
 // as it turns from the leg before. A point on the line between two legs belongs to the later one.
+import ./fix { Fix, has_report, is_unbroken }
 import ./geometry { Bounds, Point, Segment, Vector }
 import ./odometer { Odometer }
 import ./outline { Outline }
 import ./report { Limits, Report }
-import ./runs { Fix, is_unbroken }
 import ./units { Millimeters, nearest_int }
 
 pub data Leg {
@@ -82,7 +82,7 @@ pub fn without_wandering(fixes: [Fix]) -> List<Fix> {
   claim result.size >= min(fixes.size, 2)
     and result.first() == fixes.first()
     and result.last() == fixes.last()
-  claim every fix in result { runs.has(fixes, fix.report) }
+  claim every fix in result { has_report(fixes, fix.report) }
   claim every limits: Limits {
     if is_unbroken(fixes, limits) { is_unbroken(result, limits) }
   }
@@ -93,7 +93,7 @@ pub fn without_wandering(fixes: [Fix]) -> List<Fix> {
       and kept.size >= min(latest + 1, 2)
       and (at < fixes.size or latest == at - 1)
     invariant kept.first() == fixes.first() and kept.last() == fixes[latest]
-    invariant every fix in kept { runs.has(fixes, fix.report) }
+    invariant every fix in kept { has_report(fixes, fix.report) }
 
     if at < fixes.size - 1 and not outline.add(fixes[at].report.position) { continue }
     if latest < at - 1 { kept.push(Fix { ..fixes[at - 1], link: :hop }) }

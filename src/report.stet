@@ -1,6 +1,7 @@
 // What a machine reports, and when the way between two of its reports can be trusted.
 import ./geometry { Point, is_no_longer }
 import ./layer { LayerNumber }
+import ./movement { max_noise }
 import ./units { Millidegrees, Millimeters, Nanometers }
 
 pub type Work = paving(LayerNumber) | rolling(Millidegrees)
@@ -35,6 +36,13 @@ pub fn Limits.connects(self, before: Report, after: Report, slack: Millimeters) 
     and 0s < after.time - before.time <= @max_gap
     and @reaches(before, after, slack)
     and is_same_job(before.work, after.work)
+}
+
+// A machine that looks too fast for this long has jumped.
+const settling_time = 1s
+
+pub fn Limits.may_be_noise(self, earlier: Report, later: Report) -> Bool {
+  later.time - earlier.time < settling_time and @connects(earlier, later, max_noise)
 }
 
 pub fn Limits.reaches(self, before: Report, after: Report, slack: Millimeters) -> Bool {
@@ -96,6 +104,26 @@ pub spec fn is_believable_step(before: Report, after: Report, limits: Limits) ->
   is_quick = after.time.micros() - before.time.micros() < 1_000_000
   is_possible_step(before, after, limits, 0)
     or (is_quick and is_possible_step(before, after, limits, 200))
+}
+
+// The step that ends at this report is over a limit, or has a poor fix.
+pub spec fn is_bad_step(reports: [Report], at: Int, limits: Limits) -> Bool {
+  0 < at < reports.size and not is_possible_step(reports[at - 1], reports[at], limits, 0)
+}
+
+// The step that ends at this report is bad. Or else from before it until the next one that is, the
+// fix stays within half a meter of one spot, as a wild one does.
+pub spec fn may_be_left_out(reports: [Report], at: Int, limits: Limits) -> Bool {
+  is_bad_step(reports, at, limits) or any from in 0..at {
+    any end in at + 1..reports.size {
+      stays_put(reports, from, end) and is_bad_step(reports, end, limits)
+    }
+  }
+}
+
+pub spec fn stays_put(reports: [Report], from: Int, end: Int) -> Bool {
+  0 <= from < end <= reports.size
+    and every at in from + 1..end { is_close(reports[from], reports[at]) }
 }
 
 // What the top speed can do in two steps, it can do in one.

@@ -1,10 +1,10 @@
 // Reads back the machines' shifts that came near some ground, and has each made into legs.
+import ./fix { Fix, is_unbroken }
 import ./geometry { Bounds }
 import ./leg { Leg }
 import ./logbook { saved_in }
 import ./minute
 import ./report { Limits, Report }
-import ./runs { Fix, is_unbroken }
 import ./state { State }
 import ./tiles { Tile }
 import ./track { Track }

@@ -1,8 +1,8 @@
 // Cuts a run into the nearly straight pieces that become its legs.
+import ./fix { Fix }
 import ./geometry { Vector }
 import ./movement { is_whole_leg }
 import ./report { Report, is_close }
-import ./runs { Fix }
 
 // `first` and `last` are places in the run, and the headings are those of a Leg.
 pub data Span { first: Int, last: Int, heading: Vector, entry: Vector }

@@ -1,8 +1,8 @@
 // Finds each time that a machine swept over a point.
+import ./fix { is_unbroken }
 import ./geometry { Point }
 import ./leg { Crossing, Leg }
 import ./report { Limits, is_believable_step }
-import ./runs { is_unbroken }
 
 // A machine that was out of sight isn't taken to have got back to the same spot this quickly.
 const quickest_loop = 10s

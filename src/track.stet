@@ -1,11 +1,12 @@
 // Turns one machine's reports into the legs that it drove, as they're read. It holds only the last
 // few minutes and the legs that are wanted, and how the reports are handed to it changes no leg.
+import ./fix { Fix, has_report, is_unbroken }
 import ./geometry { Vector }
 import ./leg { Leg, without_wandering }
 import ./odometer { Mark, Odometer, RunEnds }
 import ./pause { Pause }
 import ./report { Limits, Report }
-import ./runs { Fix, Run, is_unbroken }
+import ./runs { Run }
 import ./spans
 
 // Whether a run goes on from a report depends on those up to this long after it.
@@ -33,8 +34,8 @@ pub type Track {
 
 pub spec fn Track.holds(self, report: Report) -> Bool {
   @reports.has(report)
-    or runs.has(@fixes, report)
-    or any leg in @legs { runs.has(leg.fixes, report) }
+    or has_report(@fixes, report)
+    or any leg in @legs { has_report(leg.fixes, report) }
 }
 
 // It's still the same track, and holds no reports but its earlier ones and these.
