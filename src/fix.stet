@@ -20,3 +20,17 @@ pub spec fn is_unbroken(fixes: [Fix], limits: Limits) -> Bool {
 pub spec fn has_report(fixes: [Fix], report: Report) -> Bool {
   any fix in fixes { fix.report == report }
 }
+
+// Two of the fixes are a step between these reports.
+pub spec fn has_step(fixes: [Fix], before: Report, after: Report) -> Bool {
+  any i in 1..fixes.size {
+    fixes[i].link is :step and fixes[i - 1].report == before and fixes[i].report == after
+  }
+}
+
+// The part has no report or step that the whole lacks.
+pub spec fn is_part_of(part: [Fix], whole: [Fix]) -> Bool {
+  (every fix in part { has_report(whole, fix.report) }) and every i in 1..part.size {
+    if part[i].link is :step { has_step(whole, part[i - 1].report, part[i].report) }
+  }
+}

@@ -2,11 +2,11 @@
 //
 // That's the ground beside its reports, and the wedge that the outer end of the drum swings through
 // as it turns from the leg before. A point on the line between two legs belongs to the later one.
-import ./fix { Fix, has_report, is_unbroken }
+import ./fix { Fix, is_part_of }
 import ./geometry { Bounds, Point, Segment, Vector }
 import ./odometer { Odometer }
 import ./outline { Outline }
-import ./report { Limits, Report }
+import ./report { Report }
 import ./units { Millimeters, nearest_int }
 
 pub data Leg {
@@ -82,10 +82,7 @@ pub fn without_wandering(fixes: [Fix]) -> List<Fix> {
   claim result.size >= min(fixes.size, 2)
     and result.first() == fixes.first()
     and result.last() == fixes.last()
-  claim every fix in result { has_report(fixes, fix.report) }
-  claim every limits: Limits {
-    if is_unbroken(fixes, limits) { is_unbroken(result, limits) }
-  }
+  claim is_part_of(result, fixes)
 
   var kept: List<Fix> = [fixes[0]], latest = 0, outline = Outline()
   for at in 1..fixes.size {
@@ -93,7 +90,7 @@ pub fn without_wandering(fixes: [Fix]) -> List<Fix> {
       and kept.size >= min(latest + 1, 2)
       and (at < fixes.size or latest == at - 1)
     invariant kept.first() == fixes.first() and kept.last() == fixes[latest]
-    invariant every fix in kept { has_report(fixes, fix.report) }
+    invariant is_part_of(kept, fixes)
 
     if at < fixes.size - 1 and not outline.add(fixes[at].report.position) { continue }
     if latest < at - 1 { kept.push(Fix { ..fixes[at - 1], link: :hop }) }

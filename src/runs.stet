@@ -163,6 +163,7 @@ pub fn follow(
   }
 
   var places = List<Place>(), at = from
+  places.reserve(max(stop - from, 0))
   while at < stop {
     invariant from <= at <= reports.size and is_at(run, reports, at, limits)
     invariant if run is none {

@@ -50,7 +50,7 @@ pub fn legs_near(
 
     var track = Track(machine, limits), shift = shift_at(state, road_id, name, number)
     loop {
-      invariant track.limits == limits and shift.machine == name
+      invariant track.limits() == limits and shift.machine == name
 
       read_shift(edit track, state, road_id, shift, until, leg => ground.is_reached_by(leg))
       visits.skip_through(state, road_id, name, shift.last)
@@ -58,7 +58,7 @@ pub fn legs_near(
       if next_name != name or not is_due(next_number, until) { break }
 
       // Whether a sweep that stopped here goes on later depends on where the machine drives next.
-      shift = if track.pause is some(stop) and area.has(stop.start) {
+      shift = if track.last_stop() is some(stop) and area.has(stop) {
         shift_after(state, road_id, shift)
       } else {
         shift_at(state, road_id, name, next_number)
@@ -102,15 +102,15 @@ fn read_shift(
   until: Moment?,
   is_wanted: fn(Leg) -> Bool,
 ) {
-  proved require holds_only_sent(track, state, road_id, shift.machine, until)
+  proved require has_had_only_sent(track, state, road_id, shift.machine, until)
   claim if succeeds {
-    track.limits == (old track).limits
-      and holds_only_sent(track, state, road_id, shift.machine, until)
+    track.limits() == (old track).limits()
+      and has_had_only_sent(track, state, road_id, shift.machine, until)
   }
 
   for number in shift.first..shift.last + 1 {
-    invariant track.limits == (old track).limits
-    invariant holds_only_sent(track, state, road_id, shift.machine, until)
+    invariant track.limits() == (old track).limits()
+    invariant has_had_only_sent(track, state, road_id, shift.machine, until)
 
     saved = state.minutes.get((road_id, shift.machine, number)) else panic("a shift has no holes")
     sent = saved.reports_until(until)
@@ -125,16 +125,14 @@ spec fn were_sent(state: State, road_id: Str, machine: Str, fixes: [Fix], until:
   every fix in fixes { was_sent(state, road_id, machine, fix.report, until) }
 }
 
-spec fn holds_only_sent(
+spec fn has_had_only_sent(
   track: Track,
   state: State,
   road_id: Str,
   machine: Str,
   until: Moment?,
 ) -> Bool {
-  every report: Report {
-    if track.holds(report) { was_sent(state, road_id, machine, report, until) }
-  }
+  every report in track.given() { was_sent(state, road_id, machine, report, until) }
 }
 
 spec fn was_sent(state: State, road_id: Str, machine: Str, report: Report, until: Moment?) -> Bool {
