@@ -1,8 +1,8 @@
 // A track's second stage. It holds a run's fixes until they can be made into legs.
-import ./fix { Fix, is_part_of }
+import ./fix { Fix, has_report, has_step, is_in_order, is_part_of }
 import ./geometry { Vector }
 import ./leg { without_wandering }
-import ./report { Report }
+import ./report { Report, is_close }
 import ./spans
 
 // A leg, before it has a machine and an odometer.
@@ -16,12 +16,33 @@ pub type Cutter {
   heading: Vector? = none,  // Which way the machine was going at the first of those.
   left_over: Size = 0,      // How many of them made no leg when they were last tried.
 
-  // For proofs: all of the fixes that it has been given, and the pieces that it has returned.
+  // For proofs: all of the fixes that it has been given, the pieces that it has returned, and the
+  // reports whose steps it has forgotten as wandering.
   pub readonly given: ProofOnly<List<Fix>> = proof_only([]),
   pub readonly made: ProofOnly<List<Piece>> = proof_only([]),
+  forgotten: ProofOnly<List<Report>> = proof_only([]),
 }
   claim is_part_of(@fixes, @given) and every piece in @made { is_part_of(piece.fixes, @given) }
   claim if not @fixes.is_empty() { @fixes.last()?.report == @given.last()?.report }
+
+  // No step is in two pieces.
+  claim if is_in_order(@given) {
+    is_in_order(@fixes) and are_apart_until(@made, @fixes.first()?.report.time)
+  }
+
+  // No step is lost: it's either still waiting, or has been dealt with.
+  claim if is_in_order(@given) {
+    every i in 1..@given.size {
+      (before, after) = (@given[i - 1].report, @given[i].report)
+      if @is_waiting(after) {
+        @forgotten.has(after)
+          or (has_report(@fixes, after)
+            and (@given[i].link is not :step or has_step(@fixes, before, after)))
+      } else {
+        @given[i].link is not :step or @has_dealt_with(before, after)
+      }
+    }
+  }
 
 pub fn Cutter.new() -> Cutter { Cutter {} }
 
@@ -96,9 +117,18 @@ fn Cutter.end_run(edit self, edit events: List<Event>) {
 fn Cutter.cut(edit self, edit events: List<Event>, is_run_over: Bool) {
   proved require @is_in_run()
   claim @has_told(old self, old events, events) and @is_in_run()
+  claim spans.stays_put(@fixes, 0, @fixes.size)
 
   (found, heading) = spans.of_run(@fixes, @heading, is_run_over)
-  for span in found {
+  for done, span in found {
+    invariant every i in 1..spans.end_of(found[..done]) + 1 {
+      if @fixes[i].link is :step { is_in_a_piece(@made, @fixes[i - 1].report, @fixes[i].report) }
+    }
+
+    invariant if is_in_order(@given) {
+      are_apart_until(@made, @fixes[spans.end_of(found[..done])].report.time)
+    }
+
     invariant @has_told(old self, old events, events) and @fixes == old @fixes
 
     fixes = copy @fixes[span.first..span.last + 1]
@@ -111,14 +141,80 @@ fn Cutter.cut(edit self, edit events: List<Event>, is_run_over: Bool) {
   @heading = heading
 }
 
-// The next leg begins at the first fix, or if the machine reverses, maybe at the farthest.
+// Keeps a long stop in little memory. The next leg begins at the first fix, or if the machine
+// reverses, maybe at the farthest, so both are kept. A fix that swings by half a meter would make
+// more legs from there, and some of those are forgotten too.
 fn Cutter.forget_wandering(edit self) {
-  proved require @is_in_run()
+  proved require spans.stays_put(@fixes, 0, @fixes.size)
   claim @given == old @given and @made == old @made and @is_in_run()
 
   tip = @heading.map(forward => spans.farthest_ahead(@fixes, forward)) else 0
   @fixes = without_wandering(@fixes[..tip + 1]) + without_wandering(@fixes[tip..])[1..]
   @left_over = @fixes.size
+  @forgotten = proof_only(@forgotten + missing(old @fixes, @fixes))
+}
+
+pub spec fn Piece.start(self) -> Report { @fixes[0].report }
+
+pub spec fn Piece.end(self) -> Report { @fixes[@fixes.size - 1].report }
+
+// Each ends no later than any after it starts.
+pub spec fn are_apart(pieces: [Piece]) -> Bool {
+  every later in 0..pieces.size {
+    every earlier in 0..later { pieces[earlier].end().time <= pieces[later].start().time }
+  }
+}
+
+// They're apart, each is in order, and none ends after `time`.
+spec fn are_apart_until(pieces: [Piece], time: Moment?) -> Bool {
+  are_apart(pieces) and every piece in pieces {
+    is_in_order(piece.fixes) and if time is some(last) { piece.end().time <= last }
+  }
+}
+
+spec fn Cutter.is_waiting(self, report: Report) -> Bool {
+  @fixes.first() is some(first) and first.report.time < report.time
+}
+
+// The step is in a piece, or was forgotten as wandering, or is in the stop that its run ends with.
+pub spec fn Cutter.has_dealt_with(self, before: Report, after: Report) -> Bool {
+  is_in_a_piece(@made, before, after)
+    or @forgotten.has(after)
+    or is_in_last_stop(@given, @forgotten, after, not @is_in_run())
+}
+
+spec fn is_in_a_piece(pieces: [Piece], before: Report, after: Report) -> Bool {
+  any piece in pieces { has_step(piece.fixes, before, after) }
+}
+
+// From before this report to the end of its run, each fix is within half a meter of one spot, or
+// was forgotten.
+spec fn is_in_last_stop(fixes: [Fix], forgotten: [Report], report: Report, is_over: Bool) -> Bool {
+  any from in 0..fixes.size {
+    any end in from + 1..=fixes.size {
+      fixes[from].report.time < report.time <= fixes[end - 1].report.time
+        and (if end == fixes.size { is_over } else { fixes[end].link is :start })
+        and every at in from + 1..end {
+          is_close(fixes[from].report, fixes[at].report) or forgotten.has(fixes[at].report)
+        }
+    }
+  }
+}
+
+// The reports that `thinned` lacks, or lacks the step to.
+spec fn missing(whole: [Fix], thinned: [Fix]) -> [Report] {
+  claim every i in 1..whole.size { result.has(whole[i].report) or is_kept(whole, i, thinned) }
+
+  if whole.size < 2 { return [] }
+  last = whole.size - 1
+  missing(whole[..last], thinned)
+    + if is_kept(whole, last, thinned) { [] } else { [whole[last].report] }
+}
+
+spec fn is_kept(whole: [Fix], at: Int, thinned: [Fix]) -> Bool {
+  0 < at < whole.size
+    and has_report(thinned, whole[at].report)
+    and (whole[at].link is not :step or has_step(thinned, whole[at - 1].report, whole[at].report))
 }
 
 pub spec fn Cutter.is_in_run(self) -> Bool { not @fixes.is_empty() }

@@ -34,3 +34,9 @@ pub spec fn is_part_of(part: [Fix], whole: [Fix]) -> Bool {
     if part[i].link is :step { has_step(whole, part[i - 1].report, part[i].report) }
   }
 }
+
+pub spec fn is_in_order(fixes: [Fix]) -> Bool {
+  every later in 0..fixes.size {
+    every earlier in 0..later { fixes[earlier].report.time < fixes[later].report.time }
+  }
+}

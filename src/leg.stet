@@ -2,7 +2,7 @@
 //
 // That's the ground beside its reports, and the wedge that the outer end of the drum swings through
 // as it turns from the leg before. A point on the line between two legs belongs to the later one.
-import ./fix { Fix, is_part_of }
+import ./fix { Fix, is_in_order, is_part_of }
 import ./geometry { Bounds, Point, Segment, Vector }
 import ./odometer { Odometer }
 import ./outline { Outline }
@@ -83,6 +83,7 @@ pub fn without_wandering(fixes: [Fix]) -> List<Fix> {
     and result.first() == fixes.first()
     and result.last() == fixes.last()
   claim is_part_of(result, fixes)
+  claim if is_in_order(fixes) { is_in_order(result) }
 
   var kept: List<Fix> = [fixes[0]], latest = 0, outline = Outline()
   for at in 1..fixes.size {
@@ -91,6 +92,7 @@ pub fn without_wandering(fixes: [Fix]) -> List<Fix> {
       and (at < fixes.size or latest == at - 1)
     invariant kept.first() == fixes.first() and kept.last() == fixes[latest]
     invariant is_part_of(kept, fixes)
+    invariant if is_in_order(fixes) { is_in_order(kept) }
 
     if at < fixes.size - 1 and not outline.add(fixes[at].report.position) { continue }
     if latest < at - 1 { kept.push(Fix { ..fixes[at - 1], link: :hop }) }

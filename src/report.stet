@@ -126,6 +126,20 @@ pub spec fn stays_put(reports: [Report], from: Int, end: Int) -> Bool {
     and every at in from + 1..end { is_close(reports[from], reports[at]) }
 }
 
+pub spec fn are_in_order(reports: [Report]) -> Bool {
+  every later in 0..reports.size {
+    every earlier in 0..later { reports[earlier].time < reports[later].time }
+  }
+}
+
+// A step that may be left out of some reports may be left out of any that have those in a row.
+pub proof fn left_out_of_more(some_of: [Report], all: [Report], first: Int, limits: Limits) {
+  require 0 <= first <= all.size - some_of.size, all[first..first + some_of.size] == some_of
+  claim every at in 0..some_of.size {
+    if may_be_left_out(some_of, at, limits) { may_be_left_out(all, first + at, limits) }
+  }
+}
+
 // What the top speed can do in two steps, it can do in one.
 pub proof fn reaches_add_up(first: Report, second: Report, third: Report, limits: Limits) {
   claim if is_in_reach(first, second, limits, 0) and is_in_reach(second, third, limits, 0) {

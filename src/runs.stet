@@ -48,7 +48,9 @@ fn Run.extend(
   }
 
   claim if result is some(last) {
-    every i in from + 1..last + 1 { has_step(places, i) or may_be_left_out(reports, i, limits) }
+    every i in from + 1..last + 1 {
+      has_step_to(places, i) or may_be_left_out(reports, i, limits)
+    }
   }
 
   // Over the whole run, the machine kept to the top speed with no allowance at all.
@@ -155,10 +157,23 @@ pub fn follow(
     }
   }
 
+  // A run starts only after a bad step, and there's none only after a poor fix.
+  claim every place in result.0 {
+    if place.link is :start {
+      (place.at == from and old run is none) or is_bad_step(reports, place.at, limits)
+    }
+  }
+
+  claim if run is none {
+    if result.1 == from { old run is none } else { reports[result.1 - 1].is_poor() }
+  }
+
+  claim every place in result.0 { place.at < result.1 }
+
   // No step that's within the limits is left out, unless the fix was going nowhere.
   claim every at in from..result.1 {
     (at == from and old run is none)
-      or has_step(result.0, at)
+      or has_step_to(result.0, at)
       or may_be_left_out(reports, at, limits)
   }
 
@@ -229,6 +244,6 @@ pub spec fn is_next(reports: [Report], from: Int, next: Place, limits: Limits) -
       or every at in from + 1..=next.at { may_be_left_out(reports, at, limits) })
 }
 
-spec fn has_step(places: [Place], at: Int) -> Bool {
+spec fn has_step_to(places: [Place], at: Int) -> Bool {
   any place in places { place.at == at and place.link is :step }
 }

@@ -89,7 +89,7 @@ pub fn farthest_ahead(run: [Fix], heading: Vector) -> Int {
     else panic("a run has a first fix")
 }
 
-spec fn end_of(chain: [Span]) -> Int {
+pub spec fn end_of(chain: [Span]) -> Int {
   if chain.is_empty() { 0 } else { chain[chain.size - 1].last }
 }
 
@@ -114,7 +114,7 @@ spec fn is_way(way: Vector, from: Report, to: Report) -> Bool {
   from.position.x + way.x == to.position.x and from.position.y + way.y == to.position.y
 }
 
-spec fn stays_put(run: [Fix], from: Int, end: Int) -> Bool {
+pub spec fn stays_put(run: [Fix], from: Int, end: Int) -> Bool {
   0 <= from < end <= run.size
     and every at in from + 1..end { is_close(run[from].report, run[at].report) }
 }

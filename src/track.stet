@@ -1,14 +1,17 @@
 // Turns one machine's reports into the legs that it drove, as they're read. They pass through three
 // stages, which hold only the last few minutes and the legs that are wanted.
 //
-// So the legs can depend on how the reports are handed over, as `judge.lookahead` explains. The
-// server always hands them over a minute at a time, from the start of a shift.
-import ./cutter { Cutter }
+// So in two cases, the legs depend on how the reports are handed over: when a run's first good
+// fixes are slow to get ahead of wild ones (see `lookahead` in judge.stet), and when a standing fix
+// swings by half a meter (see `forget_wandering` in cutter.stet). The server always hands them over
+// a minute at a time from the start of a shift, so its answers don't depend on how they were
+// posted.
+import ./cutter { Cutter, are_apart }
 import ./fix { is_unbroken }
 import ./geometry { Point }
 import ./judge { Judge }
 import ./leg { Leg }
-import ./report { Limits, Report }
+import ./report { Limits, Report, are_in_order }
 import ./trail { Trail }
 
 pub type Track { judge: Judge, cutter: Cutter, trail: Trail }
@@ -32,6 +35,16 @@ pub fn Track.add(edit self, reports: [Report], is_wanted: fn(Leg) -> Bool) {
 // Any later report comes after a long gap.
 pub fn Track.end_shift(edit self, is_wanted: fn(Leg) -> Bool) {
   claim @given() == (old self).given() and @limits() == (old self).limits()
+
+  // No step is in two legs.
+  claim if are_in_order(@given()) { are_apart(@trail.given) }
+
+  // No step that's within the limits is lost, unless the machine was going nowhere.
+  claim if are_in_order(@given()) {
+    every at in 1..@given().size {
+      @judge.may_leave_out(at) or @cutter.has_dealt_with(@given()[at - 1], @given()[at])
+    }
+  }
 
   fixes = @judge.end_shift()
   events = @cutter.end_shift(fixes)

@@ -26,8 +26,13 @@ pub fn Trail.new(machine: Int, limits: Limits) -> Trail { Trail { machine, limit
 pub fn Trail.add(edit self, take events: List<Event>, is_wanted: fn(Leg) -> Bool) {
   claim @given == old @given + pieces_in(old events) and @limits == old @limits
 
+  // It keeps each wanted piece once, from its first report to its last, and loses no earlier leg.
+  claim @kept() == (old self).kept() + @wanted(pieces_in(old events), is_wanted)
+
   for done, event in take events {
     invariant @given == old @given + pieces_in((old events)[..done]) and @limits == old @limits
+    invariant @machine == old @machine
+    invariant @kept() == (old self).kept() + @wanted(pieces_in((old events)[..done]), is_wanted)
 
     match take event {
       :starts_run(first) => {
@@ -43,12 +48,13 @@ pub fn Trail.add(edit self, take events: List<Event>, is_wanted: fn(Leg) -> Bool
 pub fn Trail.into_legs(take self) -> List<Leg> { @legs }
 
 fn Trail.add_leg(edit self, take piece: Piece, is_wanted: fn(Leg) -> Bool) {
-  claim @given == old @given + [old piece] and @limits == old @limits
+  claim @given == old @given + [old piece] and @limits == old @limits and @machine == old @machine
+  claim @kept() == (old self).kept() + @wanted([old piece], is_wanted)
 
   @given = proof_only(@given + [piece])
-  Piece { fixes, heading, entry } = take piece
-  odometer = @pause.map(pause => pause.next_odometer(@limits)) else Odometer {}
-  leg = Leg { machine: @machine, odometer, fixes, heading, entry }
+  var leg = leg_of(@machine, piece)
+  is_kept = is_wanted(leg)
+  leg.odometer = @pause.map(pause => pause.next_odometer(@limits)) else Odometer {}
   @run = RunEnds {
     start: @run?.start else Mark(leg.fixes[0].report, leg.odometer),
     end: Mark(leg.last_report(), leg.final_odometer()),
@@ -56,16 +62,34 @@ fn Trail.add_leg(edit self, take piece: Piece, is_wanted: fn(Leg) -> Bool) {
   }
 
   @pause = Pause.after(leg)
-  if is_wanted(leg) {
+  if is_kept {
     @legs.push(Leg { ..leg, fixes: without_wandering(leg.fixes) })
   }
 }
 
 // Tells the latest run's legs where it began and ended.
 pub fn Trail.end_run(edit self) {
-  claim @given == old @given and @limits == old @limits
+  claim @given == old @given and @limits == old @limits and @machine == old @machine
+  claim @kept() == (old self).kept()
 
   ends = @run.take() else return
   for edit leg in @legs[@earlier_legs..] { leg.odometer.run = ends }
   @earlier_legs = @legs.size
+}
+
+fn leg_of(machine: Int, take piece: Piece) -> Leg {
+  Piece { fixes, heading, entry } = take piece
+  Leg { machine, fixes, heading, entry }
+}
+
+// The first and last reports of each of its legs.
+pub spec fn Trail.kept(self) -> [(Report, Report)] {
+  @legs.map(leg => (leg.fixes[0].report, leg.fixes[leg.fixes.size - 1].report))
+}
+
+// The same, for those of the pieces that are wanted.
+pub spec fn Trail.wanted(self, pieces: [Piece], is_wanted: fn(Leg) -> Bool) -> [(Report, Report)] {
+  pieces
+    .filter(piece => is_wanted(leg_of(@machine, piece)))
+    .map(piece => (piece.start(), piece.end()))
 }
