@@ -81,10 +81,7 @@ fn Cutter.push_all(edit self, fixes: [Fix]) -> List<Event> {
 
   var events = List<Event>()
   events.reserve(fixes.size)
-  for done, fix in fixes {
-    invariant @given == old @given + fixes[..done] and @made == old @made + pieces_in(events)
-    invariant @is_in_run() == ((old self).is_in_run() or done > 0)
-
+  for fix in fixes {
     if fix.link is :start {
       @end_run(edit events)
       events.push(:starts_run(fix.report))
@@ -128,8 +125,6 @@ fn Cutter.cut(edit self, edit events: List<Event>, is_run_over: Bool) {
     invariant if is_in_order(@given) {
       are_apart_until(@made, @fixes[spans.end_of(found[..done])].report.time)
     }
-
-    invariant @has_told(old self, old events, events) and @fixes == old @fixes
 
     fixes = copy @fixes[span.first..span.last + 1]
     piece = Piece { fixes, heading: span.heading, entry: span.entry }

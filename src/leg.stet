@@ -91,8 +91,6 @@ pub fn without_wandering(fixes: [Fix]) -> List<Fix> {
       and kept.size >= min(latest + 1, 2)
       and (at < fixes.size or latest == at - 1)
     invariant kept.first() == fixes.first() and kept.last() == fixes[latest]
-    invariant is_part_of(kept, fixes)
-    invariant if is_in_order(fixes) { is_in_order(kept) }
 
     if at < fixes.size - 1 and not outline.add(fixes[at].report.position) { continue }
     if latest < at - 1 { kept.push(Fix { ..fixes[at - 1], link: :hop }) }

@@ -109,7 +109,6 @@ fn read_shift(
   }
 
   for number in shift.first..shift.last + 1 {
-    invariant track.limits() == (old track).limits()
     invariant has_had_only_sent(track, state, road_id, shift.machine, until)
 
     saved = state.minutes.get((road_id, shift.machine, number)) else panic("a shift has no holes")

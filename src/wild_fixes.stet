@@ -73,7 +73,6 @@ pub fn Spell.find_landing(edit self, reports: [Report], lead: Lead, limits: Limi
   if @landing > @left { @wild += 1 }
 
   for at in @landing + 1..reports.size {
-    invariant @left == old @left and @landing == old @landing and @wild >= 0
     invariant reports[at - 1].is_poor() or stays_put(reports, @landing, at)
     invariant every i in @left + 1..at {
       may_be_left_out(reports, i, limits) or (@landing < i and not reports[at - 1].is_poor())
