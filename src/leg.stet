@@ -39,8 +39,8 @@ pub fn Leg.final_odometer(self) -> Odometer { @odometer.plus(@axis().length()) }
 pub fn Leg.axis(self) -> Segment { Segment { from: @start(), to: @end() } }
 
 pub fn Leg.reach(self) -> Millimeters {
-  var widest = 0, furthest = 0.0
-  for fix in @fixes {
+  var widest = @fixes[0].report.width, furthest = 0.0
+  for fix in @fixes[1..] {
     widest = max(widest, fix.report.width)
     furthest = max(furthest, @axis().project(fix.report.position).distance)
   }
