@@ -6,10 +6,10 @@ README.md explains the terms that are used here.
 There are none.
 
 ## Rules that must always hold
-1. One sweep over a spot is one pass, however often the roller reports. A roller that stands rolls
-   nothing, however long it stands. Within README.md's limits, fixes that are poor or that jump add no
-   pass, however often they come. They cost a moving roller only the steps that they spoil, so a jump
-   out and back takes no pass from the sweeps around it.
+1. One sweep over a spot is one pass, however often the roller reports and however long it stands.
+   Within README.md's limits, fixes that are poor or that jump add no pass, however often they come, so
+   a roller that stands rolls nothing. They cost a moving roller only the steps that they spoil, so a
+   jump out and back takes no pass from the sweeps around it.
 2. A pass counts only if the asphalt was within its layer's temperature range.
 3. Rolling one layer never counts toward another, as the machines' reports place and time them.
 4. Nothing is paved or rolled across a long gap or an impossible jump in a machine's positions, or

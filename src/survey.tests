@@ -1,10 +1,10 @@
 import random
 import tasks
 import ./geometry { Point }
+import ./logbook
 import ./report { Report, Work }
 import ./samples { hot, poor, report_at, usual_layer, usual_limits }
 import ./state { Road }
-import ./logbook
 
 // It's 2 m wide, and runs 1 km east from the origin, unless it's given another end.
 fn state_with_road(end: Point = Point { x: 1_000_000, y: 0 }) -> State {
